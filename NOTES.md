@@ -1,0 +1,23 @@
+# Notes
+
+## Open questions about the spec
+- **Can a reference to a struck clause be repaired?** Not without writing contract wording that no
+  underwriter wrote. So the policy is withheld until an endorsement amends the referring clause too.
+- **Does priority pass along a chain?** Taken as no. If A overrides B and B overrides C, nobody has
+  declared anything about A and C. Every two endorsements that change a clause need their own
+  declaration, even if they make the same change or a third overrides them both.
+- **Is changing a subclause a change to the clause above it?** Taken as no, so one endorsement may
+  replace a clause's own words while another adds, replaces or strikes a subclause. But striking a
+  clause does change every clause inside it.
+- **Which currency?** Dollars and cents.
+
+## Rules that must always hold
+1. My policy never refers to a clause that isn't in it, and each reference gives the number that
+   the clause has in my policy.
+2. Every marked term in my policy is defined there, and nothing is defined that it doesn't use.
+3. If two of my endorsements change the same clause, I get the one with declared priority. If
+   there's no such priority, my policy is withheld.
+4. My summary shows every limit in my wording, to the cent, and no other.
+5. I get just the endorsements whose conditions my home meets. A missing detail is never guessed.
+6. My clauses are numbered with no gap or repeat, and the trail says where each one came from.
+7. The output never holds a half-written policy, or any policy for a home that was withheld.
