@@ -1,6 +1,6 @@
 // Exact sums of money, as underwriters write them and as a policy prints them.
 
-type Hundredths = Decimal(2)
+pub type Hundredths = Decimal(2)
 
 pub type Money = Hundredths where it >= 0
 pub type Percent = Hundredths where it >= 0
