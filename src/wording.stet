@@ -1,0 +1,194 @@
+// The words of a clause or a definition, with their marks for references, terms, facts and limits.
+import unicode
+import ./facts { Details, Facts }
+import ./money { Money, Percent }
+import ./outline { Line, Place }
+
+// What a reference or a marked term points to. It stays the same however clauses are renumbered.
+pub type Name =
+  | clause(Text)
+  | term(Text)
+  | definitions  // The section that each policy's definitions are gathered in.
+
+pub fn term_name(term: Str) -> Name { :term(unicode.name_key(term)) }
+
+pub fn Name.show(self) -> Text {
+  match self {
+    :clause(id) => "clause '{id}'"
+    :term(term) => "term '{term}'"
+    :definitions => "the definitions"
+  }
+}
+
+// A part of the wording as it stands in the library.
+pub type Piece = fixed(Span) | fact(Text) | amount(Amount) | limit(label: Text, Amount)
+pub type Amount = exactly(Money) | share(percent: Percent, fact: Text)
+
+// A part of the wording as it stands in one home's policy.
+pub type Span =
+  | words(Text)
+  | paragraph_break
+  | reference(Name)
+  | term(Name, shown: Text)
+  | limit(Limit)
+
+pub data Limit { label: Text, amount: Money }
+
+pub fn Span.target(self) -> Name? {
+  match self {
+    :reference(name) | :term(name, _) => name
+    :words(_) | :paragraph_break | :limit(_) => none
+  }
+}
+
+pub fn Piece.target(self) -> Name? {
+  if self is :fixed(span) { span.target() } else { none }
+}
+
+// Reads lines that begin with a bar. They run together, and a bar by itself ends a paragraph.
+pub fn read(lines: [Line], declared: Facts) -> List<Piece> {
+  var pieces = List<Piece>()
+  for paragraph in lines.split_where(line => line.text == "|") {
+    first = paragraph.first() else continue
+    if not pieces.is_empty() { pieces.push(:fixed(:paragraph_break)) }
+    text = paragraph.map(line => line.text.trim_prefix("|").trim()).join(" ")
+    pieces.append(read_paragraph(text, declared, first.place))
+  }
+
+  pieces
+}
+
+const openers = ascii_set("[\{")
+
+fn read_paragraph(text: Str, declared: Facts, place: Place) -> List<Piece> {
+  var pieces = List<Piece>()
+  var rest: Str = text
+  while not rest.is_empty() {
+    start = rest.find_in(openers) else rest.size
+    if start > 0 {
+      pieces.push(:fixed(:words(read_plain(rest[..start], place))))
+      rest = rest[start..]
+      continue
+    }
+
+    is_term = rest[0] == '['
+    (mark, some(after)) = rest[1..].cut(if is_term { ']' } else { '}' })
+      else fail place.mistake("a {rest[..1]} isn't closed")
+    pieces.push(if is_term { read_term(mark, place) } else { read_mark(mark, declared, place) })
+    rest = after
+  }
+
+  pieces
+}
+
+// Accepts text that has no marks, and nothing that should have been marked. A typed sum would be
+// missing from the summary, a typed clause number would go stale, and a word in double quotation
+// marks would pass for a defined term.
+pub fn read_plain(text: Str, place: Place) -> Text {
+  for char in text.chars {
+    match char {
+      '[' | ']' | '{' | '}' => fail place.mistake("a {char} is out of place")
+      '$' => fail place.mistake(`write a sum of money as {limit LABEL: $500} or {amount $500}`)
+      '"' | '“' | '”' =>
+        fail place.mistake("write a defined term as [term], and quote anything else with ' marks")
+      else => {}
+    }
+  }
+
+  if has_clause_number(text) { fail place.mistake(`write a clause's number as {ref NAME}`) }
+  text
+}
+
+fn has_clause_number(text: Str) -> Bool {
+  lower = text.lower_ascii()
+  var follows_clause = false
+  for word in lower.words() {
+    if follows_clause and word[0].is_digit() { return true }
+    follows_clause = word.ends_with("clause") or word.ends_with("clauses")
+  }
+
+  false
+}
+
+// Reads a heading, a title, a term or a label.
+pub fn read_phrase(text: Str, what: Str, place: Place) -> Text {
+  if text.is_blank() { fail place.mistake("the {what} is missing") }
+  read_plain(text.trim(), place)
+}
+
+// The mark is a term, or else the words to show and then the term, as in "thieves|thief".
+fn read_term(mark: Str, place: Place) -> Piece {
+  (shown, term) = mark.cut('|')
+  name = term_name(read_phrase(term else shown, "term", place))
+  :fixed(:term(name, read_phrase(shown, "term", place)))
+}
+
+fn read_mark(mark: Str, declared: Facts, place: Place) -> Piece {
+  match mark.trim().cut(' ') {
+    ("ref", some(id)) => :fixed(:reference(:clause(outline.read_name(id, place))))
+    ("amount", some(amount)) => :amount(read_amount(amount, declared, place))
+    ("limit", some(limit)) => {
+      (label, some(amount)) =
+        limit.cut_last(':') else fail place.mistake(`write a limit as {limit LABEL: AMOUNT}`)
+      :limit(read_phrase(label, "label", place), read_amount(amount.trim(), declared, place))
+    }
+    ("fact", some(fact)) => {
+      if facts.kind_of(declared, fact, place) is :money {
+        fail place.mistake("'{fact}' is money, so mark it as a limit or an amount")
+      }
+
+      :fact(fact)
+    }
+    else => fail place.mistake("\{{mark}} isn't a mark: expected ref, limit, amount or fact")
+  }
+}
+
+fn read_amount(text: Str, declared: Facts, place: Place) -> Amount {
+  amount = parse_amount(text)
+    else fail place.mistake("'{text}' isn't an amount: expected $500, FACT or 10% of FACT")
+  if amount is :share(_, fact) and facts.kind_of(declared, fact, place) is not :money {
+    fail place.mistake("'{fact}' isn't money")
+  }
+
+  amount
+}
+
+fn parse_amount(text: Str) -> Amount? {
+  if text.starts_with("$") { return :exactly(try money.read(text)) }
+  match text.words().list() {
+    [fact] => :share(100, fact)
+    [percent, "of", fact] => :share(try money.read_percent(percent), fact)
+    else => none
+  }
+}
+
+// Why some wording can't be filled in for a home.
+pub type Gap = blank(fact: Text) | too_large(fact: Text)
+
+pub fn Piece.fill(self, details: Details) -> Span {
+  // Filling in a home's details neither adds nor loses a reference or a term.
+  claim if succeeds { result.target() == @target() }
+
+  // A limit stays marked as one, so that the summary will find it.
+  claim if succeeds and self is :limit(label, _) {
+    result is :limit(limit) and limit.label == label
+  }
+
+  match self {
+    :fixed(span) => span
+    :fact(fact) => :words((details.get(fact) else fail Gap.blank(fact)).show())
+    :amount(amount) => :words(money.show(amount.work_out(details)))
+    :limit(label, amount) => :limit(Limit { label, amount: amount.work_out(details) })
+  }
+}
+
+fn Amount.work_out(self, details: Details) -> Money {
+  match self {
+    :exactly(amount) => amount
+    :share(percent, fact) => {
+      value = details.get(fact) else fail Gap.blank(fact)
+      :money(whole) = value else panic("an amount only names a fact that is money")
+      money.share(whole, percent) else fail Gap.too_large(fact)
+    }
+  }
+}

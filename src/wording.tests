@@ -1,0 +1,63 @@
+import ./homes
+
+// `cells` has the home's owner and worth.
+fn filled(text: Str, cells: Str = "Ann,250000") -> List<Span> {
+  var declared: Facts = Map()
+  declared["owner"] = :text
+  declared["worth"] = :money
+  rows = homes.read("f", "home,owner,worth\nH1,{cells}", declared)
+  read(outline.read("f", text), declared).map(piece => piece.fill(rows[0].details))
+}
+
+fn mistake(text: Str) -> Text {
+  _ = filled("| {text}") catch outline.Mistake(e) { return e.message }
+  "none"
+}
+
+test "lines run together until a bar by itself" {
+  expect filled("|\n| a\n|b\n|\n|\n| c\n|") == [:words("a b"), :paragraph_break, :words("c")]
+}
+
+test "references and terms keep their targets, even across lines" {
+  expect filled("| clause \{ref flood}[Insured\n| Person][thieves|Thief]") == [
+    :words("clause "),
+    :reference(:clause("flood")),
+    :term(:term("insured person"), "Insured Person"),
+    :term(:term("thief"), "thieves"),
+  ]
+}
+
+test "facts, amounts and limits are filled in for the home" {
+  expect filled(`| {fact owner}{amount worth}{limit Sheds: 2.5% of worth}{limit Cash: $200}`) == [
+    :words("Ann"),
+    :words("$250,000"),
+    :limit(Limit { label: "Sheds", amount: 6250 }),
+    :limit(Limit { label: "Cash", amount: 200 }),
+  ]
+}
+
+test "a home's details are never read as marks" {
+  expect filled(`| {fact owner}`, `{ref a} [b],1`) == [:words(`{ref a} [b]`)]
+}
+
+test "wording can't be filled from a blank, or from a sum that is too large" {
+  expect filled(`| {fact owner}`, ",1") fails Gap.blank("owner")
+  expect filled(`| {limit A: worth}`, "Ann,") fails Gap.blank("worth")
+  expect filled(`| {limit A: 200% of worth}`, ",90000000000000000") fails Gap.too_large("worth")
+}
+
+test "what should have been marked is refused" {
+  expect mistake("up to $500").starts_with("write a sum of money")
+  expect mistake(each("see Clause 4.2", "(clauses\n| 3 and 4)"))
+    .starts_with("write a clause's number")
+  expect mistake(each(`a "flood"`, "a “flood”")).starts_with("write a defined term")
+  expect mistake("under this clause. 30 days' notice") == "none"
+}
+
+test "a malformed mark is refused" {
+  expect mistake(each(`[a`, `a]`, `[]`, `[a|]`, `[a [b]]`, `{ref a`, `{ref}`, `{see a}`)) != "none"
+  expect mistake(each(`{limit $5}`, `{limit : $5}`, `{limit A: $1,50}`, `{limit A:}`)) != "none"
+  expect mistake(`{limit A: owner}`) == "'owner' isn't money"
+  expect mistake(`{fact age}`) == "no fact is called 'age'"
+  expect mistake(`{fact worth}`) == "'worth' is money, so mark it as a limit or an amount"
+}
