@@ -1,0 +1,94 @@
+import ./wording { Name }
+
+const base_text = """
+  base B: Base
+    term roof deck
+      | x
+    clause a: A
+      clause a1: A1
+        | x
+    clause b: B
+      | x
+    term roof
+      | x
+  """
+
+fn with_base(more: Str) -> Library {
+  read([File { name: "more", contents: more }, File { name: "base", contents: base_text }])
+}
+
+fn endorsement(code: Str, lines: [Str]) -> Text {
+  "endorsement {code}: Title\n  always\n  {lines.join("\n  ")}\n"
+}
+
+fn adding(code: Str, placed: Str) -> Text { endorsement(code, ["add clause {placed}: H", "  | x"]) }
+
+fn mistake(more: Str) -> Text {
+  _ = with_base(more) catch outline.Mistake(e) { return "{e.place}: {e.message}" }
+  "none"
+}
+
+fn bare(name: Name) -> Text {
+  if name is :clause(text) | :term(text) { text } else { "" }
+}
+
+test "added clauses take their positions, in order of their forms' codes" {
+  found = with_base(
+    adding("E2", "q after a")
+      + adding("E1", "p after a")
+      + adding("E3", "r before a1")
+      + adding("E4", "s inside a")
+      + adding("E0", "t inside q")
+  )
+  expect found.provisions.map(each => bare(each.name)).join(",")
+    == "a,r,a1,s,p,q,t,b,roof,roof deck"
+  expect found.provisions.map(each => each.parent else -1) == [-1, 0, 0, 0, -1, -1, 5, -1, -1, -1]
+}
+
+test "priority is only what is declared, and that of each endorsement over the base" {
+  found = with_base(
+    endorsement("E1", ["overrides E2", "strike clause a"])
+      + endorsement("E2", ["overrides E3", "strike clause a"])
+      + endorsement("E3", ["strike clause a"])
+  )
+  expect found.priorities.map(((over, under)) => "{over}>{under}").sorted().join(" ")
+    == "E1>B E1>E2 E2>B E2>E3 E3>B"
+}
+
+test "a priority has to make sense" {
+  first = endorsement("E1", ["overrides E2", "strike clause a"])
+  expect mistake(first) == "more:1: E1 overrides E2, which isn't another form"
+  expect mistake(first + endorsement("E2", ["overrides E1", "strike clause a"]))
+    == "more:5: E2 and E1 override each other"
+}
+
+test "a name that nothing adds is refused" {
+  expect mistake(
+    each(
+      adding("E1", "p after z"),
+      endorsement("E1", ["strike clause z"]),
+      endorsement("E1", ["replace clause a: A", `  | {ref z}`]),
+    )
+  ) == "more:3: the library has no clause 'z'"
+  expect mistake(endorsement("E1", ["add term t", "  | [Attic]"]))
+    == "more:3: the library has no term 'attic'"
+}
+
+test "nothing is declared twice" {
+  expect mistake(adding("E1", "b after a")) == "more:3: clause 'b' is already at base:7"
+  expect mistake(adding("B", "p after a")) == "more:1: the code B is taken"
+  expect mistake("fact x: text\nfact x: money") == "more:2: the name 'x' is taken"
+  expect mistake("fact home: text") == "more:1: the name 'home' is taken"
+  expect mistake(endorsement("E1", ["strike clause a", "strike clause a"]))
+    == "more:4: E1 also changes clause 'a' at more:3"
+}
+
+test "clauses that are placed by each other are refused" {
+  expect mistake(adding("E1", "p after q") + adding("E2", "q inside p"))
+    == "more:3: clause 'p' is placed by clauses that go round in a circle"
+}
+
+test "a library has one base" {
+  expect read([]) fails NoBase {}
+  expect mistake(base_text) == "base:1: there is already a base at more:1"
+}
