@@ -1,0 +1,180 @@
+// Issues one home's policy, or says why it has to be withheld.
+import unicode
+import ./amending { Decision, Dispute }
+import ./conditions { Alternative }
+import ./contract { Contract, Defect, Draft }
+import ./facts { Details }
+import ./forms { Endorsement, Form }
+import ./homes { BadCell, Home }
+import ./library { Library }
+import ./money
+import ./provisions { Provision }
+import ./wording { Limit, Name }
+
+pub data Policy {
+  home: Text,
+  base: Form,
+  attachments: List<Attachment>,
+  decisions: Map<Name, Decision>,  // This has the struck clauses and the unused terms too.
+  contract: Contract,
+}
+
+pub data Attachment { form: Form, reason: Alternative }
+
+pub data Withheld { reasons: List<Reason> }
+
+pub type Reason =
+  | bad_cell(BadCell)
+  | undecided(form: Text, fact: Text)
+  | disputed(Name, Dispute)
+  | defective(Defect)
+  | two_amounts(Limit, Limit)
+
+// Each stage gives all of its reasons, and the first stage that has any ends the work.
+pub fn issue(source: Library, home: Home) -> Policy {
+  claim if succeeds {
+    are_selected(result.attachments, source.endorsements, home.details)
+  }
+
+  claim if succeeds {
+    has_no_open_conflict(source, codes(source.base, result.attachments))
+  }
+
+  withhold_for(home.bad_cells.map(cell => Reason.bad_cell(cell)))
+  attachments = select(source.endorsements, home.details)
+  decisions = settle(source, codes(source.base, attachments))
+  assembled = contract.assemble(drafts(source.provisions, decisions), home.details) catch e {
+    fail Withheld { reasons: e.defects.map(defect => Reason.defective(defect)) }
+  }
+
+  withhold_for(contradictions(assembled))
+  Policy { home: home.id, base: source.base, attachments, decisions, contract: assembled }
+}
+
+fn withhold_for(take reasons: List<Reason>) {
+  if not reasons.is_empty() { fail Withheld { reasons } }
+}
+
+// Each endorsement is attached unless the home is known not to meet its condition, and each
+// attachment is an endorsement whose condition it meets.
+spec fn are_selected(attachments: [Attachment], offered: [Endorsement], details: Details) -> Bool {
+  (every endorsement in offered {
+    match conditions.judge(endorsement.condition, details) {
+      :met(reason) => attachments.has(Attachment { form: endorsement.form, reason })
+      :not_met => true
+      :depends_on(_) => false
+    }
+  })
+    and every attachment in attachments {
+      any endorsement in offered {
+        endorsement.form == attachment.form
+          and conditions.judge(endorsement.condition, details) == :met(attachment.reason)
+      }
+    }
+}
+
+fn select(offered: [Endorsement], details: Details) -> List<Attachment> {
+  claim if succeeds { are_selected(result, offered, details) }
+
+  var attachments = List<Attachment>(), reasons = List<Reason>()
+  for endorsement in offered {
+    match conditions.judge(endorsement.condition, details) {
+      :met(reason) => attachments.push(Attachment { form: endorsement.form, reason })
+      :not_met => {}
+      :depends_on(fact) => reasons.push(:undecided(endorsement.form.code, fact))
+    }
+  }
+
+  withhold_for(reasons)
+  attachments
+}
+
+fn codes(base: Form, attachments: [Attachment]) -> Set<Text> {
+  Set.of([base.code] + attachments.map(attachment => attachment.form.code))
+}
+
+// Any two attached forms that change a clause or a term of the policy have a declared priority.
+spec fn has_no_open_conflict(source: Library, attached: Set<Text>) -> Bool {
+  every provision in source.provisions {
+    every a in provision.changes {
+      every b in provision.changes {
+        if attached.has(provision.origin) and attached.has(a.form) and attached.has(b.form) {
+          a.form == b.form
+            or source.priorities.has((a.form, b.form))
+            or source.priorities.has((b.form, a.form))
+        }
+      }
+    }
+  }
+}
+
+fn settle(source: Library, attached: Set<Text>) -> Map<Name, Decision> {
+  claim if succeeds { has_no_open_conflict(source, attached) }
+
+  outcomes = amending.fold(source.provisions, attached, source.priorities)
+  var decisions = Map<Name, Decision>(), reasons = List<Reason>()
+  for at, outcome in outcomes {
+    name = source.provisions[at].name
+    match outcome {
+      :absent => {}
+      :decided(decision) => decisions[name] = decision
+      :disputed(dispute) => reasons.push(:disputed(name, dispute))
+    }
+  }
+
+  withhold_for(reasons)
+  decisions
+}
+
+fn drafts(all: [Provision], decisions: Map<Name, Decision>) -> List<Draft> {
+  var clauses = List<Draft>(), terms = List<Draft>(), depths = List<Size>()
+  for provision in all {
+    depth: Size = if provision.parent is some(at) { depths[at] + 1 } else { 0 }
+    depths.push(depth)
+
+    name = provision.name
+    decision = decisions.get(name) else continue
+    text = decision.winner.wording() else continue
+    if name is :term(_) {
+      terms.push(Draft { name, depth: 1, heading: text.heading, pieces: text.pieces })
+    } else {
+      clauses.push(Draft { name, depth, heading: text.heading, pieces: text.pieces })
+    }
+  }
+
+  clauses + [Draft { name: :definitions, depth: 0, heading: "Definitions", pieces: [] }] + terms
+}
+
+// A limit may be stated in several clauses, and an endorsement may have amended only some of them.
+fn contradictions(assembled: Contract) -> List<Reason> {
+  var first_stated = Map<Text, Limit>(), reasons = List<Reason>()
+  for stated in assembled.limits() {
+    first = first_stated.get_or_insert(unicode.name_key(stated.limit.label), stated.limit)
+    if first.amount != stated.limit.amount { reasons.push(:two_amounts(first, stated.limit)) }
+  }
+
+  reasons
+}
+
+pub fn Reason.explain(self) -> Text {
+  match self {
+    :bad_cell(cell) => "{cell.fact} isn't {cell.expected}"
+    :undecided(form, fact) => "{fact} is blank, and is needed to tell whether {form} applies"
+    :disputed(name, :unranked(first, second)) =>
+      "{first} and {second} both change {name.show()}, and neither overrides the other"
+    :disputed(name, :circular(rivals)) =>
+      "{rivals.join(", ")} all change {name.show()}, and their priorities go round in a circle"
+    :disputed(name, :nothing_to_replace(form)) =>
+      "{form} replaces {name.show()}, which isn't in this policy"
+    :disputed(name, :stranded(form)) =>
+      "{form} words {name.show()}, but the clause that it belongs inside isn't in this policy"
+    :defective(:dangling(from, :term(term))) =>
+      "{from.show()} uses the term '{term}', which has no definition in this policy"
+    :defective(:dangling(from, to)) =>
+      "{from.show()} refers to {to.show()}, which isn't in this policy"
+    :defective(:unfilled(name, :blank(fact))) => "{fact} is blank, and {name.show()} needs it"
+    :defective(:unfilled(name, :too_large(fact))) => "{fact} is too large for {name.show()}"
+    :two_amounts(first, second) =>
+      "the limit '{first.label}' is both {money.show(first.amount)} and {money.show(second.amount)}"
+  }
+}

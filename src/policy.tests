@@ -1,0 +1,66 @@
+import ./library { File }
+
+const base_text = """
+  fact pool: yes or no
+  fact worth: money
+  base B: Base
+    clause a: A
+      | Up to \{limit Cash: $200} at the [home]. See clause \{ref c}.
+    clause b: B
+      | Again, \{limit cash: $200}.
+    clause c: C
+      | x
+    term home
+      | x
+  """
+
+// `lines` belong to E1, which is for homes with a pool. `cells` has the home's pool and worth.
+fn issued(lines: [Str], cells: Str = "yes,1000") -> Policy {
+  contents = "{base_text}\nendorsement E1: One\n  when pool = yes\n{lines.join("\n")}"
+  source = library.read([File { name: "f", contents }])
+  issue(source, homes.read("f", "home,pool,worth\nH1,{cells}", source.facts)[0])
+}
+
+fn why_withheld(lines: [Str], cells: Str = "yes,1000") -> Text {
+  _ = issued(lines, cells) catch Withheld(e) {
+    return e.reasons.map(reason => reason.explain()).join("; ")
+  }
+
+  "issued"
+}
+
+test "only a home that meets the condition is amended and renumbered" {
+  expect issued(["  strike clause b"], "yes,").contract.number_of(:clause("c")) == "2"
+  expect issued(["  strike clause b"], "no,").contract.number_of(:clause("c")) == "3"
+}
+
+test "a detail that is wrong, or is needed and blank, withholds the policy" {
+  expect why_withheld(["  strike clause b"], "maybe,lots")
+    == "pool isn't one of yes, no; worth isn't a sum of money"
+  expect why_withheld(["  strike clause b"], ",1")
+    == "pool is blank, and is needed to tell whether E1 applies"
+  expect why_withheld(["  replace clause c: C", `    | {amount worth}`], "yes,")
+    == "worth is blank, and clause 'c' needs it"
+}
+
+test "a reference to a struck clause withholds the policy, unless it's amended too" {
+  expect why_withheld(["  strike clause c"])
+    == "clause 'a' refers to clause 'c', which isn't in this policy"
+  expect why_withheld(["  strike clause c", "  replace clause a: A", "    | x"]) == "issued"
+}
+
+test "a struck definition withholds a policy that uses the term" {
+  expect why_withheld(["  strike term home"])
+    == "clause 'a' uses the term 'home', which has no definition in this policy"
+}
+
+test "a conflict only withholds the homes that have both endorsements" {
+  lines = ["  strike clause b", "endorsement E2: Two", "  always", "  strike clause b"]
+  expect why_withheld(lines) == "E1 and E2 both change clause 'b', and neither overrides the other"
+  expect why_withheld(lines, "no,") == "issued"
+}
+
+test "a limit can't have two amounts" {
+  expect why_withheld(["  replace clause b: B", `    | {limit CASH: $500}`])
+    == "the limit 'Cash' is both $200 and $500"
+}
