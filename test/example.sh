@@ -1,0 +1,33 @@
+#!/bin/sh
+# Runs the built program, $PROGRAM, on the example.
+set -e
+
+example=$(dirname "$0")/../example
+code=0
+"$PROGRAM" "$example/library" "$example/homes.csv" policies > printed || code=$?
+[ "$code" = 1 ]
+
+diff - printed <<'END'
+H-1004 is withheld: HE-220 and HE-410 both change clause 'jewelry', and neither overrides the other
+3 issued, 1 withheld
+END
+
+diff - policies/H-1003/limits.txt <<'END'
+Home Policy (HP-100)
+Summary of limits for home H-1003
+
+  Limit                    Amount  Clause
+  Dwelling               $220,000  2.1
+  Other structures        $22,000  2.2
+  Lost rent               $22,000  2.3
+  Wind damage to a roof   $16,500  4.2
+END
+
+# The flood exclusion moves up when the one above it is struck, and the reference follows it.
+grep -qx '3.2 *Flood' policies/H-1001/policy.txt
+grep -qx '3.1 *Flood' policies/H-1002/policy.txt
+grep -qF 'Clause 3.1 still applies' policies/H-1002/policy.txt
+
+# Only an older roof brings in "actual cash value", and through it "depreciation".
+grep -qx '5.2 *"depreciation"' policies/H-1002/policy.txt
+[ "$(grep -l depreciation policies/*/policy.txt)" = policies/H-1002/policy.txt ]
