@@ -18,6 +18,10 @@ pub type Dispute =
 
 pub fn Decision.is_struck(self) -> Bool { @winner.action is :strike }
 
+fn Decision.strikes(self) -> List<Change> {
+  ([@winner] + @overridden).filter(change => change.action is :strike)
+}
+
 // Whether the policy has this clause or term.
 pub fn Outcome.stands(self) -> Bool { self is :decided(decision) and not decision.is_struck() }
 
@@ -90,7 +94,7 @@ fn decide(
 
   // Striking a clause changes each clause inside it too.
   if parent is some(:decided(outer)) and outer.is_struck() {
-    if changes.all(change => change.form != outer.winner.form) { changes.push(outer.winner) }
+    changes += outer.strikes().filter(strike => changes.all(own => own.form != strike.form))
   }
 
   decision = choose(changes, priorities) catch dispute { return :disputed(dispute) }

@@ -93,3 +93,10 @@ test "wording is never lost because another endorsement isn't attached" {
   expect folded([added, "add clause m after n"], unattached: "E1") == "B B B B absent E2"
   expect folded([added, "strike clause n"], unattached: "E1") == "B B B B absent"
 }
+
+test "each strike above a clause competes for it, and not just the nearest" {
+  inner = "overrides E1, E3; strike clause {each("a", "a1")}"
+  expect folded(["strike clause a", inner, "replace clause a2"]).ends_with("-E2 E3?E1 B")
+  expect folded(["overrides E3; strike clause a", inner, "replace clause a2"])
+    .ends_with("-E2 -E2 B")
+}
