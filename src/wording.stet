@@ -74,11 +74,23 @@ fn read_paragraph(text: Str, declared: Facts, place: Place) -> List<Piece> {
     is_term = rest[0] == '['
     (mark, some(after)) = rest[1..].cut(if is_term { ']' } else { '}' })
       else fail place.mistake("a {rest[..1]} isn't closed")
-    pieces.push(if is_term { read_term(mark, place) } else { read_mark(mark, declared, place) })
+    piece = if is_term { read_term(mark, place) } else { read_mark(mark, declared, place) }
+    if piece is :limit(_, _) | :fixed(:reference(_)) and could_extend_number(after) {
+      fail place.mistake("what follows \{{mark}} could be read as part of its number")
+    }
+
+    pieces.push(piece)
     rest = after
   }
 
   pieces
+}
+
+// Whether this text might change the number before it, as ",000" would a limit or ".2" a reference.
+fn could_extend_number(text: Str) -> Bool {
+  if [" thousand", " million"].any(scale => text.starts_with(scale)) { return true }
+  next = text.trim_prefix(".").trim_prefix(",").get(0) else return false
+  next.is_digit() or next.is_letter() or next == '{'
 }
 
 // Accepts text that has no marks, and nothing that should have been marked. A typed sum would be

@@ -28,10 +28,11 @@ test "references and terms keep their targets, even across lines" {
 }
 
 test "facts, amounts and limits are filled in for the home" {
-  expect filled(`| {fact owner}{amount worth}{limit Sheds: 2.5% of worth}{limit Cash: $200}`) == [
+  expect filled(`| {fact owner}{amount worth}{limit Sheds: 2.5% of worth} {limit Cash: $200}`) == [
     :words("Ann"),
     :words("$250,000"),
     :limit(Limit { label: "Sheds", amount: 6250 }),
+    :words(" "),
     :limit(Limit { label: "Cash", amount: 200 }),
   ]
 }
@@ -60,4 +61,10 @@ test "a malformed mark is refused" {
   expect mistake(`{limit A: owner}`) == "'owner' isn't money"
   expect mistake(`{fact age}`) == "no fact is called 'age'"
   expect mistake(`{fact worth}`) == "'worth' is money, so mark it as a limit or an amount"
+}
+
+test "the wording can't add to a limit or a clause's number" {
+  expect mistake(each(`{limit A: $5},000`, `{limit A: $5}k`, `{limit A: $1} million`, `{ref a}.2`))
+    .ends_with("could be read as part of its number")
+  expect mistake(`{limit A: $5}, or {limit B: $6}. 30 days (clause {ref a}).`) == "none"
 }
