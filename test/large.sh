@@ -1,0 +1,32 @@
+#!/bin/sh
+# Runs $PROGRAM on a library several times the size of a real one: 2,000 subclauses, a chain of
+# 1,000 definitions and 200 endorsements. HOMES sets the number of homes.
+set -e
+homes=${HOMES:-201}
+
+mkdir library
+awk 'BEGIN {
+  print "fact age: whole number\nfact worth: money\nbase B: Large"
+  for (s = 0; s < 200; s++) {
+    print "  clause s" s ": Section " s
+    for (c = 0; c < 10; c++) {
+      print "    clause s" s "c" c ": Part " c
+      print "      | We pay up to {limit Item " s "-" c ": 10% of worth} for a [t0]."
+      print "      | See clause {ref s199c9}."
+    }
+  }
+  for (t = 0; t < 1000; t++) print "  term t" t "\n    | A kind of [t" (t + 1) % 1000 "]."
+  for (e = 0; e < 200; e++) print "endorsement E" e ": More\n  when age > " e "\n  strike clause s" e "c0"
+}' > library/all.txt
+awk -v homes="$homes" 'BEGIN {
+  print "home,age,worth"
+  for (h = 0; h < homes; h++) print "H" h "," h ",123450"
+}' > homes.csv
+
+[ "$("$PROGRAM" library homes.csv out)" = "$homes issued, 0 withheld" ]
+
+[ "$(grep -cF 'See clause 200.10.' out/H0/policy.txt)" = 2000 ]
+[ "$(grep -cF 'See clause 200.9.' out/H200/policy.txt)" = 1800 ]
+[ "$(grep -cF '$12,345' out/H200/policy.txt)" = 1800 ]
+[ "$(grep -cF '$12,345' out/H200/limits.txt)" = 1800 ]
+[ "$(grep -cF 'A kind of' out/H200/policy.txt)" = 1000 ]
