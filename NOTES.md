@@ -21,3 +21,23 @@
 5. I get just the endorsements whose conditions my home meets. A missing detail is never guessed.
 6. My clauses are numbered with no gap or repeat, and the trail says where each one came from.
 7. The output never holds a half-written policy, or any policy for a home that was withheld.
+
+## Other rules
+- An endorsement that loses one clause to another is still attached, and its other changes apply.
+- If a replacement overrides a strike, the clause's subclauses stay too.
+- Adding a clause counts as changing it, so an endorsement that amends it needs a priority.
+- Striking a clause that the policy never had does nothing.
+- A conflict over a term withholds the policy even if the term goes unused.
+- Each clause name and each term is added by just one form. A term that several need goes in the base.
+- Clauses added at the same position go in the order of their endorsements' codes, compared as text.
+  One that's added before or after a clause keeps that position in a policy which lacks the clause.
+- Definitions are the last section, in alphabetical order. A policy that uses none has no such section.
+- A limit that's stated in several places is listed for each. Labels are compared whatever their case.
+- Half a cent rounds up.
+- Wording that runs on from a limit or a reference, as in `{ref a}.2` or `{limit A: $1} million`, is
+  a mistake in the library.
+- A condition can't test a `text` fact, and can test a choice only with `=` or `!=`.
+- A mistake in the library, a missing column, or a bad or repeated home id stops the whole run, and
+  only the first is reported. Ids that differ only in case count as repeated.
+- In the table of homes, extra columns and blank rows are ignored, and a choice may be in any case.
+- Mending the reasons that a policy was withheld for may bring others to light.
