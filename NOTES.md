@@ -34,8 +34,8 @@
 - Definitions are the last section, in alphabetical order. A policy that uses none has no such section.
 - A limit that's stated in several places is listed for each. Labels are compared whatever their case.
 - Half a cent rounds up.
-- Wording that runs on from a limit or a reference, as in `{ref a}.2` or `{limit A: $1} million`, is
-  a mistake in the library.
+- Wording that runs on from a limit or a reference, as in `{ref a}.2` or `{limit A: $1} 000`, is
+  a mistake in the library. A figure may follow if it's plainly a measure, such as "30 days" or "5%".
 - A condition can't test a `text` fact, and can test a choice only with `=` or `!=`.
 - A mistake in the library, a missing column, or a bad or repeated home id stops the whole run, and
   only the first is reported. Ids that differ only in case count as repeated.

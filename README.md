@@ -57,8 +57,11 @@ A **fact** is `text`, a `whole number`, `money`, `yes or no`, or `one of A, B, C
 | `{fact NAME}` | one of the home's details, other than money |
 
 An AMOUNT is a sum such as `$1,500`, a money fact, or a share such as `7.5% of rebuild_cost`. The
-library is refused if it has an unmarked `$`, a typed number as in "clause 4", or double quotation
-marks, since each would get past the checks.
+library is refused if it has any of these, since each would get past the checks:
+- an unmarked sum, as in `$500`, `€500`, "500 dollars", "five hundred dollars" or "USD 500";
+- a scale after a limit, as in `{limit A: $1} million`;
+- a typed number as in "clause 4";
+- double quotation marks.
 
 An **endorsement** has a condition and at least one change:
 
@@ -107,5 +110,5 @@ Only tested: reading the inputs, placing added clauses, printing the three docum
 output folder appears whole or not at all, despite a kill, a power cut or a second run. The printed
 documents for 5,000 random libraries are compared with those of a separate, slow model.
 
-Nothing can check a limit or a reference that is written out in words, such as "five hundred
-dollars" or "the section above".
+Nothing can check a limit that names no currency, such as "up to 500", or a reference that is
+written out in words, such as "the section above".

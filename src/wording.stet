@@ -3,6 +3,7 @@ import unicode
 import ./facts { Details, Facts }
 import ./money { Money, Percent }
 import ./outline { Line, Place }
+import ./unmarked { Token }
 
 // What a reference or a marked term points to. It stays the same however clauses are renumbered.
 pub type Name =
@@ -66,7 +67,7 @@ fn read_paragraph(text: Str, declared: Facts, place: Place) -> List<Piece> {
   while not rest.is_empty() {
     start = rest.find_in(openers) else rest.size
     if start > 0 {
-      pieces.push(:fixed(:words(read_plain(rest[..start], place))))
+      pieces.push(:fixed(:words(read_words(rest[..start], place))))
       rest = rest[start..]
       continue
     }
@@ -83,24 +84,50 @@ fn read_paragraph(text: Str, declared: Facts, place: Place) -> List<Piece> {
     rest = after
   }
 
+  refuse_unmarked(pieces.flat_map(piece => piece.tokens(declared)), place)
   pieces
+}
+
+fn Piece.tokens(self, declared: Facts) -> List<Token> {
+  match self {
+    :fixed(:words(text) | :term(_, text)) => unmarked.tokens(text)
+    :fixed(:paragraph_break) => []
+    :fixed(:reference(_)) => [:reference]
+    :fixed(:limit(_)) | :limit(_, _) => [:limit]
+    :amount(_) => [:amount]
+    :fact(fact) => [if declared.get(fact) is some(:number) { :figure } else { :detail }]
+  }
+}
+
+// A typed sum would be missing from the summary.
+fn refuse_unmarked(text: [Token], place: Place) {
+  if unmarked.has_scaled_limit(text) {
+    fail place.mistake("what follows a limit could be read as part of its number")
+  }
+
+  if unmarked.has_sum(text) {
+    fail place.mistake(`write a sum of money as {limit LABEL: $500} or {amount $500}`)
+  }
 }
 
 // Whether this text might change the number before it, as ",000" would a limit or ".2" a reference.
 fn could_extend_number(text: Str) -> Bool {
-  if [" thousand", " million"].any(scale => text.starts_with(scale)) { return true }
   next = text.trim_prefix(".").trim_prefix(",").get(0) else return false
   next.is_digit() or next.is_letter() or next == '{'
 }
 
-// Accepts text that has no marks, and nothing that should have been marked. A typed sum would be
-// missing from the summary, a typed clause number would go stale, and a word in double quotation
-// marks would pass for a defined term.
+// Accepts text that has no marks, and nothing that should have been marked.
 pub fn read_plain(text: Str, place: Place) -> Text {
+  refuse_unmarked(unmarked.tokens(text), place)
+  read_words(text, place)
+}
+
+// A typed clause number would go stale, and a word in double quotation marks would pass for a
+// defined term.
+fn read_words(text: Str, place: Place) -> Text {
   for char in text.chars {
     match char {
       '[' | ']' | '{' | '}' => fail place.mistake("a {char} is out of place")
-      '$' => fail place.mistake(`write a sum of money as {limit LABEL: $500} or {amount $500}`)
       '"' | '“' | '”' =>
         fail place.mistake("write a defined term as [term], and quote anything else with ' marks")
       else => {}

@@ -5,7 +5,8 @@ fn filled(text: Str, cells: Str = "Ann,250000") -> List<Span> {
   var declared: Facts = Map()
   declared["owner"] = :text
   declared["worth"] = :money
-  rows = homes.read("f", "home,owner,worth\nH1,{cells}", declared)
+  declared["rooms"] = :number
+  rows = homes.read("f", "home,rooms,owner,worth\nH1,4,{cells}", declared)
   read(outline.read("f", text), declared).map(piece => piece.fill(rows[0].details))
 }
 
@@ -67,4 +68,64 @@ test "the wording can't add to a limit or a clause's number" {
   expect mistake(each(`{limit A: $5},000`, `{limit A: $5}k`, `{limit A: $1} million`, `{ref a}.2`))
     .ends_with("could be read as part of its number")
   expect mistake(`{limit A: $5}, or {limit B: $6}. 30 days (clause {ref a}).`) == "none"
+}
+
+test "no scale can follow a limit, however it's spelled" {
+  scale = each("Million", "billion", "THOUSAND", "hundred", "millions", "bn", "M", "[million]")
+  expect mistake(`{limit A: $1}` + each(" ", "-", " – ", " (", ") ", "\n| ") + scale)
+    == "what follows a limit could be read as part of its number"
+}
+
+test "only a measure can follow a limit as a figure" {
+  expect mistake(each(`{limit A: $1} 000`, `{limit A: $1}５`, `{limit A: $1} {fact rooms}`))
+    == "what follows a limit could be read as part of its number"
+  expect mistake(`{limit A: $1} 30 days later, or {limit B: $2} more. Millions`) == "none"
+}
+
+test "a typed sum is refused, however it's spelled" {
+  typed = each(
+    "500 dollars",
+    "1,500.50 Dollars",
+    "a 500-dollar cap",
+    "500\n| U.S. dollars",
+    "five hundred dollars",
+    "fifty (50) dollars",
+    "5k dollars",
+    "50 cents",
+    "USD 500",
+    "usd500",
+    "500 USD",
+    "＄５００",
+    "500 dol\u{ad}lars",
+    "€500",
+    "£500",
+    "50¢",
+    "500 [dollars]",
+    `{fact rooms} dollars`,
+    `{fact owner} dollars`,
+    `USD {fact rooms}`,
+    `USD {fact owner}`,
+  )
+  expect mistake("up to {typed} in all").starts_with("write a sum of money")
+}
+
+test "a heading, a term or a label can't hold a sum either" {
+  expect read_phrase("Cash up to 500 dollars", "heading", Place {
+    file: "f",
+    line: 1,
+  }) fails outline.Mistake { .. }
+
+  expect mistake(each(`[USD 500|cap]`, `{limit Over 500 dollars: $5}`))
+    .starts_with("write a sum of money")
+}
+
+test "a currency or a figure by itself isn't a sum" {
+  expect mistake(
+    each(
+      "All sums are in US dollars, to the nearest dollar.",
+      "We pay in USD 30 days later.",
+      "5 per cent of 500 pounds of stock",
+      `{limit A: $500} USD, less {amount $1} thousand`,
+    )
+  ) == "none"
 }

@@ -1,0 +1,112 @@
+// Finds numbers that were typed into the wording where they should have been marked. It looks at a
+// whole paragraph at once, since a number and its meaning may be on either side of a mark.
+import unicode
+
+pub type Token =
+  | word(Text)  // This is in lower case.
+  | figure      // A run of digits, or a fact that is a number.
+  | sign(Char)
+  | space
+  | detail  // Text that differs from home to home, and so might be a figure.
+  | reference
+  | limit
+  | amount
+
+pub fn tokens(text: Str) -> List<Token> {
+  // Neither a full-width digit nor an invisible character should hide a number.
+  plain = unicode.nfkc(text)
+  var found = List<Token>()
+  for char in plain.chars {
+    if unicode.is_default_ignorable(char) { continue }
+    if unicode.is_letter(char) {
+      if found.last() is not some(:word(_)) { found.push(:word("")) }
+      if edit found[found.size - 1] is :word(word) { word.push_char(unicode.lower_char(char)) }
+    } else if unicode.is_digit(char) {
+      if found.last() is not some(:figure) { found.push(:figure) }
+    } else {
+      found.push(if char.is_space() { :space } else { :sign(plain_dash(char)) })
+    }
+  }
+
+  found
+}
+
+fn plain_dash(char: Char) -> Char {
+  if unicode.category(char) is :dash_punctuation { '-' } else { char }
+}
+
+// `choices` has words and signs, with spaces between them.
+fn Token.is_one_of(self, choices: Str) -> Bool {
+  match self {
+    :word(word) => choices.words().has(word)
+    :sign(sign) => choices.words().has("{sign}")
+    else => false
+  }
+}
+
+// Returns what follows any leading spaces and `fillers`.
+fn skip(text: [Token], fillers: Str) -> [Token] {
+  text[
+    (text.find_where(token => token is not :space and not token.is_one_of(fillers))
+      else text.size)..
+  ]
+}
+
+fn starts_with(text: [Token], choices: Str) -> Bool {
+  text.first() is some(first) and first.is_one_of(choices)
+}
+
+const units = "% percent hour hours day days week weeks month months year years "
+  + "inch inches foot feet mile miles meter meters metre metres"
+
+// Whether the text starts with a figure that isn't plainly a measure, as that of "30 days" is.
+fn starts_with_bare_figure(text: [Token]) -> Bool {
+  [:figure, ..] = text else return false
+  var rest = text[1..]
+  while rest is [:sign('.' | ','), :figure, ..] { rest = rest[2..] }
+  not starts_with(skip(rest, "- ) business calendar consecutive square"), units)
+}
+
+const scales = "hundred thousand thousands million millions billion billions trillion trillions "
+  + "k m mm mn mil bn grand"
+
+const number_words = "one two three four five six seven eight nine ten eleven twelve thirteen "
+  + "fourteen fifteen sixteen seventeen eighteen nineteen twenty thirty forty fifty sixty seventy "
+  + "eighty ninety hundred thousand million billion trillion k m bn"
+
+const currency_codes = "usd cad aud nzd eur gbp"
+const currencies = "dollar dollars cent cents euro euros " + currency_codes
+
+// Whether the text states a sum of money, which the summary of limits wouldn't have.
+pub fn has_sum(text: [Token]) -> Bool {
+  for at, token in text {
+    if token is :sign(sign) and unicode.category(sign) is :currency_symbol { return true }
+
+    rest = text[at + 1..]
+    if token is :figure | :detail or token.is_one_of(number_words) {
+      if starts_with(skip(rest, "- ( ) . u s us united states canadian"), currencies) {
+        return true
+      }
+    }
+
+    if token.is_one_of(currency_codes) {
+      next = skip(rest, ": (")
+      if next is [:detail, ..] or starts_with_bare_figure(next) { return true }
+    }
+  }
+
+  false
+}
+
+// Whether a limit would be read as a larger sum than the summary gives, as in "$1 million".
+pub fn has_scaled_limit(text: [Token]) -> Bool {
+  for at, token in text {
+    if token is not :limit { continue }
+    rest = text[at + 1..]
+    if starts_with(skip(rest, "- ( )"), scales) or starts_with_bare_figure(skip(rest, "")) {
+      return true
+    }
+  }
+
+  false
+}
