@@ -9,6 +9,8 @@
 - **Is changing a subclause a change to the clause above it?** Taken as no, so one endorsement may
   replace a clause's own words while another adds, replaces or strikes a subclause. But striking a
   clause does change every clause inside it.
+- **May the wording cite a law by its section number?** Taken as yes. The program can't tell that
+  from a number that would go stale, so it has to be marked with `{cite …}`, which is taken on trust.
 - **Which currency?** Dollars and cents.
 
 ## Rules that must always hold
@@ -34,8 +36,11 @@
 - Definitions are the last section, in alphabetical order. A policy that uses none has no such section.
 - A limit that's stated in several places is listed for each. Labels are compared whatever their case.
 - Half a cent rounds up.
-- Wording that runs on from a limit or a reference, as in `{ref a}.2` or `{limit A: $1} 000`, is
-  a mistake in the library. A figure may follow if it's plainly a measure, such as "30 days" or "5%".
+- Wording that runs into a limit or a reference, as in `{ref a}.2`, `2.{ref a}` or
+  `{limit A: $1} 000`, is a mistake in the library. A separate figure may follow either one if it's
+  plainly a measure, such as "30 days" or "5%".
+- A typed number counts as a clause's after clause, section, paragraph, article, part, exclusion or
+  condition, their plurals and "sub" forms, or cl, sec, sect, para, § or ¶. That holds in headings too.
 - A condition can't test a `text` fact, and can test a choice only with `=` or `!=`.
 - A mistake in the library, a missing column, or a bad or repeated home id stops the whole run, and
   only the first is reported. Ids that differ only in case count as repeated.

@@ -52,6 +52,7 @@ A **fact** is `text`, a `whole number`, `money`, `yes or no`, or `one of A, B, C
 |-|-|
 | `[flood]` or `[floods\|flood]` | a defined term in double quotation marks. Its case doesn't matter |
 | `{ref NAME}` | that clause's number in this policy |
+| `{cite section 12}` | the words as they're typed. It's for a number in some other document, such as a law |
 | `{limit LABEL: AMOUNT}` | the amount, which also goes in the summary |
 | `{amount AMOUNT}` | a sum that isn't a limit, such as a deductible |
 | `{fact NAME}` | one of the home's details, other than money |
@@ -60,7 +61,7 @@ An AMOUNT is a sum such as `$1,500`, a money fact, or a share such as `7.5% of r
 library is refused if it has any of these, since each would get past the checks:
 - an unmarked sum, as in `$500`, `€500`, "500 dollars", "five hundred dollars" or "USD 500";
 - a scale after a limit, as in `{limit A: $1} million`;
-- a typed number as in "clause 4";
+- a typed clause number, as in "clause 4", "Section II", "paragraph (2.1)" or `{ref a} and 3`;
 - double quotation marks.
 
 An **endorsement** has a condition and at least one change:
@@ -110,5 +111,5 @@ Only tested: reading the inputs, placing added clauses, printing the three docum
 output folder appears whole or not at all, despite a kill, a power cut or a second run. The printed
 documents for 5,000 random libraries are compared with those of a separate, slow model.
 
-Nothing can check a limit that names no currency, such as "up to 500", or a reference that is
-written out in words, such as "the section above".
+Nothing can check a limit that names no currency, such as "up to 500", or a reference that doesn't
+give a number after a word like "clause", such as "see 2.1", "Section B" or "the section above".

@@ -7,7 +7,7 @@ pub type Token =
   | figure      // A run of digits, or a fact that is a number.
   | sign(Char)
   | space
-  | detail  // Text that differs from home to home, and so might be a figure.
+  | detail  // A citation, or a fact that is text. Either might be a figure.
   | reference
   | limit
   | amount
@@ -106,6 +106,58 @@ pub fn has_scaled_limit(text: [Token]) -> Bool {
     if starts_with(skip(rest, "- ( )"), scales) or starts_with_bare_figure(skip(rest, "")) {
       return true
     }
+  }
+
+  false
+}
+
+const clause_words = "clause section paragraph article part exclusion condition"
+const clause_abbreviations = "cl sec sect para § ¶"
+const number_prefixes = "( ) # : - § ¶ no nos number numbers numbered"
+const list_joints = "( ) , ; / & - and or nor to through thru"
+
+// Whether the text gives a clause's number, which would go stale when the policy is renumbered.
+pub fn has_clause_number(text: [Token]) -> Bool {
+  for at, token in text {
+    rest = text[at + 1..]
+    if token is :reference and starts_with_clause_number(skip(rest, list_joints)) { return true }
+    if names_a_clause(token, clause_words) and follows_clause_word(rest) { return true }
+    if names_a_clause(token, clause_abbreviations) and follows_clause_word(skip(rest, ".")) {
+      return true
+    }
+  }
+
+  false
+}
+
+// Also accepts a plural, and a word such as "subsection".
+fn names_a_clause(token: Token, choices: Str) -> Bool {
+  :word(word) = token else return token.is_one_of(choices)
+  var stem: Str = word.trim_suffix("s")
+  while stem.starts_with("sub") { stem = stem[3..] }
+  choices.words().has(stem)
+}
+
+// A full stop ends the sentence, unless it's that of "no.".
+fn follows_clause_word(text: [Token]) -> Bool {
+  next = skip(text, "")
+  if next is [:figure, ..] { return true }
+  starts_with_clause_number(
+    skip(next, if starts_with(next, "no nos") { "no nos ." } else { number_prefixes })
+  )
+}
+
+fn starts_with_clause_number(text: [Token]) -> Bool {
+  starts_with_bare_figure(text) or text is [:word(word), ..] and is_roman_numeral(word)
+}
+
+fn is_roman_numeral(word: Str) -> Bool { word.bytes.all(byte => byte is 'i' | 'v' | 'x') }
+
+// Whether a reference would be read as the end of a longer number, as in "2.{ref a}".
+pub fn has_prefixed_reference(text: [Token]) -> Bool {
+  for at, token in text {
+    if token is not :figure | :detail | :amount { continue }
+    if text[at + 1..] is [:reference, ..] | [:sign('.'), :reference, ..] { return true }
   }
 
   false

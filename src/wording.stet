@@ -22,7 +22,13 @@ pub fn Name.show(self) -> Text {
 }
 
 // A part of the wording as it stands in the library.
-pub type Piece = fixed(Span) | fact(Text) | amount(Amount) | limit(label: Text, Amount)
+pub type Piece =
+  | fixed(Span)
+  | citation(Text)  // This may have the number of a clause in some other document, such as a law.
+  | fact(Text)
+  | amount(Amount)
+  | limit(label: Text, Amount)
+
 pub type Amount = exactly(Money) | share(percent: Percent, fact: Text)
 
 // A part of the wording as it stands in one home's policy.
@@ -94,13 +100,26 @@ fn Piece.tokens(self, declared: Facts) -> List<Token> {
     :fixed(:paragraph_break) => []
     :fixed(:reference(_)) => [:reference]
     :fixed(:limit(_)) | :limit(_, _) => [:limit]
+    :citation(_) => [:detail]
     :amount(_) => [:amount]
     :fact(fact) => [if declared.get(fact) is some(:number) { :figure } else { :detail }]
   }
 }
 
-// A typed sum would be missing from the summary.
 fn refuse_unmarked(text: [Token], place: Place) {
+  refuse_sums(text, place)
+  if unmarked.has_prefixed_reference(text) {
+    fail place.mistake("what comes before a reference could be read as part of its number")
+  }
+
+  if unmarked.has_clause_number(text) {
+    fail place.mistake(
+      `write a clause's number as {ref NAME}, or one in a law as {cite section 12}`
+    )
+  }
+}
+
+fn refuse_sums(text: [Token], place: Place) {
   if unmarked.has_scaled_limit(text) {
     fail place.mistake("what follows a limit could be read as part of its number")
   }
@@ -122,8 +141,7 @@ pub fn read_plain(text: Str, place: Place) -> Text {
   read_words(text, place)
 }
 
-// A typed clause number would go stale, and a word in double quotation marks would pass for a
-// defined term.
+// A word in double quotation marks would pass for a defined term.
 fn read_words(text: Str, place: Place) -> Text {
   for char in text.chars {
     match char {
@@ -134,19 +152,7 @@ fn read_words(text: Str, place: Place) -> Text {
     }
   }
 
-  if has_clause_number(text) { fail place.mistake(`write a clause's number as {ref NAME}`) }
   text
-}
-
-fn has_clause_number(text: Str) -> Bool {
-  lower = text.lower_ascii()
-  var follows_clause = false
-  for word in lower.words() {
-    if follows_clause and word[0].is_digit() { return true }
-    follows_clause = word.ends_with("clause") or word.ends_with("clauses")
-  }
-
-  false
 }
 
 // Reads a heading, a title, a term or a label.
@@ -165,6 +171,10 @@ fn read_term(mark: Str, place: Place) -> Piece {
 fn read_mark(mark: Str, declared: Facts, place: Place) -> Piece {
   match mark.trim().cut(' ') {
     ("ref", some(id)) => :fixed(:reference(:clause(outline.read_name(id, place))))
+    ("cite", some(citation)) => {
+      refuse_sums(unmarked.tokens(citation), place)
+      :citation(read_words(citation, place))
+    }
     ("amount", some(amount)) => :amount(read_amount(amount, declared, place))
     ("limit", some(limit)) => {
       (label, some(amount)) =
@@ -178,7 +188,7 @@ fn read_mark(mark: Str, declared: Facts, place: Place) -> Piece {
 
       :fact(fact)
     }
-    else => fail place.mistake("\{{mark}} isn't a mark: expected ref, limit, amount or fact")
+    else => fail place.mistake("\{{mark}} isn't a mark: expected ref, cite, limit, amount or fact")
   }
 }
 
@@ -215,6 +225,7 @@ pub fn Piece.fill(self, details: Details) -> Span {
 
   match self {
     :fixed(span) => span
+    :citation(text) => :words(text)
     :fact(fact) => :words((details.get(fact) else fail Gap.blank(fact)).show())
     :amount(amount) => :words(money.show(amount.work_out(details)))
     :limit(label, amount) => :limit(Limit { label, amount: amount.work_out(details) })

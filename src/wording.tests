@@ -129,3 +129,51 @@ test "a currency or a figure by itself isn't a sum" {
     )
   ) == "none"
 }
+
+test "a typed clause number is refused, whatever the clause is called" {
+  word = each("section", "Paragraph", "subsections", "sub-clause", "PART", "exclusion", "[article]")
+  number = each(" 2", " 2.1", " (2)", "(2)", " no. 2", " #2", " II", "\n| 2", ` {fact rooms}`)
+  expect mistake("see {word}{number} below").starts_with("write a clause's number")
+  expect mistake(each("§2", "§§ 2", "cl. 2", "para 2", "paras. 2", "clause 4 days", "clause ２"))
+    .starts_with("write a clause's number")
+}
+
+test "a typed number can't join a list of references" {
+  joint = each(" and ", ", ", ", or ", " and/or ", " to ", "–", " through ", " & ", "(", ") and (")
+  expect mistake(`clauses {ref b}` + joint + each("3", "3.1 apply", "IV", `{fact rooms}`))
+    .starts_with("write a clause's number")
+}
+
+test "a figure can't run into the front of a reference" {
+  expect mistake(
+    each("see 2.", "see 1", `{fact rooms}.`, `{fact owner}`, `{amount $1}`) + `{ref a}`
+  ) == "what comes before a reference could be read as part of its number"
+}
+
+test "a heading can't hold a clause number either" {
+  expect read_phrase("Section 1: Property", "heading", Place {
+    file: "f",
+    line: 1,
+  }) fails outline.Mistake { .. }
+}
+
+test "a figure that is plainly something else may stand near a reference" {
+  expect mistake(
+    each(
+      `clauses {ref a}, {ref b} and {ref c}`,
+      `under clause {ref a}, 30 days' notice`,
+      `clause {ref a} or 2.5% of the loss`,
+      `under clause {ref a}, {fact owner} must`,
+      "this section (a 30-day wait) and this part: 10 business days",
+      "under this section. 2 locks at intersection 5",
+    )
+  ) == "none"
+}
+
+test "a citation may have another document's clause number, but no sum" {
+  expect filled(`| {cite section 12(3)} of the Act`)
+    == [:words("section 12(3)"), :words(" of the Act")]
+  expect mistake(each(`{cite $500}`, `{cite 500 dollars}`, `{cite 500} dollars`))
+    .starts_with("write a sum of money")
+  expect mistake(each(`{cite}`, `{cite "a"}`, `{cite [a]}`)) != "none"
+}

@@ -8,9 +8,9 @@ mkdir library
 awk 'BEGIN {
   print "fact age: whole number\nfact worth: money\nbase B: Large"
   for (s = 0; s < 200; s++) {
-    print "  clause s" s ": Section " s
+    print "  clause s" s ": Topic " s
     for (c = 0; c < 10; c++) {
-      print "    clause s" s "c" c ": Part " c
+      print "    clause s" s "c" c ": Peril " c
       print "      | We pay up to {limit Item " s "-" c ": 10% of worth} for a [t0]."
       print "      | See clause {ref s199c9}."
     }
