@@ -88,6 +88,7 @@ A policy is withheld if:
 - an endorsement's wording has nowhere to go, because the clause that it replaces or belongs inside
   isn't there;
 - it gives one limit two different amounts;
+- it would print a sum, such as `$500`, from a detail that isn't declared as `money`;
 - one of its details is malformed, or is needed and blank.
 
 ## What's proved, and what's tested

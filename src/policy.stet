@@ -174,6 +174,8 @@ pub fn Reason.explain(self) -> Text {
       "{from.show()} refers to {to.show()}, which isn't in this policy"
     :defective(:unfilled(name, :blank(fact))) => "{fact} is blank, and {name.show()} needs it"
     :defective(:unfilled(name, :too_large(fact))) => "{fact} is too large for {name.show()}"
+    :defective(:unfilled(name, :unmarked_sum(fact))) =>
+      "{fact} has a sum of money, which {name.show()} would state without marking it"
     :two_amounts(first, second) =>
       "the limit '{first.label}' is both {money.show(first.amount)} and {money.show(second.amount)}"
   }

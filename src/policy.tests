@@ -64,3 +64,17 @@ test "a limit can't have two amounts" {
   expect why_withheld(["  replace clause b: B", `    | {limit CASH: $500}`])
     == "the limit 'Cash' is both $200 and $500"
 }
+
+test "a sum that is given as a choice can't be printed past the summary" {
+  contents = "fact cap: one of $500, none\nbase B: Base\n  clause a: A\n    | Up to \{fact cap}."
+  source = library.read([File { name: "f", contents }])
+  all = homes.read("f", "home,cap\nH1,$500\nH2,none", source.facts)
+  expect issue(source, all[1]) succeeds
+  _ = issue(source, all[0]) catch e {
+    expect e.reasons.map(reason => reason.explain())
+      == ["cap has a sum of money, which clause 'a' would state without marking it"]
+    return
+  }
+
+  expect false
+}

@@ -77,10 +77,14 @@ const number_words = "one two three four five six seven eight nine ten eleven tw
 const currency_codes = "usd cad aud nzd eur gbp"
 const currencies = "dollar dollars cent cents euro euros " + currency_codes
 
+fn Token.is_currency_sign(self) -> Bool {
+  self is :sign(sign) and unicode.category(sign) is :currency_symbol
+}
+
 // Whether the text states a sum of money, which the summary of limits wouldn't have.
 pub fn has_sum(text: [Token]) -> Bool {
   for at, token in text {
-    if token is :sign(sign) and unicode.category(sign) is :currency_symbol { return true }
+    if token.is_currency_sign() { return true }
 
     rest = text[at + 1..]
     if token is :figure | :detail or token.is_one_of(number_words) {
@@ -92,6 +96,19 @@ pub fn has_sum(text: [Token]) -> Bool {
     if token.is_one_of(currency_codes) {
       next = skip(rest, ": (")
       if next is [:detail, ..] or starts_with_bare_figure(next) { return true }
+    }
+  }
+
+  false
+}
+
+// The same for a home's detail. This lets more through, since a name or an address can't be
+// reworded, and may be like "Ke$ha" or "12 Dollar Street".
+pub fn has_sum_in_detail(detail: Str) -> Bool {
+  text = tokens(detail).filter(token => token is not :space)
+  for at in 1..text.size {
+    if text[at - 1..=at] is [:figure, other] | [other, :figure] {
+      if other.is_currency_sign() or other.is_one_of("dollars " + currency_codes) { return true }
     }
   }
 

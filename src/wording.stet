@@ -212,7 +212,7 @@ fn parse_amount(text: Str) -> Amount? {
 }
 
 // Why some wording can't be filled in for a home.
-pub type Gap = blank(fact: Text) | too_large(fact: Text)
+pub type Gap = blank(fact: Text) | too_large(fact: Text) | unmarked_sum(fact: Text)
 
 pub fn Piece.fill(self, details: Details) -> Span {
   // Filling in a home's details neither adds nor loses a reference or a term.
@@ -226,7 +226,11 @@ pub fn Piece.fill(self, details: Details) -> Span {
   match self {
     :fixed(span) => span
     :citation(text) => :words(text)
-    :fact(fact) => :words((details.get(fact) else fail Gap.blank(fact)).show())
+    :fact(fact) => {
+      text = (details.get(fact) else fail Gap.blank(fact)).show()
+      if unmarked.has_sum_in_detail(text) { fail Gap.unmarked_sum(fact) }
+      :words(text)
+    }
     :amount(amount) => :words(money.show(amount.work_out(details)))
     :limit(label, amount) => :limit(Limit { label, amount: amount.work_out(details) })
   }

@@ -177,3 +177,11 @@ test "a citation may have another document's clause number, but no sum" {
     .starts_with("write a sum of money")
   expect mistake(each(`{cite}`, `{cite "a"}`, `{cite [a]}`)) != "none"
 }
+
+test "a detail can't bring an unmarked sum into the wording" {
+  sum = each("$500", "up to $ 500", "500 Dollars", "USD 500", "500€")
+  expect filled(`| {fact owner}`, "{sum},1") fails Gap.unmarked_sum("owner")
+
+  name = each("Ke$ha", "12 Dollar Street", "Lot 4 Section 5")
+  expect filled(`| {fact owner}`, "{name},1") == [:words(name)]
+}
