@@ -18,10 +18,6 @@ pub type Dispute =
 
 pub fn Decision.is_struck(self) -> Bool { @winner.action is :strike }
 
-fn Decision.strikes(self) -> List<Change> {
-  ([@winner] + @overridden).filter(change => change.action is :strike)
-}
-
 // Whether the policy has this clause or term.
 pub fn Outcome.stands(self) -> Bool { self is :decided(decision) and not decision.is_struck() }
 
@@ -61,21 +57,48 @@ pub fn fold(all: [Provision], attached: Set<Text>, priorities: Priorities) -> Li
   claim result.size == all.size
   claim every at in 0..all.size { follows_priority(result[at], all[at], attached, priorities) }
 
-  var outcomes = List<Outcome>()
+  // Striking a clause changes each clause inside it too, so each passes its strikes down.
+  var outcomes = List<Outcome>(), passed_down = List<List<Change>>()
   for provision in all {
+    invariant every strikes in passed_down {
+      every strike in strikes { strike.action is :strike }
+    }
+
     parent = provision.parent.map(at => outcomes[at])
-    outcomes.push(decide(provision, parent, attached, priorities))
+    inherited = provision.parent.map(at => passed_down[at]) else []
+    changes = provision.changes.filter(change => attached.has(change.form)) + inherited
+    outcome = decide(provision, changes, parent, attached, priorities)
+    passed_down.push(
+      if not attached.has(provision.origin) {
+        inherited
+      } else if outcome is :decided(decision) and decision.is_struck() {
+        changes.filter(change => change.action is :strike)
+      } else {
+        []
+      }
+    )
+    outcomes.push(outcome)
   }
 
   outcomes
 }
 
+// `changes` has the attached forms' changes to the provision, and then the strikes above it.
 fn decide(
   provision: Provision,
+  changes: [Change],
   parent: Outcome?,
   attached: Set<Text>,
   priorities: Priorities,
 ) -> Outcome {
+  proved require every change in provision.changes {
+    if attached.has(change.form) { changes.has(change) }
+  }
+
+  proved require every change in changes {
+    change.action is :strike or provision.changes.has(change) and attached.has(change.form)
+  }
+
   claim follows_priority(result, provision, attached, priorities)
 
   // No wording comes from a form that isn't attached.
@@ -86,15 +109,9 @@ fn decide(
   // A subclause doesn't outlive the clause that it's inside.
   claim if result.stands() and parent is some(outer) { outer.stands() or outer is :disputed(_) }
 
-  var changes = provision.changes.filter(change => attached.has(change.form))
   if not attached.has(provision.origin) {
     replacement = changes.first_where(change => change.action is :replace(_)) else return :absent
     return :disputed(:nothing_to_replace(replacement.form))
-  }
-
-  // Striking a clause changes each clause inside it too.
-  if parent is some(:decided(outer)) and outer.is_struck() {
-    changes += outer.strikes().filter(strike => changes.all(own => own.form != strike.form))
   }
 
   decision = choose(changes, priorities) catch dispute { return :disputed(dispute) }
@@ -125,7 +142,7 @@ fn choose(changes: [Change], priorities: Priorities) -> Decision {
   }
 
   winner = changes.first_where(change => changes.all(other => outranks(change, other, priorities)))
-    else fail Dispute.circular(changes.map(change => change.form))
+    else fail Dispute.circular(Set.of(changes.map(change => change.form)).keys())
   Decision { winner, overridden: changes.filter(change => change.form != winner.form) }
 }
 

@@ -100,3 +100,17 @@ test "each strike above a clause competes for it, and not just the nearest" {
   expect folded(["overrides E3; strike clause a", inner, "replace clause a2"])
     .ends_with("-E2 -E2 B")
 }
+
+test "a strike reaches past a subclause that its own form also rewords" {
+  inner = "overrides E1, E3; strike clause a1"
+  expect folded(["strike clause a; replace clause a1", inner, "replace clause a2"])
+    == "-E1 -E2 E3?E1 B"
+}
+
+test "a strike reaches past a subclause that the policy never had" {
+  added = ["add clause n inside b", "add clause m inside n"]
+  expect folded(added + ["overrides E2; strike clause b"], unattached: "E1")
+    == "B B B -E3 absent -E3"
+  expect folded(added + ["strike clause b", "overrides E2; strike clause m"], unattached: "E1")
+    == "B B B -E3 absent E2?E3"
+}
