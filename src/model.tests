@@ -4,17 +4,51 @@ import ./documents
 import ./homes
 import ./library { Library }
 import ./policy
-import ./worlds { Edit, Item, Words, World, base, codes, definitions }
+import ./worlds { Edit, Home, Item, Sum, Test, Words, World, base, codes, definitions, dollars }
 
 // Why a policy is withheld.
-type Refusal = dispute | defect
+type Refusal = undecided | dispute | defect | two_amounts
 
 // The documents without their layout.
 data Papers { wording: Text, limits: List<Text>, trail: List<Text> }
 type Answer = issued(Papers) | withheld(Refusal)
 
-// One home's view of a library.
-data Model { world: read World, attached: List<Text> }
+// One home's view of a library. `attached` has each form's code, and why it's attached.
+data Model { world: read World, home: read Home, attached: Map<Text, Text> }
+
+// If the fact is blank, the answer is `guess`.
+fn passes(home: Home, wanted: Test, guess: Bool) -> Bool {
+  value = home.get(wanted.fact) else return guess
+  if value == wanted.value { return ["=", "<=", ">="].has(wanted.symbol) }
+  wanted.symbol == "!=" or wanted.symbol.starts_with(if value < wanted.value { "<" } else { ">" })
+}
+
+fn expected(world: World, home: Home) -> Papers {
+  var attached = Map<Text, Text>()
+  attached[base] = ""
+  for form in codes {
+    condition = world.conditions[form]
+    if condition.first_where(tests => tests.all(each => passes(home, each, false))) is some(met) {
+      attached[form] = worlds.show_alternative(met)
+    } else if condition.any(tests => tests.all(each => passes(home, each, true))) {
+      fail Refusal.undecided
+    }
+  }
+
+  Model { world, home, attached }.papers()
+}
+
+fn Model.detail(self, fact: worlds.Fact) -> Int { @home.get(fact) else fail Refusal.defect }
+
+fn Model.cents(self, sum: Sum) -> Int {
+  match sum {
+    :cents(cents) => cents
+    :share(part) => {
+      exact = @detail(:worth) * part
+      exact / 10_000 + if exact % 10_000 >= 5_000 { 1 } else { 0 }
+    }
+  }
+}
 
 fn Model.beats(self, a: Edit, b: Edit) -> Bool {
   a.form == b.form or b.form == base or @world.overrides.has((a.form, b.form))
@@ -80,8 +114,81 @@ fn trail_lines(label: Str, history: [Edit]) -> List<Text> {
   lines
 }
 
-fn or_none(lines: [Text]) -> List<Text> {
-  if lines.is_empty() { ["none"] } else { lines }
+fn section(caption: Str, lines: [Text]) -> List<Text> {
+  if lines.is_empty() { [copy caption, "none"] } else { [copy caption] + lines }
+}
+
+// Leaves out the terms that nothing uses.
+fn in_use(standing: [Kept]) -> List<Kept> {
+  var kept = standing.filter(each => not each.item.is_term)
+  for _ in 0..standing.size - kept.size {
+    kept = standing.filter(
+      each => not each.item.is_term or kept.any(user => user.words.term == each.item.id)
+    )
+  }
+
+  kept
+}
+
+fn Kept.label(self, kept: [Kept]) -> Text {
+  heading = if @item.is_term { "\"{@item.id}\"" } else { @item.heading(@history[0].form) }
+  "{number_of(@item.id, kept)} {heading}"
+}
+
+fn Model.clause_text(self, clause: Kept, kept: [Kept]) -> Text {
+  words = clause.words
+  var text = "{clause.label(kept)} By {clause.history[0].form}"
+  for (_, sum) in words.limits { text += " pay {dollars(@cents(sum))}" }
+  if words.deductible is some(sum) { text += " less {dollars(@cents(sum))}" }
+  if words.gives_age { text += " aged {@detail(:age)}" }
+  if words.reference is some(id) { text += " {number_of(id, kept)}" }
+  if words.term is some(id) {
+    if not kept.any(each => each.item.id == id) { fail Refusal.defect }
+    text += " \"{id}\""
+  }
+
+  text
+}
+
+fn Model.endorsements(self) -> List<Text> { @attached.keys().filter(form => form != base) }
+
+fn Model.wording(self, kept: [Kept]) -> Text {
+  var text = "Home ({base}) Policy wording for home H1"
+  if not @endorsements().is_empty() {
+    text += " These endorsements are already written into the wording below:"
+    for form in @endorsements() { text += " {form} Title of {form}" }
+  }
+
+  first_term = kept.find_where(each => each.item.is_term)
+  number = number_of(definitions, kept)
+  if first_term is not none {
+    text += " Words in double quotation marks are defined in clause {number}."
+  }
+
+  for at, clause in kept {
+    if at == first_term { text += " {number} DEFINITIONS" }
+    text += " {@clause_text(clause, kept)}"
+  }
+
+  text
+}
+
+fn Model.limits(self, kept: [Kept]) -> List<Text> {
+  var lines = List<Text>(), stated = List<(Text, Int)>()
+  for clause in kept {
+    for (label, sum) in clause.words.limits {
+      cents = @cents(sum)
+      if stated.any(other => other.0 == label.lower_ascii() and other.1 != cents) {
+        fail Refusal.two_amounts
+      }
+
+      stated.push((label.lower_ascii(), cents))
+      lines.push("{label} {dollars(cents)} {number_of(clause.item.id, kept)}")
+    }
+  }
+
+  top = if lines.is_empty() { "The wording states no limits." } else { "Limit Amount Clause" }
+  ["Home ({base})", "Summary of limits for home H1", copy top] + lines
 }
 
 fn Model.papers(self) -> Papers {
@@ -95,61 +202,15 @@ fn Model.papers(self) -> Papers {
     }
   }
 
-  var kept = standing.filter(each => not each.item.is_term)
-  for _ in 0..standing.size - kept.size {
-    kept = standing.filter(
-      each => not each.item.is_term or kept.any(user => user.words.term == each.item.id)
-    )
-  }
-
-  var body = "", limits = List<Text>(), sources = List<Text>()
-  for Kept { item, words, history } in kept {
-    if item.is_term and not body.contains("DEFINITIONS") {
-      body += " {number_of(definitions, kept)} DEFINITIONS"
-    }
-
-    number = number_of(item.id, kept)
-    heading = if item.is_term { "\"{item.id}\"" } else { item.heading(history[0].form) }
-    sources += trail_lines("{number} {heading}", history)
-    limits.push("{item.id} ${words.limit} {number}")
-    body += " {number} {heading} ${words.limit}"
-    if words.reference is some(id) { body += " {number_of(id, kept)}" }
-    if words.term is some(id) {
-      if not kept.any(each => each.item.id == id) { fail Refusal.defect }
-      body += " \"{id}\""
-    }
-  }
-
-  endorsements = @attached.filter(form => form != base)
-  var front = "Home ({base}) Policy wording for home H1"
-  if not endorsements.is_empty() {
-    front += " These endorsements are already written into the wording below:"
-    for form in endorsements { front += " {form} Title of {form}" }
-  }
-
-  if kept.any(each => each.item.is_term) {
-    front += " Words in double quotation marks are defined in clause {number_of(definitions, kept)}."
-  }
-
-  Papers {
-    wording: front + body,
-    limits: ["Home ({base})", "Summary of limits for home H1"]
-      + if limits.is_empty() {
-        ["The wording states no limits."]
-      } else {
-        ["Limit Amount Clause"] + limits
-      },
-    trail: [
-      "Home ({base})",
-      "Trail of sources for home H1",
-      "Endorsements, and why each is attached",
-    ]
-      + or_none(endorsements.map(form => "{form} Title of {form} {form} = yes"))
-      + ["Clauses"]
-      + or_none(sources)
-      + ["Struck out"]
-      + or_none(struck),
-  }
+  kept = in_use(standing)
+  var trail: List<Text> = ["Home ({base})", "Trail of sources for home H1"]
+  trail += section(
+    "Endorsements, and why each is attached",
+    @endorsements().map(form => "{form} Title of {form} {@attached[form]}"),
+  )
+  trail += section("Clauses", kept.flat_map(each => trail_lines(each.label(kept), each.history)))
+  trail += section("Struck out", struck)
+  Papers { wording: @wording(kept), limits: @limits(kept), trail }
 }
 
 fn plain_lines(text: Str) -> List<Text> {
@@ -160,9 +221,11 @@ fn actual(source: Library, table_of_homes: Str) -> Answer {
   home = homes.read("f", table_of_homes, source.facts)[0]
   issued = policy.issue(source, home) catch e {
     return :withheld(match e.reasons[0] {
+      :undecided(_, _) => :undecided
       :disputed(_, _) => :dispute
       :defective(_) => :defect
-      else => panic("the model has no such home")
+      :two_amounts(_, _) => :two_amounts
+      :bad_cell(_) => panic("the model's homes are well formed")
     })
   }
 
@@ -175,20 +238,19 @@ fn actual(source: Library, table_of_homes: Str) -> Answer {
 
 test "random libraries give the model's documents, or are withheld by both" {
   set_time_limit(120s)
-  var rng = random.new(1), issued = 0
+  var rng = random.new(1), issued = 0, withheld = Map<Refusal, Int>()
   for _ in 0..5_000 {
     world = worlds.random_world(edit rng)
-    attached = codes.filter(_ => rng.below(4) > 0)
-    cells = codes.map(form => if attached.has(form) { "yes" } else { "no" })
-    home = "home,{codes.join(",")}\nH1,{cells.join(",")}"
-
-    model = Model { world, attached: [copy base] + attached }
-    expected: Answer = Answer.issued(model.papers()) catch refusal { :withheld(refusal) }
-    expect (world.files, home, actual(library.read(world.files), home))
-      == (world.files, home, expected)
-    if expected is :issued(_) { issued += 1 }
+    source = library.read(world.files)
+    for _ in 0..3 {
+      home = worlds.random_home(edit rng)
+      cells = worlds.table_of(home)
+      answer: Answer = Answer.issued(expected(world, home)) catch refusal { :withheld(refusal) }
+      expect (world.files, cells, actual(source, cells)) == (world.files, cells, answer)
+      if answer is :withheld(refusal) { withheld.increment(refusal) } else { issued += 1 }
+    }
   }
 
-  // Both outcomes have to be common for the comparison to mean much.
-  expect 1_000 < issued < 4_000
+  // Every outcome has to be common for the comparison to mean much.
+  expect issued > 3_000 and Refusal.all.all(refusal => (withheld.get(refusal) else 0) > 300)
 }

@@ -5,7 +5,27 @@ import ./library { File }
 // A clause or a term. Sorting by path gives the reading order.
 pub data Item { id: Text, is_term: Bool, path: List<Text>, parent: Text?, origin: Text }
 
-pub data Words { limit: Int, reference: Text?, term: Text? }
+// A share is of the home's worth, in hundredths of a percent.
+pub type Sum = cents(Int) | share(Int)
+
+pub data Words {
+  limits: List<(Text, Sum)>,
+  deductible: Sum?,
+  gives_age: Bool,
+  reference: Text?,
+  term: Text?,
+}
+
+// A home's details are all numbers here. A choice is its position, and money is in cents.
+pub table Fact | kind: Text                    | choices: List<Text> {
+  pool         | "yes or no"                   | ["yes", "no"]
+  occupant     | "one of owner, tenant, guest" | ["owner", "tenant", "guest"]
+  age          | "whole number"                | []
+  worth        | "money"                       | []
+}
+
+pub type Home = Map<Fact, Int>
+pub data Test { fact: Fact, symbol: Text, value: Int }
 
 // A change with no words is a strike.
 pub data Edit { form: Text, id: Text, words: Words?, place: Text }
@@ -15,6 +35,7 @@ pub data World {
   items: List<Item> = [],
   edits: List<Edit> = [],
   overrides: List<(Text, Text)> = [],
+  conditions: Map<Text, List<List<Test>>> = Map(),  // Each form's alternatives.
   calm: Int,  // The larger this is, the fewer clauses each endorsement changes.
 }
 
@@ -64,6 +85,80 @@ fn term(id: Str, form: Str) -> Item {
 
 fn pick<T: Copy>(edit rng: Rng, choices: [T]) -> T { choices[rng.below(choices.size)] }
 
+pub fn dollars(cents: Int) -> Text {
+  "${(cents / 100).with_commas()}{if cents % 100 == 0 { "" } else { ".{(cents % 100).zero_pad(2)}" }}"
+}
+
+fn Sum.text(self) -> Text {
+  match self {
+    :cents(cents) => dollars(cents)
+    :share(10_000) => "worth"
+    :share(part) => "{part / 100}.{(part % 100).zero_pad(2)}% of worth"
+  }
+}
+
+pub fn Fact.show(self, value: Int) -> Text {
+  match self {
+    :pool | :occupant => @choices[value]
+    :age => "{value}"
+    :worth => dollars(value)
+  }
+}
+
+// There are few values, so that a home is often just at, above or below a condition's.
+fn Fact.random_value(self, edit rng: Rng) -> Int {
+  match self {
+    :pool | :occupant => rng.below(@choices.size)
+    :age => pick(edit rng, [9, 10, 11])
+    :worth => pick(edit rng, [99_999_99, 100_000_00, 100_000_01, 1_234_567_85])
+  }
+}
+
+pub fn show_alternative(tests: [Test]) -> Text {
+  if tests.is_empty() { return "always" }
+  tests.map(each => "{each.fact.name} {each.symbol} {each.fact.show(each.value)}").join(" and ")
+}
+
+pub fn random_home(edit rng: Rng) -> Home {
+  var home: Home = Map()
+  for fact in Fact.all {
+    if rng.below(12) > 0 { home[fact] = fact.random_value(edit rng) }
+  }
+
+  home
+}
+
+pub fn table_of(home: Home) -> Text {
+  cells = Fact.all.map(fact => if home.get(fact) is some(value) { fact.show(value) } else { "" })
+  "home,{Fact.all.map(fact => copy fact.name).join(",")}\nH1,\"{cells.join("\",\"")}\""
+}
+
+fn random_sum(edit rng: Rng) -> Sum {
+  match rng.below(12) {
+    0 => :share(pick(edit rng, [10_000, 5_000, 1_000, 750, 1, 12_345]))
+    1 | 2 => :cents(rng.below(1_000_000))
+    else => :cents(100 * rng.below(5_000))
+  }
+}
+
+fn random_test(edit rng: Rng) -> Test {
+  fact = pick(edit rng, Fact.all)
+  symbols = ["=", "!=", "<", "<=", ">", ">="]
+  symbol = symbols[rng.below(if fact.choices.is_empty() { 6 } else { 2 })]
+  Test { fact, symbol, value: fact.random_value(edit rng) }
+}
+
+fn random_condition(edit rng: Rng) -> List<List<Test>> {
+  if rng.below(3) == 0 { return [[]] }
+
+  var alternatives = List<List<Test>>()
+  for _ in 0..=rng.below(3) {
+    alternatives.push(List.filled_by(1 + rng.below(2), _ => random_test(edit rng)))
+  }
+
+  alternatives
+}
+
 // Adds a line to the last file, and returns its place.
 fn World.add_line(edit self, line: Str) -> Text {
   edit file = @files[@files.size - 1]
@@ -71,11 +166,23 @@ fn World.add_line(edit self, line: Str) -> Text {
   "{file.name}:{file.contents.count("\n")}"
 }
 
-fn World.random_words(self, edit rng: Rng) -> Words {
+fn World.random_words(self, edit rng: Rng, label: Str) -> Words {
+  var limits = List<(Text, Sum)>()
+  if rng.below(4) > 0 { limits.push((label, random_sum(edit rng))) }
+
+  // Several clauses state this limit, and they usually agree.
+  if rng.below(6) == 0 {
+    limits.push(
+      (pick(edit rng, ["Cash", "CASH"]), :cents(if rng.below(10) == 0 { 201 } else { 200 }))
+    )
+  }
+
   clause = pick(edit rng, @items.filter(item => not item.is_term).map(item => item.id))
   used = pick(edit rng, @items.filter(item => item.is_term).map(item => item.id))
   Words {
-    limit: rng.below(1000),
+    limits,
+    deductible: if rng.below(8) == 0 { random_sum(edit rng) } else { none },
+    gives_age: rng.below(20) == 0,
     reference: if rng.below(30) < @calm / 3 { clause } else { none },
     term: if rng.below(3) == 0 { used } else { none },
   }
@@ -84,11 +191,13 @@ fn World.random_words(self, edit rng: Rng) -> Words {
 fn World.write(edit self, edit rng: Rng, form: Str, item: Item, front: Str, position: Str = "") {
   heading = if item.is_term { "" } else { ": {item.heading(form)}" }
   place = @add_line("{front}{item.kind()} {item.id}{position}{heading}")
-  words = @random_words(edit rng)
+  words = @random_words(edit rng, item.id)
   @edits.push(Edit { form, id: item.id, words, place })
 
-  var line =
-    "{" ".repeat(front.size - front.trim_start().size + 2)}| \{limit {item.id}: ${words.limit}}"
+  var line = "{" ".repeat(front.size - front.trim_start().size + 2)}| By {form}"
+  for (label, sum) in words.limits { line += " pay \{limit {label}: {sum.text()}}" }
+  if words.deductible is some(sum) { line += " less \{amount {sum.text()}}" }
+  if words.gives_age { line += ` aged {fact age}` }
   if words.reference is some(id) { line += " \{ref {id}}" }
   if words.term is some(id) { line += " [{id}]" }
   _ = @add_line(line)
@@ -116,7 +225,13 @@ fn World.write_base(edit self, edit rng: Rng) {
 
 fn World.endorse(edit self, edit rng: Rng, form: Str) {
   @files.push(File { name: "{form}.txt", contents: "endorsement {form}: Title of {form}\n" })
-  _ = @add_line("  when {form} = yes")
+  condition = random_condition(edit rng)
+  @conditions[form] = condition
+  for at, tests in condition {
+    opening = if tests.is_empty() { "" } else if at == 0 { "when " } else { "or when " }
+    _ = @add_line("  {opening}{show_alternative(tests)}")
+  }
+
   for (over, under) in copy @overrides {
     if over == form { _ = @add_line("  overrides {under}") }
   }
@@ -142,7 +257,6 @@ fn World.endorse(edit self, edit rng: Rng, form: Str) {
   }
 
   while @edits.size == edit_count or rng.below(3) == 0 { @add_clause(edit rng, form) }
-  _ = @add_line("fact {form}: yes or no")
 }
 
 // Any clause can place the new one, even one that an endorsement added.
@@ -162,6 +276,8 @@ fn World.add_clause(edit self, edit rng: Rng, form: Str) {
 
 pub fn random_world(edit rng: Rng) -> World {
   var world = World { calm: pick(edit rng, [5, 16, 30]) }
+  world.files.push(File { name: "facts", contents: "" })
+  for fact in Fact.all { _ = world.add_line("fact {fact.name}: {fact.kind}") }
   world.write_base(edit rng)
 
   // An endorsement may amend those that were written before it, and usually overrides them.
