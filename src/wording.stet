@@ -214,14 +214,57 @@ fn parse_amount(text: Str) -> Amount? {
 // Why some wording can't be filled in for a home.
 pub type Gap = blank(fact: Text) | too_large(fact: Text) | unmarked_sum(fact: Text)
 
+// A share is to the nearest cent, and half a cent goes up.
+spec fn Amount.comes_to(self, sum: Money, details: Details) -> Bool {
+  match self {
+    :exactly(amount) => sum == amount
+    :share(percent, fact) => details.get(fact) is some(:money(whole))
+      and -5_000 < sum.units * 10_000 - whole.units * percent.units <= 5_000
+  }
+}
+
+// Whether the span says what the piece does, for a home with these details.
+pub spec fn Piece.is_filled_as(self, span: Span, details: Details) -> Bool {
+  match self {
+    :fixed(fixed) => span == fixed
+    :citation(text) => span == :words(text)
+    :fact(fact) =>
+      details.get(fact) is some(value) and value.show() returns _ and span == :words(value.show())
+    :amount(amount) => any sum: Money {
+      amount.comes_to(sum, details)
+        and money.show(sum) returns _
+        and span == :words(money.show(sum))
+    }
+    :limit(label, amount) =>
+      span is :limit(limit) and limit.label == label and amount.comes_to(limit.amount, details)
+  }
+}
+
+// Whether the piece needs the fact that the gap names, and the home's detail won't do.
+pub spec fn Piece.has_gap(self, gap: Gap, details: Details) -> Bool {
+  match (self, gap) {
+    (:fact(fact), :blank(named)) => fact == named and not details.has(fact)
+    (:fact(fact), :unmarked_sum(named)) => fact == named and details.has(fact)
+    (:amount(amount) | :limit(_, amount), _) => amount.has_gap(gap, details)
+    else => false
+  }
+}
+
+spec fn Amount.has_gap(self, gap: Gap, details: Details) -> Bool {
+  match (self, gap) {
+    (:share(_, fact), :blank(named)) => fact == named and not details.has(fact)
+    (:share(percent, fact), :too_large(named)) => fact == named and percent > 100
+    else => false
+  }
+}
+
 pub fn Piece.fill(self, details: Details) -> Span {
   // Filling in a home's details neither adds nor loses a reference or a term.
   claim if succeeds { result.target() == @target() }
 
-  // A limit stays marked as one, so that the summary will find it.
-  claim if succeeds and self is :limit(label, _) {
-    result is :limit(limit) and limit.label == label
-  }
+  // A limit stays marked as one, with its label and its exact amount, for the summary to find.
+  claim if succeeds { @is_filled_as(result, details) }
+  claim if fails gap { @has_gap(gap, details) }
 
   match self {
     :fixed(span) => span
@@ -237,6 +280,9 @@ pub fn Piece.fill(self, details: Details) -> Span {
 }
 
 fn Amount.work_out(self, details: Details) -> Money {
+  claim if succeeds { @comes_to(result, details) }
+  claim if fails gap { @has_gap(gap, details) }
+
   match self {
     :exactly(amount) => amount
     :share(percent, fact) => {
