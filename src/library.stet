@@ -10,12 +10,28 @@ pub data File { name: Text, contents: Text }
 // Each pair has the code of a form, and then that of one which it overrides.
 pub type Priorities = Set<(Text, Text)>
 
-pub data Library {
-  facts: Facts,
-  base: Form,
-  endorsements: List<Endorsement>,
-  priorities: Priorities,
-  provisions: List<Provision>,
+pub type Library {
+  pub readonly facts: Facts,
+  pub readonly base: Form,
+  pub readonly endorsements: List<Endorsement>,
+  pub readonly priorities: Priorities,
+  pub readonly provisions: List<Provision>,
+}
+  claim provisions.are_arranged(@provisions)
+  claim are_as_declared(@priorities, @base, @endorsements)
+
+// An endorsement overrides the base and the forms that it names. There is no other priority, and
+// none goes both ways.
+spec fn are_as_declared(priorities: Priorities, base: Form, endorsements: [Endorsement]) -> Bool {
+  (every endorsement in endorsements {
+    priorities.has((endorsement.form.code, base.code))
+      and every other in endorsement.overrides { priorities.has((endorsement.form.code, other)) }
+  })
+    and every (over, under) in priorities {
+      not priorities.has((under, over)) and any endorsement in endorsements {
+        endorsement.form.code == over and (under == base.code or endorsement.overrides.has(under))
+      }
+    }
 }
 
 pub data NoBase {}
@@ -78,6 +94,8 @@ fn distinct_codes(base: Form, endorsements: [Endorsement]) -> Set<Text> {
 }
 
 fn read_priorities(base: Form, endorsements: [Endorsement]) -> Priorities {
+  claim if succeeds { are_as_declared(result, base, endorsements) }
+
   codes = distinct_codes(base, endorsements)
   var priorities: Priorities = Set()
   for endorsement in endorsements {

@@ -12,8 +12,17 @@ pub data Provision {
   parent: Size?,          // The index of the clause that it's inside, which comes earlier.
 }
 
+// Each provision is a clause or a term with a name of its own, and comes after its parent.
+pub spec fn are_arranged(all: [Provision]) -> Bool {
+  all.all_distinct(provision => provision.name) and every at, provision in all {
+    provision.name is not :definitions and if provision.parent is some(up) { up < at }
+  }
+}
+
 // Returns the clauses in reading order, and then the terms in alphabetical order.
 pub fn arrange(changes: [Change]) -> List<Provision> {
+  claim if succeeds { are_arranged(result) }
+
   var index = Index {}
   for change in changes {
     if change.action is :add(_, position) { index.add(change, position) }
@@ -30,12 +39,28 @@ pub fn arrange(changes: [Change]) -> List<Provision> {
   index.lay_out(:under(:definitions), none, edit arranged)
   arranged[clause_count..].sort_by(term => alphabetical_key(term.name))
 
-  placed = Set.of(arranged.map(provision => provision.name))
+  placed = checked_names(arranged)
   if changes.first_where(change => not placed.has(change.target)) is some(lost) {
     fail lost.place.mistake("{lost.target.show()} is placed by clauses that go round in a circle")
   }
 
   arranged
+}
+
+// The proofs about every policy rest on this, so it's checked once for each library.
+fn checked_names(arranged: [Provision]) -> Set<Name> {
+  claim are_arranged(arranged)
+
+  var names = Set<Name>()
+  for at, provision in arranged {
+    if provision.name is :definitions or not names.add(provision.name) {
+      panic("each clause and term is added once, at one position")
+    }
+
+    if provision.parent is some(up) and up >= at { panic("a clause comes before its subclauses") }
+  }
+
+  names
 }
 
 fn alphabetical_key(name: Name) -> Text {
