@@ -12,6 +12,8 @@ pub data Clause { number: Number, heading: Text, spans: List<Span> }
 // The clauses are in reading order.
 pub type Contract { pub readonly clauses: Map<Name, Clause> }
   claim is_self_contained(@clauses)
+  claim numbering.are_in_sequence(@clauses.values().map(clause => clause.number))
+  claim any order: List<Name> { shows_all_are_used(order, @clauses) }
 
 // Every reference is to one of these clauses, and every marked term is defined among them.
 spec fn is_self_contained(clauses: Map<Name, Clause>) -> Bool {
@@ -22,30 +24,111 @@ spec fn is_self_contained(clauses: Map<Name, Clause>) -> Bool {
   }
 }
 
+// A term needs the section that it's defined in.
+spec fn is_used_by(name: Name, user: Name, clauses: Map<Name, Clause>) -> Bool {
+  clauses.get(user) is some(clause)
+    and ((any span in clause.spans { span.target() == name })
+      or name is :definitions and user is :term(_))
+}
+
+// Each definition comes after something in the contract that uses it. So it leads back to a clause,
+// and terms that only use each other don't count.
+spec fn shows_all_are_used(order: [Name], clauses: Map<Name, Clause>) -> Bool {
+  (every name, _ in clauses { order.has(name) }) and every at, name in order {
+    name is :clause(_) or any earlier in 0..at { is_used_by(name, order[earlier], clauses) }
+  }
+}
+
+// Whether the clause has this heading and these words, and no others.
+pub spec fn Clause.says(self, heading: Text, pieces: [Piece], details: Details) -> Bool {
+  @heading == heading and are_filled_as(pieces, @spans, details)
+}
+
+spec fn are_filled_as(pieces: [Piece], spans: [Span], details: Details) -> Bool {
+  opaque
+  spans.size == pieces.size
+    and every at in 0..pieces.size { pieces[at].is_filled_as(spans[at], details) }
+}
+
 pub type Defect = dangling(from: Name, to: Name) | unfilled(Name, Gap)
 pub data Defective { defects: List<Defect> }
 
 // The drafts are in reading order. Those of terms that nothing uses are left out.
 pub fn assemble(drafts: [Draft], details: Details) -> Contract {
-  used = used_names(Map.of(drafts, draft => (draft.name, draft.needs())))
+  proved require drafts.all_distinct(draft => draft.name)
+
+  // Every clause is kept. Whatever is kept has its draft's wording and depth, and nothing is added.
+  claim if succeeds {
+    every draft in drafts {
+      if result.clauses.get(draft.name) is some(clause) {
+        clause.says(draft.heading, draft.pieces, details) and clause.number.size == draft.depth + 1
+      } else {
+        draft.name is not :clause(_)
+      }
+    }
+  }
+
+  claim if succeeds {
+    every name, _ in result.clauses {
+      any draft in drafts { draft.name == name }
+    }
+  }
+
+  needs = Map.of(drafts, draft => (draft.name, draft.needs()))
+  prove every name, needed in needs {
+    any draft in drafts {
+      draft.name == name and every other in needed { draft.uses(other) }
+    }
+  }
+
+  used = used_names(needs)
   kept = drafts.filter(draft => used.has(draft.name))
   numbers = numbering.assign(kept.map(draft => draft.depth))
 
-  var clauses = Map<Name, Clause>(), defects = Set<Defect>()
-  for at, draft in kept {
-    spans = draft.fill(details, edit defects)
-    clauses[draft.name] = Clause { number: numbers[at], heading: draft.heading, spans }
-  }
-
+  var defects = Set<Defect>()
+  clauses = write_out(kept, numbers, details, edit defects)
   dangling = find_dangling(clauses)
   if not (defects.is_empty() and dangling.is_empty()) {
     fail Defective { defects: dangling.keys() + defects.keys() }
   }
 
+  prove clauses.values().map(clause => clause.number) == numbers
+  prove every name, _ in clauses { used.has(name) }
+  prove every draft in kept {
+    clauses.get(draft.name) is some(clause) and clause.says(draft.heading, draft.pieces, details)
+  }
+
+  prove every draft in drafts {
+    if used.has(draft.name) { kept.has(draft) }
+  }
+
+  prove every user in used.keys() {
+    every name in needs_of(needs, user) { is_used_by(name, user, clauses) }
+  } by {
+    if drafts.first_where(draft => draft.name == user) is some(draft) {
+      prove kept.has(draft)
+      prove draft.uses(name)
+      uses_carry_over(draft, clauses, details)
+    }
+  }
+
+  prove shows_all_are_used(used.keys(), clauses)
   Contract { clauses }
 }
 
+spec fn Draft.uses(self, name: Name) -> Bool {
+  (any piece in @pieces { piece.target() == name }) or name is :definitions and @name is :term(_)
+}
+
+proof fn uses_carry_over(draft: Draft, clauses: Map<Name, Clause>, details: Details) {
+  require clauses.get(draft.name) is some(clause)
+    and clause.says(draft.heading, draft.pieces, details)
+  claim every name: Name { draft.uses(name) == is_used_by(name, draft.name, clauses) }
+}
+
 fn Draft.needs(self) -> List<Name> {
+  claim every name: Name { result.has(name) == @uses(name) }
+
   var names = @pieces.filter_map(piece => piece.target())
   if @name is :term(_) { names.push(:definitions) }
   names
@@ -71,8 +154,39 @@ fn used_names(needs: Map<Name, List<Name>>) -> Set<Name> {
   graph.reachable(needs.keys().filter(name => name is :clause(_)), name => needs_of(needs, name))
 }
 
+fn write_out(
+  drafts: [Draft],
+  numbers: [Number],
+  details: Details,
+  edit defects: Set<Defect>,
+) -> Map<Name, Clause> {
+  proved require drafts.all_distinct(draft => draft.name) and numbers.size == drafts.size
+  claim result.size == drafts.size
+  claim every at, entry in result.entry_list() {
+    entry.key == drafts[at].name and entry.value.number == numbers[at]
+  }
+
+  claim if defects.is_empty() {
+    every at, entry in result.entry_list() {
+      entry.value.says(drafts[at].heading, drafts[at].pieces, details)
+    }
+  }
+
+  var clauses = Map<Name, Clause>()
+  for at, draft in drafts {
+    spans = draft.fill(details, edit defects)
+    clauses[draft.name] = Clause { number: numbers[at], heading: draft.heading, spans }
+  }
+
+  clauses
+}
+
 // Goes on past a gap, so that all of a home's defects are reported together.
 fn Draft.fill(self, details: Details, edit defects: Set<Defect>) -> List<Span> {
+  claim if defects.is_empty() {
+    (old defects).is_empty() and are_filled_as(@pieces, result, details)
+  }
+
   var spans = List<Span>()
   for piece in @pieces {
     span = piece.fill(details) catch gap {

@@ -12,19 +12,20 @@ spec fn comes_next(previous: [Int], next: [Int]) -> Bool {
     and next[level] == if level == previous.size { 1 } else { previous[level] + 1 }
 }
 
+// The numbers start at 1, and none is skipped or given twice.
+pub spec fn are_in_sequence(numbers: [Number]) -> Bool {
+  (numbers.size == 0 or numbers[0] == [1])
+    and (every at in 1..numbers.size { comes_next(numbers[at - 1], numbers[at]) })
+    and every at in 0..numbers.size {
+      every earlier in 0..at { numbers[earlier] < numbers[at] }
+    }
+}
+
 // A section's depth is 0, and each clause is at most one deeper than the one before it.
 pub fn assign(depths: [Size]) -> List<Number> {
   claim result.size == depths.size
   claim every at in 0..result.size { result[at].size == depths[at] + 1 }
-
-  // No number is skipped.
-  claim if result.size > 0 { result[0] == [1] }
-  claim every at in 1..result.size { comes_next(result[at - 1], result[at]) }
-
-  // No number is given twice.
-  claim every at in 0..result.size {
-    every earlier in 0..at { result[earlier] < result[at] }
-  }
+  claim are_in_sequence(result)
 
   var numbers = List<Number>()
   for depth in depths {

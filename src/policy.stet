@@ -127,6 +127,9 @@ fn settle(source: Library, attached: Set<Text>) -> Map<Name, Decision> {
 }
 
 fn drafts(all: [Provision], decisions: Map<Name, Decision>) -> List<Draft> {
+  proved require provisions.are_arranged(all)
+  claim result.all_distinct(draft => draft.name)
+
   var clauses = List<Draft>(), terms = List<Draft>(), depths = List<Size>()
   for provision in all {
     depth: Size = if provision.parent is some(at) { depths[at] + 1 } else { 0 }
