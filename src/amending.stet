@@ -1,7 +1,6 @@
 // Decides what becomes of each clause and term, given the forms that a home's policy has.
 import ./forms { Change }
-import ./library { Priorities }
-import ./provisions { Provision }
+import ./library { Library, Priorities }
 
 pub type Outcome =
   | absent  // The form that adds it isn't attached.
@@ -31,43 +30,153 @@ spec fn are_ranked(changes: [Change], priorities: Priorities) -> Bool {
   }
 }
 
-// A clause is only decided if every two attached forms that change it have a declared priority, and
-// then in favor of the one that overrides the rest. It's only absent if no attached form adds it.
-pub spec fn follows_priority(
-  outcome: Outcome,
-  provision: Provision,
-  attached: Set<Text>,
-  priorities: Priorities,
-) -> Bool {
-  match outcome {
-    :absent => not attached.has(provision.origin)
-    :disputed(_) => true
-    :decided(decision) => every a in provision.changes {
-      if attached.has(a.form) {
-        prevails(decision.winner, a, priorities) and every b in provision.changes {
-          if attached.has(b.form) { prevails(a, b, priorities) or prevails(b, a, priorities) }
+// There's only a winner if every two changes have a declared priority, and one overrides the rest.
+spec fn winner_of(changes: [Change], priorities: Priorities) -> Change? {
+  if not are_ranked(changes, priorities) { return none }
+  changes.first_where(a => changes.all(b => prevails(a, b, priorities)))
+}
+
+// All that the attached forms do to the provision at this index, with the strikes above it last.
+pub spec fn rivals(source: Library, attached: Set<Text>, at: Int) -> [Change] {
+  provision = source.provisions.get(at) else return []
+  provision.changes.filter(change => attached.has(change.form))
+    + strikes_above(source, attached, at)
+}
+
+// A clause that is struck passes every strike down. One that the policy never had adds none.
+spec fn strikes_above(source: Library, attached: Set<Text>, at: Int) -> [Change] {
+  decreases at
+  claim every change in result { change.action is :strike and attached.has(change.form) }
+
+  provision = source.provisions.get(at) else return []
+  up = provision.parent else return []
+  if up >= at { return [] }
+
+  outer = source.provisions[up]
+  above = strikes_above(source, attached, up)
+  if not attached.has(outer.origin) { return above }
+
+  changes = outer.changes.filter(change => attached.has(change.form)) + above
+  if winner_of(changes, source.priorities) is some(winner) and winner.action is :strike {
+    changes.filter(change => change.action is :strike)
+  } else {
+    []
+  }
+}
+
+// The change that settles the provision at this index, worked out from the library alone.
+pub spec fn prevailing(source: Library, attached: Set<Text>, at: Int) -> Change? {
+  provision = source.provisions.get(at) else return none
+  if not attached.has(provision.origin) { return none }
+  winner_of(rivals(source, attached, at), source.priorities)
+}
+
+pub spec fn survives(source: Library, attached: Set<Text>, at: Int) -> Bool {
+  prevailing(source, attached, at) is some(winner) and winner.action is not :strike
+}
+
+spec fn is_unsettled(dispute: Dispute, changes: [Change], priorities: Priorities) -> Bool {
+  match dispute {
+    :unranked(first, second) => any a in changes {
+      any b in changes {
+        a.form == first
+          and b.form == second
+          and not prevails(a, b, priorities)
+          and not prevails(b, a, priorities)
+      }
+    }
+    :circular(_) => are_ranked(changes, priorities) and winner_of(changes, priorities) is none
+    else => false
+  }
+}
+
+// Whether the attached forms really do have this dispute over the provision at this index.
+pub spec fn is_real(dispute: Dispute, source: Library, attached: Set<Text>, at: Int) -> Bool {
+  provision = source.provisions.get(at) else return false
+  changes = rivals(source, attached, at)
+  match dispute {
+    :unranked(_, _) | :circular(_) =>
+      attached.has(provision.origin) and is_unsettled(dispute, changes, source.priorities)
+    :nothing_to_replace(form) => not attached.has(provision.origin)
+      and any change in changes { change.form == form and change.action is :replace(_) }
+    :stranded(form) => survives(source, attached, at)
+      and prevailing(source, attached, at)?.form == form
+      and provision.parent is some(up)
+      and not survives(source, attached, up)
+  }
+}
+
+// What that rule comes to, for the forms that name the provision.
+pub proof fn priority_is_kept(source: Library, attached: Set<Text>, at: Size, winner: Change) {
+  require at < source.provisions.size and prevailing(source, attached, at) == winner
+
+  // No wording comes from a form that isn't attached, or from a change to some other clause.
+  claim attached.has(winner.form)
+  claim winner.action is :strike or source.provisions[at].changes.has(winner)
+
+  claim every a in source.provisions[at].changes {
+    if attached.has(a.form) {
+      prevails(winner, a, source.priorities) and every b in source.provisions[at].changes {
+        if attached.has(b.form) {
+          prevails(a, b, source.priorities) or prevails(b, a, source.priorities)
         }
       }
     }
   }
+
+  prove every a in source.provisions[at].changes {
+    if attached.has(a.form) { rivals(source, attached, at).has(a) }
+  }
+}
+
+// A clause is decided in favor of the change that prevails. It's only absent if no attached form
+// adds it or rewords it, and only disputed for a reason that is true.
+pub spec fn follows_priority(
+  outcome: Outcome,
+  source: Library,
+  attached: Set<Text>,
+  at: Int,
+) -> Bool {
+  provision = source.provisions.get(at) else return false
+  changes = rivals(source, attached, at)
+  match outcome {
+    :absent => not attached.has(provision.origin)
+      and every change in changes { change.action is not :replace(_) }
+    :disputed(dispute) => is_real(dispute, source, attached, at)
+    :decided(decision) => prevailing(source, attached, at) == decision.winner
+      and decision.overridden == changes.filter(change => change.form != decision.winner.form)
+  }
 }
 
 // Returns an outcome for each provision. `attached` has the codes of the base and the endorsements.
-pub fn fold(all: [Provision], attached: Set<Text>, priorities: Priorities) -> List<Outcome> {
-  claim result.size == all.size
-  claim every at in 0..all.size { follows_priority(result[at], all[at], attached, priorities) }
+pub fn fold(source: Library, attached: Set<Text>) -> List<Outcome> {
+  claim result.size == source.provisions.size
+  claim every at, outcome in result { follows_priority(outcome, source, attached, at) }
+
+  // A subclause doesn't outlive the clause that it's inside.
+  claim every at, outcome in result {
+    if outcome.stands() and source.provisions[at].parent is some(up) {
+      result[up].stands() or result[up] is :disputed(_)
+    }
+  }
 
   // Striking a clause changes each clause inside it too, so each passes its strikes down.
   var outcomes = List<Outcome>(), passed_down = List<List<Change>>()
-  for provision in all {
-    invariant every strikes in passed_down {
-      every strike in strikes { strike.action is :strike }
+  for at, provision in source.provisions {
+    invariant outcomes.size == at and passed_down.size == at
+    invariant every done, outcome in outcomes { follows_priority(outcome, source, attached, done) }
+    invariant every inner, each in source.provisions {
+      if each.parent is some(up) and up < at {
+        passed_down[up] == strikes_above(source, attached, inner)
+      }
     }
 
-    parent = provision.parent.map(at => outcomes[at])
-    inherited = provision.parent.map(at => passed_down[at]) else []
+    parent = provision.parent.map(up => outcomes[up])
+    inherited = provision.parent.map(up => passed_down[up]) else []
     changes = provision.changes.filter(change => attached.has(change.form)) + inherited
-    outcome = decide(provision, changes, parent, attached, priorities)
+    prove changes == rivals(source, attached, at)
+    outcome = decide(changes, attached.has(provision.origin), parent, source.priorities)
+    prove follows_priority(outcome, source, attached, at)
     passed_down.push(
       if not attached.has(provision.origin) {
         inherited
@@ -84,32 +193,8 @@ pub fn fold(all: [Provision], attached: Set<Text>, priorities: Priorities) -> Li
 }
 
 // `changes` has the attached forms' changes to the provision, and then the strikes above it.
-fn decide(
-  provision: Provision,
-  changes: [Change],
-  parent: Outcome?,
-  attached: Set<Text>,
-  priorities: Priorities,
-) -> Outcome {
-  proved require every change in provision.changes {
-    if attached.has(change.form) { changes.has(change) }
-  }
-
-  proved require every change in changes {
-    change.action is :strike or provision.changes.has(change) and attached.has(change.form)
-  }
-
-  claim follows_priority(result, provision, attached, priorities)
-
-  // No wording comes from a form that isn't attached.
-  claim if result is :decided(decision) and not decision.is_struck() {
-    provision.changes.has(decision.winner) and attached.has(decision.winner.form)
-  }
-
-  // A subclause doesn't outlive the clause that it's inside.
-  claim if result.stands() and parent is some(outer) { outer.stands() or outer is :disputed(_) }
-
-  if not attached.has(provision.origin) {
+fn decide(changes: [Change], is_added: Bool, parent: Outcome?, priorities: Priorities) -> Outcome {
+  if not is_added {
     replacement = changes.first_where(change => change.action is :replace(_)) else return :absent
     return :disputed(:nothing_to_replace(replacement.form))
   }
@@ -128,6 +213,13 @@ fn choose(changes: [Change], priorities: Priorities) -> Decision {
     == (are_ranked(changes, priorities) and any a in changes {
       every b in changes { prevails(a, b, priorities) }
     })
+
+  claim if succeeds {
+    winner_of(changes, priorities) == result.winner
+      and result.overridden == changes.filter(change => change.form != result.winner.form)
+  }
+
+  claim if fails dispute { is_unsettled(dispute, changes, priorities) }
 
   claim if succeeds {
     changes.has(result.winner) and every b in changes { prevails(result.winner, b, priorities) }

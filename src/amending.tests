@@ -26,7 +26,7 @@ fn folded(bodies: [Str], unattached: Str = "") -> Text {
   }
 
   found = library.read([File { name: "f", contents }])
-  fold(found.provisions, attached, found.priorities).map(describe).join(" ")
+  fold(found, attached).map(describe).join(" ")
 }
 
 fn describe(outcome: Outcome) -> Text {

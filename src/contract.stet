@@ -74,6 +74,8 @@ pub fn assemble(drafts: [Draft], details: Details) -> Contract {
     }
   }
 
+  claim if fails defective { not defective.defects.is_empty() }
+
   needs = Map.of(drafts, draft => (draft.name, draft.needs()))
   prove every name, needed in needs {
     any draft in drafts {

@@ -40,6 +40,18 @@ pub fn issue(source: Library, home: Home) -> Policy {
     has_no_open_conflict(source, codes(source.base, result.attachments))
   }
 
+  // A policy is never withheld without a reason, or over a dispute that its forms don't have.
+  claim if fails withheld {
+    not withheld.reasons.is_empty() and every reason in withheld.reasons {
+      if reason is :disputed(_, _) {
+        any selected: List<Attachment> {
+          are_selected(selected, source.endorsements, home.details)
+            and is_real_dispute(reason, source, codes(source.base, selected))
+        }
+      }
+    }
+  }
+
   withhold_for(home.bad_cells.map(cell => Reason.bad_cell(cell)))
   attachments = select(source.endorsements, home.details)
   decisions = settle(source, codes(source.base, attachments))
@@ -90,28 +102,46 @@ fn select(offered: [Endorsement], details: Details) -> List<Attachment> {
 }
 
 fn codes(base: Form, attachments: [Attachment]) -> Set<Text> {
+  claim every code: Text {
+    result.has(code) == (code == base.code or attachments.any(each => each.form.code == code))
+  }
+
   Set.of([base.code] + attachments.map(attachment => attachment.form.code))
 }
 
 // Any two attached forms that change a clause or a term of the policy have a declared priority.
 spec fn has_no_open_conflict(source: Library, attached: Set<Text>) -> Bool {
   every provision in source.provisions {
-    every a in provision.changes {
-      every b in provision.changes {
-        if attached.has(provision.origin) and attached.has(a.form) and attached.has(b.form) {
-          a.form == b.form
-            or source.priorities.has((a.form, b.form))
-            or source.priorities.has((b.form, a.form))
-        }
+    if attached.has(provision.origin) { is_ranked(provision, attached, source) }
+  }
+}
+
+spec fn is_ranked(provision: Provision, attached: Set<Text>, source: Library) -> Bool {
+  every a in provision.changes {
+    every b in provision.changes {
+      if attached.has(a.form) and attached.has(b.form) {
+        a.form == b.form
+          or source.priorities.has((a.form, b.form))
+          or source.priorities.has((b.form, a.form))
       }
     }
   }
 }
 
+spec fn is_real_dispute(reason: Reason, source: Library, attached: Set<Text>) -> Bool {
+  reason is :disputed(name, dispute) and any at, provision in source.provisions {
+    provision.name == name and amending.is_real(dispute, source, attached, at)
+  }
+}
+
 fn settle(source: Library, attached: Set<Text>) -> Map<Name, Decision> {
   claim if succeeds { has_no_open_conflict(source, attached) }
+  claim if fails withheld {
+    not withheld.reasons.is_empty()
+      and every reason in withheld.reasons { is_real_dispute(reason, source, attached) }
+  }
 
-  outcomes = amending.fold(source.provisions, attached, source.priorities)
+  outcomes = amending.fold(source, attached)
   var decisions = Map<Name, Decision>(), reasons = List<Reason>()
   for at, outcome in outcomes {
     name = source.provisions[at].name
@@ -123,6 +153,15 @@ fn settle(source: Library, attached: Set<Text>) -> Map<Name, Decision> {
   }
 
   withhold_for(reasons)
+  prove every outcome in outcomes { outcome is not :disputed(_) }
+  prove every at, provision in source.provisions {
+    if attached.has(provision.origin) { is_ranked(provision, attached, source) }
+  } by {
+    if outcomes[at] is :decided(decision) {
+      amending.priority_is_kept(source, attached, at, decision.winner)
+    }
+  }
+
   decisions
 }
 
