@@ -4,7 +4,7 @@ import ./amending { Decision, Dispute }
 import ./conditions { Alternative }
 import ./contract { Contract, Defect, Draft }
 import ./facts { Details }
-import ./forms { Endorsement, Form }
+import ./forms { Change, Endorsement, Form }
 import ./homes { BadCell, Home }
 import ./library { Library }
 import ./money
@@ -40,6 +40,12 @@ pub fn issue(source: Library, home: Home) -> Policy {
     has_no_open_conflict(source, codes(source.base, result.attachments))
   }
 
+  // The contract has the winner's wording for each clause, and the trail is given that same change.
+  claim if succeeds {
+    is_settled(result.decisions, source, codes(source.base, result.attachments))
+      and is_folded(result.contract, source, codes(source.base, result.attachments), home.details)
+  }
+
   // A policy is never withheld without a reason, or over a dispute that its forms don't have.
   claim if fails withheld {
     not withheld.reasons.is_empty() and every reason in withheld.reasons {
@@ -54,9 +60,25 @@ pub fn issue(source: Library, home: Home) -> Policy {
 
   withhold_for(home.bad_cells.map(cell => Reason.bad_cell(cell)))
   attachments = select(source.endorsements, home.details)
-  decisions = settle(source, codes(source.base, attachments))
-  assembled = contract.assemble(drafts(source.provisions, decisions), home.details) catch e {
+  attached = codes(source.base, attachments)
+  decisions = settle(source, attached)
+  drafted = drafts(source.provisions, decisions)
+  assembled = contract.assemble(drafted, home.details) catch e {
     fail Withheld { reasons: e.defects.map(defect => Reason.defective(defect)) }
+  }
+
+  prove every at, provision in source.provisions {
+    has_wording_of(
+      assembled,
+      provision.name,
+      amending.prevailing(source, attached, at),
+      home.details,
+    )
+  } by {
+    prove decisions.get(provision.name)?.winner == amending.prevailing(source, attached, at)
+    if drafted.first_where(draft => draft.name == provision.name) is some(draft) {
+      prove is_drafted(draft, decisions)
+    }
   }
 
   withhold_for(contradictions(assembled))
@@ -128,6 +150,38 @@ spec fn is_ranked(provision: Provision, attached: Set<Text>, source: Library) ->
   }
 }
 
+// Each provision is decided for the change that prevails, unless the policy never had it. None
+// outlives the clause that it's inside.
+spec fn is_settled(decisions: Map<Name, Decision>, source: Library, attached: Set<Text>) -> Bool {
+  every at, provision in source.provisions {
+    decisions.has(provision.name) == attached.has(provision.origin)
+      and decisions.get(provision.name)?.winner == amending.prevailing(source, attached, at)
+      and if amending.survives(source, attached, at) and provision.parent is some(up) {
+        amending.survives(source, attached, up)
+      }
+  }
+}
+
+// Only a definition can be left out although it has wording. What's struck is never there.
+spec fn has_wording_of(whole: Contract, name: Name, winner: Change?, details: Details) -> Bool {
+  match (winner?.action, whole.clauses.get(name)) {
+    (some(:add(text, _) | :replace(text)), some(clause)) =>
+      clause.says(text.heading, text.pieces, details)
+    (some(:add(_, _) | :replace(_)), none) => name is :term(_)
+    (some(:strike) | none, found) => found is none
+  }
+}
+
+// The contract has the wording that prevails for each provision, and nothing else.
+spec fn is_folded(whole: Contract, source: Library, attached: Set<Text>, details: Details) -> Bool {
+  (every at, provision in source.provisions {
+    has_wording_of(whole, provision.name, amending.prevailing(source, attached, at), details)
+  })
+    and every name, _ in whole.clauses {
+      name is :definitions or any provision in source.provisions { provision.name == name }
+    }
+}
+
 spec fn is_real_dispute(reason: Reason, source: Library, attached: Set<Text>) -> Bool {
   reason is :disputed(name, dispute) and any at, provision in source.provisions {
     provision.name == name and amending.is_real(dispute, source, attached, at)
@@ -136,6 +190,7 @@ spec fn is_real_dispute(reason: Reason, source: Library, attached: Set<Text>) ->
 
 fn settle(source: Library, attached: Set<Text>) -> Map<Name, Decision> {
   claim if succeeds { has_no_open_conflict(source, attached) }
+  claim if succeeds { is_settled(result, source, attached) }
   claim if fails withheld {
     not withheld.reasons.is_empty()
       and every reason in withheld.reasons { is_real_dispute(reason, source, attached) }
@@ -144,6 +199,13 @@ fn settle(source: Library, attached: Set<Text>) -> Map<Name, Decision> {
   outcomes = amending.fold(source, attached)
   var decisions = Map<Name, Decision>(), reasons = List<Reason>()
   for at, outcome in outcomes {
+    invariant every done in 0..at {
+      decisions.get(source.provisions[done].name)
+        == if outcomes[done] is :decided(decision) { decision } else { none }
+    }
+
+    invariant every later in at..outcomes.size { not decisions.has(source.provisions[later].name) }
+
     name = source.provisions[at].name
     match outcome {
       :absent => {}
@@ -165,13 +227,39 @@ fn settle(source: Library, attached: Set<Text>) -> Map<Name, Decision> {
   decisions
 }
 
+spec fn is_drafted(draft: Draft, decisions: Map<Name, Decision>) -> Bool {
+  decisions.get(draft.name)?.winner.action is some(:add(text, _) | :replace(text))
+    and draft.heading == text.heading
+    and draft.pieces == text.pieces
+}
+
 fn drafts(all: [Provision], decisions: Map<Name, Decision>) -> List<Draft> {
   proved require provisions.are_arranged(all)
   claim result.all_distinct(draft => draft.name)
+  claim every draft in result {
+    draft.name is :definitions
+      or is_drafted(draft, decisions) and any provision in all { provision.name == draft.name }
+  }
+
+  claim every provision in all {
+    if decisions.get(provision.name) is some(decision) and decision.winner.action is not :strike {
+      any draft in result { draft.name == provision.name }
+    }
+  }
 
   var clauses = List<Draft>(), terms = List<Draft>(), depths = List<Size>()
-  for provision in all {
-    depth: Size = if provision.parent is some(at) { depths[at] + 1 } else { 0 }
+  for at, provision in all {
+    // These make the proof that the names are distinct quick and steady.
+    invariant clauses.all_distinct(draft => draft.name) and terms.all_distinct(draft => draft.name)
+    invariant every draft in clauses {
+      draft.name is :clause(_) and all[..at].any(done => done.name == draft.name)
+    }
+
+    invariant every draft in terms {
+      draft.name is :term(_) and all[..at].any(done => done.name == draft.name)
+    }
+
+    depth: Size = if provision.parent is some(up) { depths[up] + 1 } else { 0 }
     depths.push(depth)
 
     name = provision.name
