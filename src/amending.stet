@@ -114,6 +114,10 @@ pub proof fn priority_is_kept(source: Library, attached: Set<Text>, at: Size, wi
   claim attached.has(winner.form)
   claim winner.action is :strike or source.provisions[at].changes.has(winner)
 
+  // A strike names the provision, or else the clause that it's inside is gone too.
+  claim source.provisions[at].changes.has(winner)
+    or source.provisions[at].parent is some(up) and not survives(source, attached, up)
+
   claim every a in source.provisions[at].changes {
     if attached.has(a.form) {
       prevails(winner, a, source.priorities) and every b in source.provisions[at].changes {

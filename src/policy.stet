@@ -2,7 +2,7 @@
 import unicode
 import ./amending { Decision, Dispute }
 import ./conditions { Alternative }
-import ./contract { Contract, Defect, Draft }
+import ./contract { Contract, Defect, Draft, StatedLimit }
 import ./facts { Details }
 import ./forms { Change, Endorsement, Form }
 import ./homes { BadCell, Home }
@@ -46,6 +46,21 @@ pub fn issue(source: Library, home: Home) -> Policy {
       and is_folded(result.contract, source, codes(source.base, result.attachments), home.details)
   }
 
+  // Whatever the rule of priority may be, nobody gains or loses a clause that they shouldn't.
+  claim if succeeds {
+    every provision in source.provisions {
+      is_fair(
+        result.contract,
+        provision,
+        source,
+        codes(source.base, result.attachments),
+        home.details,
+      )
+    }
+  }
+
+  claim if succeeds { has_one_amount_each(result.contract.limits()) }
+
   // A policy is never withheld without a reason, or over a dispute that its forms don't have.
   claim if fails withheld {
     not withheld.reasons.is_empty() and every reason in withheld.reasons {
@@ -81,7 +96,13 @@ pub fn issue(source: Library, home: Home) -> Policy {
     }
   }
 
-  withhold_for(contradictions(assembled))
+  prove every at, provision in source.provisions {
+    is_fair(assembled, provision, source, attached, home.details)
+  } by {
+    folding_is_fair(assembled, decisions, source, attached, home.details, at)
+  }
+
+  withhold_for(contradictions(assembled.limits()))
   Policy { home: home.id, base: source.base, attachments, decisions, contract: assembled }
 }
 
@@ -182,6 +203,56 @@ spec fn is_folded(whole: Contract, source: Library, attached: Set<Text>, details
     }
 }
 
+// A clause is only there in the words of an attached form that overrides every other which changes
+// or strikes it. It's only missing if it was never added, was struck, or went with its parent.
+spec fn is_fair(
+  whole: Contract,
+  provision: Provision,
+  source: Library,
+  attached: Set<Text>,
+  details: Details,
+) -> Bool {
+  changes = provision.changes.filter(change => attached.has(change.form))
+  is_orphan = provision.parent is some(up)
+    and source.provisions.get(up) is some(outer)
+    and not whole.clauses.has(outer.name)
+  clause = whole.clauses.get(provision.name)
+    else return provision.name is :term(_)
+      or not attached.has(provision.origin)
+      or is_orphan
+      or changes.any(change => change.action is :strike)
+
+  attached.has(provision.origin) and not is_orphan and any chosen in changes {
+    chosen.action is :add(text, _) | :replace(text)
+      and clause.says(text.heading, text.pieces, details)
+      and every other in changes {
+        other.form == chosen.form or source.priorities.has((chosen.form, other.form))
+      }
+  }
+}
+
+proof fn folding_is_fair(
+  whole: Contract,
+  decisions: Map<Name, Decision>,
+  source: Library,
+  attached: Set<Text>,
+  details: Details,
+  at: Size,
+) {
+  require at < source.provisions.size
+  require is_settled(decisions, source, attached) and is_folded(whole, source, attached, details)
+  claim is_fair(whole, source.provisions[at], source, attached, details)
+
+  provision = source.provisions[at]
+  if provision.parent is some(up) {
+    prove whole.clauses.has(source.provisions[up].name) == amending.survives(source, attached, up)
+  }
+
+  if amending.prevailing(source, attached, at) is some(winner) {
+    amending.priority_is_kept(source, attached, at, winner)
+  }
+}
+
 spec fn is_real_dispute(reason: Reason, source: Library, attached: Set<Text>) -> Bool {
   reason is :disputed(name, dispute) and any at, provision in source.provisions {
     provision.name == name and amending.is_real(dispute, source, attached, at)
@@ -275,10 +346,35 @@ fn drafts(all: [Provision], decisions: Map<Name, Decision>) -> List<Draft> {
   clauses + [Draft { name: :definitions, depth: 0, heading: "Definitions", pieces: [] }] + terms
 }
 
+spec fn has_one_amount_each(limits: [StatedLimit]) -> Bool {
+  every a in limits {
+    every b in limits {
+      unicode.name_key(a.limit.label) != unicode.name_key(b.limit.label)
+        or a.limit.amount == b.limit.amount
+    }
+  }
+}
+
 // A limit may be stated in several clauses, and an endorsement may have amended only some of them.
-fn contradictions(assembled: Contract) -> List<Reason> {
+fn contradictions(limits: [StatedLimit]) -> List<Reason> {
+  claim result.is_empty() == has_one_amount_each(limits)
+  claim every reason in result { reason is :two_amounts(_, _) }
+
   var first_stated = Map<Text, Limit>(), reasons = List<Reason>()
-  for stated in assembled.limits() {
+  for at, stated in limits {
+    invariant every key, limit in first_stated {
+      any done in limits[..at] { done.limit == limit and unicode.name_key(limit.label) == key }
+    }
+
+    invariant if reasons.is_empty() {
+      every done in limits[..at] {
+        first_stated.get(unicode.name_key(done.limit.label)) is some(limit)
+          and limit.amount == done.limit.amount
+      }
+    } else {
+      not has_one_amount_each(limits)
+    }
+
     first = first_stated.get_or_insert(unicode.name_key(stated.limit.label), stated.limit)
     if first.amount != stated.limit.amount { reasons.push(:two_amounts(first, stated.limit)) }
   }

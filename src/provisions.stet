@@ -12,10 +12,11 @@ pub data Provision {
   parent: Size?,          // The index of the clause that it's inside, which comes earlier.
 }
 
-// Each provision is a clause or a term with a name of its own, and comes after its parent.
+// Each provision is a clause or a term with a name of its own, and its parent is an earlier clause.
 pub spec fn are_arranged(all: [Provision]) -> Bool {
   all.all_distinct(provision => provision.name) and every at, provision in all {
-    provision.name is not :definitions and if provision.parent is some(up) { up < at }
+    provision.name is not :definitions
+      and if provision.parent is some(up) { up < at and all[up].name is :clause(_) }
   }
 }
 
@@ -57,7 +58,9 @@ fn checked_names(arranged: [Provision]) -> Set<Name> {
       panic("each clause and term is added once, at one position")
     }
 
-    if provision.parent is some(up) and up >= at { panic("a clause comes before its subclauses") }
+    if provision.parent is some(up) and not (up < at and arranged[up].name is :clause(_)) {
+      panic("a subclause is inside an earlier clause")
+    }
   }
 
   names
