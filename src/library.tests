@@ -92,3 +92,9 @@ test "a library has one base" {
   expect read([]) fails NoBase {}
   expect mistake(base_text) == "base:1: there is already a base at more:1"
 }
+
+test "a line that isn't understood is refused, and not passed over" {
+  expect mistake("endorsment E1: Title\n  always\n  strike clause a")
+    == "more:1: expected a 'fact', a 'base' or an 'endorsement'"
+  expect mistake("fact age") == "more:1: expected 'fact NAME: KIND'"
+}

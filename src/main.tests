@@ -88,6 +88,10 @@ test "whatever fails, the output is whole or isn't there" with scenarios {
   with_tool(() => check_all_or_nothing("lib dry.csv out"))
 }
 
+test "whatever fails, the output is whole or isn't there when a home is withheld" with scenarios {
+  with_tool(() => check_all_or_nothing("lib mixed.csv out"))
+}
+
 test "two runs into one folder never mix their policies" with scenarios {
   with_tool(() => check_concurrent("lib dry.csv out", "lib mixed.csv out", busy: ["busy"]))
 }

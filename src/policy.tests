@@ -78,3 +78,26 @@ test "a sum that is given as a choice can't be printed past the summary" {
 
   expect false
 }
+
+test "a circle of priorities names each endorsement once" {
+  lines = [
+    "  overrides E2\n  strike clause b\n  add clause n inside b: N\n    | x",
+    "endorsement E2: Two\n  always\n  overrides E3\n  strike clause n",
+    "endorsement E3: Three\n  always\n  overrides E1\n  strike clause n",
+  ]
+  expect why_withheld(lines)
+    == "E1, E2, E3 all change clause 'n', and their priorities go round in a circle"
+}
+
+test "wording that has nowhere to go withholds the policy" {
+  added = "  add clause n after b: N\n    | x\nendorsement E2: Two\n  always\n  overrides E1"
+  expect why_withheld([added, "  replace clause n: N\n    | y"], "no,")
+    == "E2 replaces clause 'n', which isn't in this policy"
+  expect why_withheld([added, "  add clause m inside n: M\n    | y"], "no,")
+    == "E2 words clause 'm', but the clause that it belongs inside isn't in this policy"
+}
+
+test "a limit that is too large to hold withholds the policy" {
+  lines = ["  replace clause c: C", `    | {limit All: 200% of worth}`]
+  expect why_withheld(lines, "yes,90000000000000000") == "worth is too large for clause 'c'"
+}
