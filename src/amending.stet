@@ -127,10 +127,6 @@ pub proof fn priority_is_kept(source: Library, attached: Set<Text>, at: Size, wi
       }
     }
   }
-
-  prove every a in source.provisions[at].changes {
-    if attached.has(a.form) { rivals(source, attached, at).has(a) }
-  }
 }
 
 // A clause is decided in favor of the change that prevails. It's only absent if no attached form

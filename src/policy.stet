@@ -89,11 +89,6 @@ pub fn issue(source: Library, home: Home) -> Policy {
       amending.prevailing(source, attached, at),
       home.details,
     )
-  } by {
-    prove decisions.get(provision.name)?.winner == amending.prevailing(source, attached, at)
-    if drafted.first_where(draft => draft.name == provision.name) is some(draft) {
-      prove is_drafted(draft, decisions)
-    }
   }
 
   prove every at, provision in source.provisions {
@@ -242,15 +237,6 @@ proof fn folding_is_fair(
   require at < source.provisions.size
   require is_settled(decisions, source, attached) and is_folded(whole, source, attached, details)
   claim is_fair(whole, source.provisions[at], source, attached, details)
-
-  provision = source.provisions[at]
-  if provision.parent is some(up) {
-    prove whole.clauses.has(source.provisions[up].name) == amending.survives(source, attached, up)
-  }
-
-  if amending.prevailing(source, attached, at) is some(winner) {
-    amending.priority_is_kept(source, attached, at, winner)
-  }
 }
 
 spec fn is_real_dispute(reason: Reason, source: Library, attached: Set<Text>) -> Bool {
