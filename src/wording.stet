@@ -42,6 +42,9 @@ pub type Span =
 pub data Limit { label: Text, amount: Money }
 
 pub fn Span.target(self) -> Name? {
+  // The claims on a contract rely on this to find every reference and marked term.
+  claim if self is :reference(name) | :term(name, _) { result == name } else { result is none }
+
   match self {
     :reference(name) | :term(name, _) => name
     :words(_) | :paragraph_break | :limit(_) => none
