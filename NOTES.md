@@ -28,7 +28,8 @@
 - An endorsement that loses one clause to another is still attached, and its other changes apply.
 - If a replacement overrides a strike, the clause's subclauses stay too.
 - Adding a clause counts as changing it, so an endorsement that amends it needs a priority.
-- Striking a clause that the policy never had does nothing.
+- Striking a clause that the policy never had does nothing. A strike from further up still reaches
+  whatever was added inside that clause.
 - A conflict over a term withholds the policy even if the term goes unused.
 - Each clause name and each term is added by just one form. A term that several need goes in the base.
 - Clauses added at the same position go in the order of their endorsements' codes, compared as text.
@@ -41,6 +42,8 @@
   plainly a measure, such as "30 days" or "5%".
 - A typed number counts as a clause's after clause, section, paragraph, article, part, exclusion or
   condition, their plurals and "sub" forms, or cl, sec, sect, para, § or ¶. That holds in headings too.
+- A detail that isn't `money` counts as a sum if it has a figure beside a currency's sign or code, or
+  beside "dollars". That only withholds the policy if the detail is printed.
 - A condition can't test a `text` fact, and can test a choice only with `=` or `!=`.
 - A mistake in the library, a missing column, or a bad or repeated home id stops the whole run, and
   only the first is reported. Ids that differ only in case count as repeated.

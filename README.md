@@ -93,24 +93,48 @@ A policy is withheld if:
 
 ## What's proved, and what's tested
 
-Proved:
-- An issued policy has just the endorsements whose conditions the home meets, and none was decided
-  by guessing a blank. Working out a single comparison is only tested.
-- A policy isn't issued if two of its endorsements both name one of its clauses in a change and
-  neither has priority. The change that's chosen overrides all the others. That a strike also
-  competes for the subclauses below it is only tested.
-- The list behind the summary has every marked limit in the contract and no other, each with its
-  amount and clause number. A percentage is right to the nearest cent.
-- The search for definitions finds all that the clauses need, however indirectly, and no others.
-  Listing what each clause needs, and leaving out the rest, is only tested.
-- The numbers that are handed out have no gap or repeat.
+The proofs start from a library and a home that have been read, and stop at the contract and the
+list of limits that the documents are printed from. They don't rule out a crash.
 
-Checked on every policy: each reference and marked term has its clause or definition in that policy.
-It's proved that this check is exact, and that no contract can be made without passing it.
+Proved of every issued policy:
+- It has just the endorsements whose conditions the home meets, and none was decided by guessing a
+  blank. Working out a single comparison is only tested.
+- Every two of its endorsements that change one of its clauses or terms have a declared priority.
+  That counts a strike of any clause above it. The only priorities are those that the library
+  declares, and each endorsement's over the base.
+- Each clause and definition has the heading and the words of the change that overrides the rest,
+  filled in with this home's details. The trail is given that same change as its source.
+- A clause whose strike wins isn't there, and nor is anything inside it. No other clause of the base
+  or of an attached endorsement is missing, and nothing is added but the heading of the definitions.
+- Each definition is used by a clause, or by a chain of definitions that starts at one.
+- Its numbers start at 1, and have no gap or repeat. That the clauses are in the right order, and
+  that each is numbered under the right parent, is only tested.
+- Each marked limit has the amount that the library gives it, with a percentage right to the
+  nearest cent. The list behind the summary has every one, with its clause's number, and no other.
 
-Only tested: reading the inputs, placing added clauses, printing the three documents, and that the
-output folder appears whole or not at all, despite a kill, a power cut or a second run. The printed
-documents for 5,000 random libraries are compared with those of a separate, slow model.
+Proved of a withheld policy: it has a reason, and if that's a conflict or wording with nowhere to go,
+the home's endorsements really have that fault. That the other reasons are only given when they
+apply is tested.
 
-Nothing can check a limit that names no currency, such as "up to 500", or a reference that doesn't
-give a number after a word like "clause", such as "see 2.1", "Section B" or "the section above".
+Checked on every policy, by checks that are proved to be exact:
+- Each reference and marked term has its clause or definition in that policy. No contract can be
+  made without passing this.
+- No limit has two amounts.
+
+Checked on every library, since the proofs rely on it: no two clauses or terms have one name, and
+each clause comes before its subclauses.
+
+Only tested:
+- reading the inputs, which includes filing each change under its clause, placing added clauses,
+  and finding the sums and clause numbers that weren't marked;
+- printing the three documents, which includes the number that a reference prints, how an amount
+  is written, and the trail's lists of what was overridden or struck;
+- that the output folder appears whole or not at all, despite a kill, a power cut or a second run.
+
+A separate, slow model gives the three documents, or the kind of reason for withholding them, for
+three homes on each of 5,000 random libraries. The program has to agree on all but the layout.
+
+Unmarked numbers are found by the words around them, so these get through: a limit that names no
+currency ("up to 500"), a reference with no word like "clause" ("see 2.1"), one that has no figure
+("Section B", "section two", "the section above"), and a clause number in `{cite …}` or in a home's
+details.
