@@ -100,12 +100,12 @@ Proved of every issued policy:
 - It has just the endorsements whose conditions the home meets, and none was decided by guessing a
   blank. Working out a single comparison is only tested.
 - Every two of its endorsements that change one of its clauses or terms have a declared priority.
-  That counts a strike of any clause above it. The only priorities are those that the library
-  declares, and each endorsement's over the base.
+  That counts each strike of a clause above it that ends up struck. The only priorities are those
+  that the library declares, and each endorsement's over the base.
 - Each clause and definition has the heading and the words of the change that overrides the rest,
   filled in with this home's details. The trail is given that same change as its source.
 - A clause whose strike wins isn't there, and nor is anything inside it. No other clause of the base
-  or of an attached endorsement is missing, and nothing is added but the heading of the definitions.
+  or of an attached endorsement is missing, and none is added but the section for the definitions.
 - Each definition is used by a clause, or by a chain of definitions that starts at one.
 - Its numbers start at 1, and have no gap or repeat. That the clauses are in the right order, and
   that each is numbered under the right parent, is only tested.
