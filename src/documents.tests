@@ -42,7 +42,6 @@ test "the policy reads as one contract" {
 
     These endorsements are already written into the wording below:
       E1  Pools
-      E2  Floods
 
     Words in double quotation marks are defined in clause 4.
 

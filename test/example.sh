@@ -31,3 +31,12 @@ grep -qF 'Clause 3.1 still applies' policies/H-1002/policy.txt
 # Only an older roof brings in "actual cash value", and through it "depreciation".
 grep -qx '5.2 *"depreciation"' policies/H-1002/policy.txt
 [ "$(grep -l depreciation policies/*/policy.txt)" = policies/H-1002/policy.txt ]
+
+# HE-310 overrides HE-320's only change, so HE-320 is in the trail and not in the policy's list.
+grep '^  HE-' policies/H-1002/policy.txt > listed
+diff - listed <<'END'
+  HE-210  Water Backup
+  HE-220  Scheduled Jewelry
+  HE-310  Older Roof
+END
+grep -qx '  HE-320 *Coastal Wind *coastal = yes' policies/H-1002/trail.txt
