@@ -152,11 +152,29 @@ fn Model.clause_text(self, clause: Kept, kept: [Kept]) -> Text {
 
 fn Model.endorsements(self) -> List<Text> { @attached.keys().filter(form => form != base) }
 
+// The endorsement's line in the policy's list, if it has one. This goes by what became of each of
+// its own changes, and not by the lists of what was overridden.
+fn Model.listing(self, form: Str, kept: [Kept]) -> Text? {
+  var has_part = false, has_lost = false
+  for item in @world.items {
+    change =
+      @world.edits.first_where(each => each.form == form and each.id == item.id) else continue
+    if kept.first_where(each => each.item.id == item.id) is some(printed) {
+      if printed.history[0].form == form { has_part = true } else { has_lost = true }
+    } else if not item.is_term and @attached.has(item.origin) {
+      if change.words is none { has_part = true } else { has_lost = true }
+    }
+  }
+
+  if not has_part { return none }
+  "{form} Title of {form}{if has_lost { " (in part)" } else { "" }}"
+}
+
 fn Model.wording(self, kept: [Kept]) -> Text {
   var text = "Home ({base}) Policy wording for home H1"
-  if not @endorsements().is_empty() {
-    text += " These endorsements are already written into the wording below:"
-    for form in @endorsements() { text += " {form} Title of {form}" }
+  listed = @endorsements().filter_map(form => @listing(form, kept))
+  if not listed.is_empty() {
+    text += " These endorsements are already written into the wording below: {listed.join(" ")}"
   }
 
   first_term = kept.find_where(each => each.item.is_term)
