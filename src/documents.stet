@@ -13,9 +13,9 @@ const wording_columns = 70.0
 
 pub fn policy_text(issued: Policy) -> Text {
   var out = title(issued, "Policy wording")
-  if not issued.attachments.is_empty() {
+  if not issued.listed.is_empty() {
     out += "\nThese endorsements are already written into the wording below:\n"
-    out += table_text(issued.attachments.map(each => [each.form.code, each.form.title]))
+    out += table_text(issued.listed.map(each => [each.form.code, each.form.title]))
   }
 
   if issued.contract.number_of(:definitions) is some(number) {

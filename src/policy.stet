@@ -7,6 +7,7 @@ import ./facts { Details }
 import ./forms { Change, Endorsement, Form }
 import ./homes { BadCell, Home }
 import ./library { Library }
+import ./listing { Listing }
 import ./money
 import ./provisions { Provision }
 import ./wording { Limit, Name }
@@ -15,6 +16,7 @@ pub data Policy {
   home: Text,
   base: Form,
   attachments: List<Attachment>,
+  listed: List<Listing>,           // The attached endorsements that have a part in the contract.
   decisions: Map<Name, Decision>,  // This has the struck clauses and the unused terms too.
   contract: Contract,
 }
@@ -61,6 +63,17 @@ pub fn issue(source: Library, home: Home) -> Policy {
 
   claim if succeeds { has_one_amount_each(result.contract.limits()) }
 
+  // Nobody is told of an endorsement that their contract lacks, or left unaware of one that it has.
+  claim if succeeds {
+    listing.is_true_to(
+      result.listed,
+      result.attachments.map(each => each.form),
+      result.contract,
+      source,
+      codes(source.base, result.attachments),
+    )
+  }
+
   // A policy is never withheld without a reason, or over a dispute that its forms don't have.
   claim if fails withheld {
     not withheld.reasons.is_empty() and every reason in withheld.reasons {
@@ -98,7 +111,8 @@ pub fn issue(source: Library, home: Home) -> Policy {
   }
 
   withhold_for(contradictions(assembled.limits()))
-  Policy { home: home.id, base: source.base, attachments, decisions, contract: assembled }
+  listed = listing.list(attachments.map(each => each.form))
+  Policy { home: home.id, base: source.base, attachments, listed, decisions, contract: assembled }
 }
 
 fn withhold_for(take reasons: List<Reason>) {
