@@ -4,6 +4,7 @@ import unicode/wrapping
 import ./amending { Decision }
 import ./contract { Clause, Contract }
 import ./forms { Change }
+import ./listing { Listing }
 import ./money
 import ./numbering
 import ./policy { Policy, Withheld }
@@ -15,7 +16,7 @@ pub fn policy_text(issued: Policy) -> Text {
   var out = title(issued, "Policy wording")
   if not issued.listed.is_empty() {
     out += "\nThese endorsements are already written into the wording below:\n"
-    out += table_text(issued.listed.map(each => [each.form.code, each.form.title]))
+    out += table_text(issued.listed.map(listing_row))
   }
 
   if issued.contract.number_of(:definitions) is some(number) {
@@ -40,6 +41,11 @@ pub fn policy_text(issued: Policy) -> Text {
 
 fn title(issued: Policy, document: Str) -> Text {
   "{issued.base.title} ({issued.base.code})\n{document} for home {issued.home}\n"
+}
+
+fn listing_row(listed: Listing) -> List<Text> {
+  mark = if listed.is_partial { " (in part)" } else { "" }
+  [listed.form.code, "{listed.form.title}{mark}"]
 }
 
 fn heading(name: Name, clause: Clause) -> Text {

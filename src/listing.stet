@@ -1,8 +1,9 @@
 // Works out which endorsements a policy lists as written into its wording.
-import ./amending
+import ./amending { Decision }
 import ./contract { Contract }
 import ./forms { Form }
 import ./library { Library }
+import ./wording { Name }
 
 pub data Listing { form: Form, is_partial: Bool }
 
@@ -51,6 +52,28 @@ pub spec fn is_true_to(
     }
 }
 
-pub fn list(endorsements: [Form]) -> List<Listing> {
-  endorsements.map(form => Listing { form, is_partial: false })
+// The endorsements are those that are attached, and the contract was drafted from the decisions.
+pub fn list(
+  endorsements: [Form],
+  decisions: Map<Name, Decision>,
+  whole: Contract,
+) -> List<Listing> {
+  var applied = Set<Text>(), lost = Set<Text>()
+  for name, decision in decisions {
+    if name is :term(_) and not whole.clauses.has(name) { continue }
+
+    applied.add(decision.winner.form)
+    for change in decision.overridden {
+      // A strike loses nothing by giving way to another strike.
+      if change.action is :strike and decision.is_struck() {
+        applied.add(change.form)
+      } else {
+        lost.add(change.form)
+      }
+    }
+  }
+
+  endorsements
+    .filter(form => applied.has(form.code))
+    .map(form => Listing { form, is_partial: lost.has(form.code) })
 }

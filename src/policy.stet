@@ -111,7 +111,7 @@ pub fn issue(source: Library, home: Home) -> Policy {
   }
 
   withhold_for(contradictions(assembled.limits()))
-  listed = listing.list(attachments.map(each => each.form))
+  listed = listing.list(attachments.map(each => each.form), decisions, assembled)
   Policy { home: home.id, base: source.base, attachments, listed, decisions, contract: assembled }
 }
 
