@@ -1,6 +1,7 @@
 // Decides what becomes of each clause and term, given the forms that a home's policy has.
 import ./forms { Change }
 import ./library { Library, Priorities }
+import ./wording { Name }
 
 pub type Outcome =
   | absent  // The form that adds it isn't attached.
@@ -129,6 +130,22 @@ pub proof fn priority_is_kept(source: Library, attached: Set<Text>, at: Size, wi
   }
 }
 
+// A strike that is passed down names a clause that the policy had, and that is struck out.
+pub proof fn strike_has_a_target(source: Library, attached: Set<Text>, at: Size, strike: Change) {
+  require at < source.provisions.size and strikes_above(source, attached, at).has(strike)
+  decreases at
+  claim any up, outer in source.provisions {
+    outer.name is :clause(_)
+      and outer.changes.has(strike)
+      and attached.has(outer.origin)
+      and not survives(source, attached, up)
+  }
+
+  if source.provisions[at].parent is some(up) and strikes_above(source, attached, up).has(strike) {
+    strike_has_a_target(source, attached, up, strike)
+  }
+}
+
 // A clause is decided in favor of the change that prevails. It's only absent if no attached form
 // adds it or rewords it, and only disputed for a reason that is true.
 pub spec fn follows_priority(
@@ -146,6 +163,24 @@ pub spec fn follows_priority(
     :decided(decision) => prevailing(source, attached, at) == decision.winner
       and decision.overridden == changes.filter(change => change.form != decision.winner.form)
   }
+}
+
+// There is a decision for each provision that an attached form adds, and no other.
+pub spec fn are_on_record(
+  decisions: Map<Name, Decision>,
+  source: Library,
+  attached: Set<Text>,
+) -> Bool {
+  (every name, _ in decisions {
+    any provision in source.provisions { provision.name == name }
+  })
+    and every at, provision in source.provisions {
+      if decisions.get(provision.name) is some(decision) {
+        follows_priority(:decided(decision), source, attached, at)
+      } else {
+        not attached.has(provision.origin)
+      }
+    }
 }
 
 // Returns an outcome for each provision. `attached` has the codes of the base and the endorsements.

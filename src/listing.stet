@@ -1,7 +1,9 @@
 // Works out which endorsements a policy lists as written into its wording.
+part proofs/listing
+
 import ./amending { Decision }
 import ./contract { Contract }
-import ./forms { Form }
+import ./forms { Change, Form }
 import ./library { Library }
 import ./wording { Name }
 
@@ -21,18 +23,17 @@ spec fn has_part(code: Text, whole: Contract, source: Library, attached: Set<Tex
   }
 }
 
-// The contract has another form's words for something that this one words or strikes, or is without
-// a clause that this one words.
+// Another form prevails over this one's wording for a clause, or over any change of this one's to
+// something that the contract has.
 spec fn has_lost(code: Text, whole: Contract, source: Library, attached: Set<Text>) -> Bool {
   any at, provision in source.provisions {
-    any change in provision.changes {
-      change.form == code
-        and if whole.clauses.has(provision.name) {
-          amending.prevailing(source, attached, at)?.form != code
-        } else {
-          provision.name is :clause(_) and change.action is not :strike
-        }
-    }
+    amending.prevailing(source, attached, at) is some(winner)
+      and winner.form != code
+      and any change in provision.changes {
+        change.form == code
+          and (whole.clauses.has(provision.name)
+            or provision.name is :clause(_) and change.action is not :strike)
+      }
   }
 }
 
@@ -58,22 +59,49 @@ pub fn list(
   decisions: Map<Name, Decision>,
   whole: Contract,
 ) -> List<Listing> {
-  var applied = Set<Text>(), lost = Set<Text>()
-  for name, decision in decisions {
-    if name is :term(_) and not whole.clauses.has(name) { continue }
+  fates = gather_fates(decisions, whole)
+  endorsements
+    .filter(form => fates.applied.has(form.code))
+    .map(form => Listing { form, is_partial: fates.lost.has(form.code) })
+}
 
-    applied.add(decision.winner.form)
-    for change in decision.overridden {
-      // A strike loses nothing by giving way to another strike.
-      if change.action is :strike and decision.is_struck() {
-        applied.add(change.form)
-      } else {
-        lost.add(change.form)
-      }
-    }
+// The codes of the forms that had a change applied, and of those that lost one.
+data Fates { applied: Set<Text> = Set(), lost: Set<Text> = Set() }
+
+fn gather_fates(decisions: Map<Name, Decision>, whole: Contract) -> Fates {
+  claim result.account_for(decisions.entry_list(), whole)
+
+  var fates = Fates {}
+  for name, decision in decisions {
+    invariant fates.account_for(decisions.entry_list()[..decisions.size - _rest.size()], whole)
+
+    if not is_unused_term(name, whole) { fates.record(decision) }
   }
 
-  endorsements
-    .filter(form => applied.has(form.code))
-    .map(form => Listing { form, is_partial: lost.has(form.code) })
+  fates
+}
+
+fn Fates.record(edit self, decision: Decision) {
+  claim every code: Text {
+    @applied.has(code) == ((old @applied).has(code) or favors(decision, code))
+      and @lost.has(code) == ((old @lost).has(code) or defeats(decision, code))
+  }
+
+  @applied.add(decision.winner.form)
+  for change in decision.overridden {
+    if is_carried_out(change, decision) {
+      @applied.add(change.form)
+    } else {
+      @lost.add(change.form)
+    }
+  }
+}
+
+fn is_unused_term(name: Name, whole: Contract) -> Bool {
+  name is :term(_) and not whole.clauses.has(name)
+}
+
+// A strike loses nothing by giving way to another strike.
+fn is_carried_out(overridden: Change, decision: Decision) -> Bool {
+  overridden.action is :strike and decision.is_struck()
 }

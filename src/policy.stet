@@ -111,7 +111,9 @@ pub fn issue(source: Library, home: Home) -> Policy {
   }
 
   withhold_for(contradictions(assembled.limits()))
-  listed = listing.list(attachments.map(each => each.form), decisions, assembled)
+  endorsements = attachments.map(each => each.form)
+  listed = listing.list(endorsements, decisions, assembled)
+  proof listing.list_is_true(endorsements, decisions, assembled, source, attached)
   Policy { home: home.id, base: source.base, attachments, listed, decisions, contract: assembled }
 }
 
@@ -262,6 +264,7 @@ spec fn is_real_dispute(reason: Reason, source: Library, attached: Set<Text>) ->
 fn settle(source: Library, attached: Set<Text>) -> Map<Name, Decision> {
   claim if succeeds { has_no_open_conflict(source, attached) }
   claim if succeeds { is_settled(result, source, attached) }
+  claim if succeeds { amending.are_on_record(result, source, attached) }
   claim if fails withheld {
     not withheld.reasons.is_empty()
       and every reason in withheld.reasons { is_real_dispute(reason, source, attached) }
