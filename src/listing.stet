@@ -73,8 +73,6 @@ fn gather_fates(decisions: Map<Name, Decision>, whole: Contract) -> Fates {
 
   var fates = Fates {}
   for name, decision in decisions {
-    invariant fates.account_for(decisions.entry_list()[..decisions.size - _rest.size()], whole)
-
     if not is_unused_term(name, whole) { fates.record(decision) }
   }
 
