@@ -257,6 +257,7 @@ fn actual(source: Library, table_of_homes: Str) -> Answer {
 test "random libraries give the model's documents, or are withheld by both" {
   set_time_limit(120s)
   var rng = random.new(1), issued = 0, withheld = Map<Refusal, Int>()
+  var in_part = 0, left_off = 0
   for _ in 0..5_000 {
     world = worlds.random_world(edit rng)
     source = library.read(world.files)
@@ -266,9 +267,14 @@ test "random libraries give the model's documents, or are withheld by both" {
       answer: Answer = Answer.issued(expected(world, home)) catch refusal { :withheld(refusal) }
       expect (world.files, cells, actual(source, cells)) == (world.files, cells, answer)
       if answer is :withheld(refusal) { withheld.increment(refusal) } else { issued += 1 }
+      if answer is :issued(papers) and papers.trail.any(line => line.starts_with("F2 Title")) {
+        if papers.wording.contains("Title of F2 (in part)") { in_part += 1 }
+        if not papers.wording.contains("Title of F2") { left_off += 1 }
+      }
     }
   }
 
   // Every outcome has to be common for the comparison to mean much.
   expect issued > 3_000 and Refusal.all.all(refusal => (withheld.get(refusal) else 0) > 300)
+  expect in_part > 50 and left_off > 50
 }

@@ -30,3 +30,4 @@ awk -v homes="$homes" 'BEGIN {
 [ "$(grep -cF '$12,345' out/H200/policy.txt)" = 1800 ]
 [ "$(grep -cF '$12,345' out/H200/limits.txt)" = 1800 ]
 [ "$(grep -cF 'A kind of' out/H200/policy.txt)" = 1000 ]
+[ "$(grep -cx '  E[0-9]* *More' out/H200/policy.txt)" = 200 ]
