@@ -1,17 +1,10 @@
 # Notes
 
 ## Open questions about the spec
-- **Can a reference to a struck clause be repaired?** Not without writing contract wording that no
-  underwriter wrote. So the policy is withheld until an endorsement amends the referring clause too.
-- **Does priority pass along a chain?** Taken as no. If A overrides B and B overrides C, nobody has
-  declared anything about A and C. Every two endorsements that change a clause need their own
-  declaration, even if they make the same change or a third overrides them both.
-- **Is changing a subclause a change to the clause above it?** Taken as no, so one endorsement may
-  replace a clause's own words while another adds, replaces or strikes a subclause. But striking a
-  clause does change every clause inside it.
-- **May the wording cite a law by its section number?** Taken as yes. The program can't tell that
-  from a number that would go stale, so it has to be marked with `{cite …}`, which is taken on trust.
-- **Which currency?** Dollars and cents.
+- **Does a clause still come from the endorsement that added it, once another has replaced it?**
+  Taken as no, since none of its words are printed. That clause doesn't get it listed.
+- **May an endorsement's own title end in "(in part)"?** Taken as yes. It's printed as typed, though
+  it then reads like the mark in rule 9.
 
 ## Rules that must always hold
 1. My policy never refers to a clause that isn't in it, and each reference gives the number that
@@ -23,8 +16,19 @@
 5. I get just the endorsements whose conditions my home meets. A missing detail is never guessed.
 6. My clauses are numbered with no gap or repeat, and the trail says where each one came from.
 7. The output never holds a half-written policy, or any policy for a home that was withheld.
+8. My policy never lists an endorsement that has no part in it, and never leaves off one that has.
+9. A listed endorsement is marked "(in part)" just when my policy lost some of it to another.
 
 ## Other rules
+- A reference to a struck clause withholds the policy, until an endorsement amends the referring
+  clause too.
+- Priority doesn't pass along a chain. Every two endorsements that change a clause need their own
+  declaration, even if they make the same change or a third overrides them both.
+- Changing a subclause doesn't change the clause above it. Striking a clause does change every
+  clause inside it, so wording that goes with it counts as overridden.
+- A citation that's marked with `{cite …}` is taken on trust.
+- Sums are in dollars and cents.
+- Endorsements are listed in the order of their codes, compared as text.
 - An endorsement that loses one clause to another is still attached, and its other changes apply.
 - If a replacement overrides a strike, the clause's subclauses stay too.
 - Adding a clause counts as changing it, so an endorsement that amends it needs a priority.

@@ -18,6 +18,13 @@ form, file and line, and what it overrode). A withheld home gets only `withheld.
 The exit code is 0 if every policy was issued, 1 if any was withheld, 2 for a mistake in the
 arguments or the inputs, and 3 if the output couldn't be written.
 
+`policy.txt` begins by listing the endorsements that have a part in it: it prints a clause or a
+definition of theirs, or a clause that they strike is struck out, whichever strike had priority.
+One is marked `(in part)` if another overrode any of its wording, or kept something that it strikes.
+Striking a clause that the policy never had, or changing a term that it doesn't use, counts neither
+way. If none has a part, there's no list and no sentence above it. The trail gives every attached
+endorsement, and why it's attached.
+
 ## The library
 
 Every file in the folder is read, except hidden ones. Between them they have the facts, one base and
@@ -94,11 +101,13 @@ A policy is withheld if:
 ## What's proved, and what's tested
 
 The proofs start from a library and a home that have been read, and stop at the contract and the
-list of limits that the documents are printed from. They don't rule out a crash.
+lists of endorsements and limits that the documents are printed from. They don't rule out a crash.
 
 Proved of every issued policy:
-- It has just the endorsements whose conditions the home meets, and none was decided by guessing a
-  blank. Working out a single comparison is only tested.
+- Just the endorsements whose conditions the home meets are attached, and none was decided by
+  guessing a blank. Working out a single comparison is only tested.
+- Its list of endorsements has every attached one that has a part in it, and no other. One is marked
+  as in part just when the policy lost some of it to another.
 - Every two of its endorsements that change one of its clauses or terms have a declared priority.
   That counts each strike of a clause above it that ends up struck. The only priorities are those
   that the library declares, and each endorsement's over the base.
@@ -127,8 +136,9 @@ each clause comes before its subclauses.
 Only tested:
 - reading the inputs, which includes filing each change under its clause, placing added clauses,
   and finding the sums and clause numbers that weren't marked;
-- printing the three documents, which includes the number that a reference prints, how an amount
-  is written, and the trail's lists of what was overridden or struck;
+- printing the three documents, which includes the list of endorsements and its "(in part)", the
+  number that a reference prints, how an amount is written, and the trail's lists of what was
+  overridden or struck;
 - that the output folder appears whole or not at all, despite a kill, a power cut or a second run.
 
 A separate, slow model gives the three documents, or the kind of reason for withholding them, for
