@@ -95,3 +95,13 @@ test "whatever fails, the output is whole or isn't there when a home is withheld
 test "two runs into one folder never mix their policies" with scenarios {
   with_tool(() => check_concurrent("lib dry.csv out", "lib mixed.csv out", busy: ["busy"]))
 }
+
+test "an endorsement whose lines end in CR isn't passed over as a comment" with scenarios {
+  with_tool(() => {
+    write_file("lib/pool", "# For homes with a pool\n{pool_text}".replace("\n", "\r"))
+    expect run_command("lib mixed.csv out") == CommandResult {
+      exit_code: 2,
+      stderr: "policies: pool:1: end each line with LF or CR LF, and no other kind of line break\n",
+    }
+  })
+}
