@@ -28,7 +28,8 @@ endorsement, and why it's attached.
 ## The library
 
 Every file in the folder is read, except hidden ones. Between them they have the facts, one base and
-any number of endorsements. Indent with spaces. A line that begins with `#` is a comment.
+any number of endorsements. Indent with spaces, and end lines with LF or CR LF. A line that begins
+with `#` is a comment.
 
     fact rebuild_cost: money
     fact sump_pump: yes or no

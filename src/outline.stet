@@ -45,6 +45,11 @@ pub fn read_name(text: Str, place: Place) -> Text {
   text
 }
 
+// An editor may show any of these as a new line, though they don't end one here.
+fn is_other_line_break(char: Char) -> Bool {
+  char is '\r' | '\u{b}' | '\u{c}' | '\u{85}' | '\u{2028}' | '\u{2029}'
+}
+
 data Row { place: Place, indent: Int, text: Text }
 
 // Leaves out blank lines, and comments, which begin with #.
@@ -52,6 +57,10 @@ pub fn read(file: Str, contents: Str) -> List<Line> {
   var rows = Deque<Row>()
   for index, raw in contents.trim_prefix("\u{feff}").lines() {
     place = Place { file, line: index + 1 }
+    if unicode.trim(raw).chars.any(char => is_other_line_break(char)) {
+      fail place.mistake("end each line with LF or CR LF, and no other kind of line break")
+    }
+
     text = single_spaced(raw)
     if text.is_empty() or text.starts_with("#") { continue }
     if has_control_character(text) { fail place.mistake("the line has a control character") }
