@@ -185,3 +185,7 @@ test "a detail can't bring an unmarked sum into the wording" {
   name = each("Ke$ha", "12 Dollar Street", "Lot 4 Section 5")
   expect filled(`| {fact owner}`, "{name},1") == [:words(name)]
 }
+
+test "a sum in another country's dollars is still a sum" {
+  expect mistake("We pay up to 500 Australian dollars.").starts_with("write a sum of money")
+}
