@@ -189,3 +189,29 @@ test "a detail can't bring an unmarked sum into the wording" {
 test "a sum in another country's dollars is still a sum" {
   expect mistake("We pay up to 500 Australian dollars.").starts_with("write a sum of money")
 }
+
+test "any number beside any dollar's name or code is refused, in either order" {
+  number =
+    each("500", "1,500.50", "five hundred", "twenty-five", "ten (10)", "2 million", "2 millions")
+  currency = each(
+    "dollars",
+    "US dollars",
+    "United States dollars",
+    "American dollars",
+    "Canadian dollars",
+    "Australian dollars",
+    "New Zealand dollars",
+    "N.Z. dollars",
+    "USD",
+    "CAD",
+    "AUD",
+    "NZD",
+  )
+  sum = each("{number} {currency}", "{currency} {number}")
+  expect mistake("We pay up to {sum} in all.").starts_with("write a sum of money")
+}
+
+test "a measure may follow a currency, in figures or in words" {
+  measure = each("30 days", "ten days", "twenty-one business days", "ten (10) days", "one month")
+  expect mistake("We pay in {each("USD", "Australian dollars")} {measure} later.") == "none"
+}
