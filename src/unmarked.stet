@@ -59,12 +59,16 @@ fn starts_with(text: [Token], choices: Str) -> Bool {
 const units = "% percent hour hours day days week weeks month months year years "
   + "inch inches foot feet mile miles meter meters metre metres"
 
+fn starts_with_unit(text: [Token]) -> Bool {
+  starts_with(skip(text, "- ) business calendar consecutive square"), units)
+}
+
 // Whether the text starts with a figure that isn't plainly a measure, as that of "30 days" is.
 fn starts_with_bare_figure(text: [Token]) -> Bool {
   [:figure, ..] = text else return false
   var rest = text[1..]
   while rest is [:sign('.' | ','), :figure, ..] { rest = rest[2..] }
-  not starts_with(skip(rest, "- ) business calendar consecutive square"), units)
+  not starts_with_unit(rest)
 }
 
 const scales = "hundred thousand thousands million millions billion billions trillion trillions "
@@ -72,10 +76,21 @@ const scales = "hundred thousand thousands million millions billion billions tri
 
 const number_words = "one two three four five six seven eight nine ten eleven twelve thirteen "
   + "fourteen fifteen sixteen seventeen eighteen nineteen twenty thirty forty fifty sixty seventy "
-  + "eighty ninety hundred thousand million billion trillion k m bn"
+  + "eighty ninety hundred thousand million millions billion billions trillion k m bn"
+
+// Like `starts_with_bare_figure`, but the number may be in words, as in "ten" or "ten (10)".
+fn starts_with_bare_number(text: [Token]) -> Bool {
+  if not starts_with(text, number_words) { return starts_with_bare_figure(text) }
+  rest = skip(text, "- ( " + number_words)
+  if rest is [:figure, ..] { starts_with_bare_figure(rest) } else { not starts_with_unit(rest) }
+}
 
 const currency_codes = "usd cad aud nzd eur gbp"
 const currencies = "dollar dollars cent cents euro euros " + currency_codes
+
+// What may stand between a number and its currency, as in "fifty (50) U.S. dollars".
+const currency_qualifiers =
+  "- ( ) . u s us united states american canadian australian " + "n z nz new zealand"
 
 fn Token.is_currency_sign(self) -> Bool {
   self is :sign(sign) and unicode.category(sign) is :currency_symbol
@@ -88,15 +103,15 @@ pub fn has_sum(text: [Token]) -> Bool {
 
     rest = text[at + 1..]
     if token is :figure | :detail or token.is_one_of(number_words) {
-      if starts_with(skip(rest, "- ( ) . u s us united states canadian"), currencies) {
-        return true
-      }
+      if starts_with(skip(rest, currency_qualifiers), currencies) { return true }
     }
 
     if token.is_one_of(currency_codes) {
       next = skip(rest, ": (")
-      if next is [:detail, ..] or starts_with_bare_figure(next) { return true }
+      if next is [:detail, ..] or starts_with_bare_number(next) { return true }
     }
+
+    if token.is_one_of("dollars") and starts_with_bare_number(skip(rest, "")) { return true }
   }
 
   false
