@@ -101,3 +101,27 @@ test "a limit that is too large to hold withholds the policy" {
   lines = ["  replace clause c: C", `    | {limit All: 200% of worth}`]
   expect why_withheld(lines, "yes,90000000000000000") == "worth is too large for clause 'c'"
 }
+
+// What becomes of a home whose text facts `a` and `b` have these details, given this wording.
+fn fate(text: Str, a: Str = "", b: Str = "") -> Text {
+  contents = "fact a: text\nfact b: text\nbase B: Base\n  clause c: C\n    | {text}"
+  source = library.read([File { name: "f", contents }]) catch _ { return "refused" }
+  cells = [copy a, copy b].map(cell => "\"{cell.replace("\"", "\"\"")}\"").join(",")
+  home = homes.read("f", "home,a,b\nH1,{cells}", source.facts)[0]
+  _ = issue(source, home) catch e { return e.reasons.map(reason => reason.explain()).join("; ") }
+
+  "issued"
+}
+
+fn sum_in(fact: Str) -> Text {
+  "{fact} has a sum of money, which clause 'c' would state without marking it"
+}
+
+test "a detail can't make the wording state a limit that the summary lacks" {
+  (text, detail) = each(
+    (`We pay up to {limit Liability: $2} {fact a}.`, "million"),
+    (`We pay up to {fact a}.`, "2 million dollars"),
+    (`We pay up to 5,000 {fact a}.`, "USD"),
+  )
+  expect fate(text, detail) == sum_in("a")
+}
