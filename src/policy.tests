@@ -125,3 +125,71 @@ test "a detail can't make the wording state a limit that the summary lacks" {
   )
   expect fate(text, detail) == sum_in("a")
 }
+
+// The ways to get words into a policy. A detail is printed from the fact with this name.
+fn printed(words: Str, fact: Str) -> Text { each("{words}", "\{cite {words}}", "\{fact {fact}}") }
+
+fn is_stopped(outcome: Str) -> Bool {
+  outcome == "refused" or outcome == sum_in("a") or outcome == sum_in("b")
+}
+
+test "no sum is printed unmarked, whichever of its words are typed, cited or a detail" {
+  (a, b) = each(
+    ("$", "500"),
+    ("$", ".50"),
+    ("500", "€"),
+    ("5,000", "USD"),
+    ("USD:", "500"),
+    ("USD", "five hundred"),
+    ("dollars", "500"),
+    ("500", "dollars"),
+    ("500 US", "dollars"),
+    ("500", "Australian dollars"),
+    ("2", "million dollars"),
+    ("five hundred", "dollars"),
+    ("fifty (50)", "dollars"),
+    ("5k", "dollars"),
+    ("50", "cents"),
+    ("500", "euros"),
+    ("a 500-", "dollar cap"),
+  )
+  gap = if a.ends_with("-") { "" } else { " " }
+  expect is_stopped(fate("Up to {printed(a, "a")}{gap}{printed(b, "b")} in all.", a, b))
+  expect is_stopped(fate("Up to {printed("{a}{gap}{b}", "a")} in all.", "{a}{gap}{b}"))
+}
+
+test "nothing printed after a limit changes its amount, whether it's typed, cited or a detail" {
+  (gap, more) = each(
+    (" ", "million"),
+    (" ", "Thousand per loss"),
+    (" ", "M"),
+    (" ", "000"),
+    ("-", "million"),
+    (" (", "thousands)"),
+  )
+  expect is_stopped(fate("Up to \{limit A: $2}{gap}{printed(more, "a")}.", more))
+}
+
+test "an ordinary name, address or item is issued, wherever it's printed" {
+  detail = each(
+    "Ke$ha",
+    "12 Dollar Street",
+    "One Euro Court",
+    "Dollar General",
+    "M. Smith",
+    "Grand piano",
+    "Acme CAD",
+    "Lot 4 Section 5",
+  )
+  text = each(
+    `We insure {fact a} for {limit A: $500} {fact b}.`,
+    `We pay {limit A: $500} ({fact a}), or {limit B: $5} - {fact a}.`,
+    `Item 3 {fact a} ({fact b}) is paid in USD 30 days later.`,
+  )
+  expect fate(text, detail, "per loss") == "issued"
+}
+
+test "a sum isn't read across the end of a paragraph" {
+  expect fate("We pay \{limit A: $500}\n    |\n    | \{fact a} is the address.", "12 Elm St")
+    == "issued"
+}
