@@ -26,7 +26,7 @@
   declaration, even if they make the same change or a third overrides them both.
 - Changing a subclause doesn't change the clause above it. Striking a clause does change every
   clause inside it, so wording that goes with it counts as overridden.
-- A citation that's marked with `{cite …}` is taken on trust.
+- A clause number that's marked with `{cite …}` is taken on trust. A sum in a citation is refused.
 - Sums are in dollars and cents.
 - Endorsements are listed in the order of their codes, compared as text.
 - An endorsement that loses one clause to another is still attached, and its other changes apply.
@@ -46,8 +46,10 @@
   plainly a measure, such as "30 days" or "5%".
 - A typed number counts as a clause's after clause, section, paragraph, article, part, exclusion or
   condition, their plurals and "sub" forms, or cl, sec, sect, para, § or ¶. That holds in headings too.
-- A detail that isn't `money` counts as a sum if it has a figure beside a currency's sign or code, or
-  beside "dollars". That only withholds the policy if the detail is printed.
+- A detail that isn't `money` counts as a sum if it makes one, by itself or with the words around
+  it: a number beside a currency's sign or code, or before "dollars", "cents" or "euros". So does one
+  that runs on from a limit, as "million" would. "12 Dollar Street" doesn't count. A sum only
+  withholds the policy if the detail is printed.
 - A condition can't test a `text` fact, and can test a choice only with `=` or `!=`.
 - A mistake in the library, a missing column, or a bad or repeated home id stops the whole run, and
   only the first is reported. Ids that differ only in case count as repeated.

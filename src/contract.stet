@@ -199,6 +199,10 @@ fn Draft.fill(self, details: Details, edit defects: Set<Defect>) -> List<Span> {
     spans.push(span)
   }
 
+  if wording.find_unmarked_sum(@pieces, details) is some(fact) {
+    defects.add(:unfilled(@name, :unmarked_sum(fact)))
+  }
+
   spans
 }
 

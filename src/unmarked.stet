@@ -11,6 +11,7 @@ pub type Token =
   | reference
   | limit
   | amount
+  | boundary  // Nothing is read across this.
 
 pub fn tokens(text: Str) -> List<Token> {
   // Neither a full-width digit nor an invisible character should hide a number.
@@ -71,8 +72,10 @@ fn starts_with_bare_figure(text: [Token]) -> Bool {
   not starts_with_unit(rest)
 }
 
-const scales = "hundred thousand thousands million millions billion billions trillion trillions "
-  + "k m mm mn mil bn grand"
+const full_scales =
+  "hundred thousand thousands million millions billion billions trillion trillions"
+
+const scales = full_scales + " k m mm mn mil bn grand"
 
 const number_words = "one two three four five six seven eight nine ten eleven twelve thirteen "
   + "fourteen fifteen sixteen seventeen eighteen nineteen twenty thirty forty fifty sixty seventy "
@@ -86,7 +89,8 @@ fn starts_with_bare_number(text: [Token]) -> Bool {
 }
 
 const currency_codes = "usd cad aud nzd eur gbp"
-const currencies = "dollar dollars cent cents euro euros " + currency_codes
+const plural_currencies = "dollars cents euros " + currency_codes
+const currencies = "dollar cent euro " + plural_currencies
 
 // What may stand between a number and its currency, as in "fifty (50) U.S. dollars".
 const currency_qualifiers =
@@ -98,12 +102,15 @@ fn Token.is_currency_sign(self) -> Bool {
 
 // Whether the text states a sum of money, which the summary of limits wouldn't have.
 pub fn has_sum(text: [Token]) -> Bool {
-  for at, token in text {
-    if token.is_currency_sign() { return true }
+  text.any(token => token.is_currency_sign()) or has_sum_of(text, currencies)
+}
 
+// `names` has the currencies that count after a number.
+fn has_sum_of(text: [Token], names: Str) -> Bool {
+  for at, token in text {
     rest = text[at + 1..]
     if token is :figure | :detail or token.is_one_of(number_words) {
-      if starts_with(skip(rest, currency_qualifiers), currencies) { return true }
+      if starts_with(skip(rest, currency_qualifiers), names) { return true }
     }
 
     if token.is_one_of(currency_codes) {
@@ -117,8 +124,22 @@ pub fn has_sum(text: [Token]) -> Bool {
   false
 }
 
-// The same for a home's detail. This lets more through, since a name or an address can't be
-// reworded, and may be like "Ke$ha" or "12 Dollar Street".
+// Whether a limit would be read as a larger sum than the summary gives, as in "$1 million".
+pub fn has_scaled_limit(text: [Token]) -> Bool { has_limit_scaled_by(text, scales) }
+
+// `set_off` has the scales that count even after a dash or a bracket.
+fn has_limit_scaled_by(text: [Token], set_off: Str) -> Bool {
+  for at, token in text {
+    if token is not :limit { continue }
+    next = skip(text[at + 1..], "")
+    if starts_with(next, scales) or starts_with_bare_figure(next) { return true }
+    if starts_with(skip(next, "- ( )"), set_off) { return true }
+  }
+
+  false
+}
+
+// Whether a home's detail has a figure right beside a currency, whatever follows them.
 pub fn has_sum_in_detail(detail: Str) -> Bool {
   text = tokens(detail).filter(token => token is not :space)
   for at in 1..text.size {
@@ -130,17 +151,20 @@ pub fn has_sum_in_detail(detail: Str) -> Bool {
   false
 }
 
-// Whether a limit would be read as a larger sum than the summary gives, as in "$1 million".
-pub fn has_scaled_limit(text: [Token]) -> Bool {
+// Whether wording has a sum or a scaled limit once a home's details are in it. This lets more
+// through than `has_sum` and `has_scaled_limit`, since a detail can't be reworded, and may be like
+// "Ke$ha", "12 Dollar Street" or "(Grand piano)". It must find nothing that they accept, or a home
+// would be withheld for the library's own words.
+pub fn has_sum_once_filled(text: [Token]) -> Bool {
   for at, token in text {
-    if token is not :limit { continue }
     rest = text[at + 1..]
-    if starts_with(skip(rest, "- ( )"), scales) or starts_with_bare_figure(skip(rest, "")) {
-      return true
-    }
+    if token.is_currency_sign() and skip(rest, ". (") is [:figure, ..] { return true }
+    if token is not :figure { continue }
+    if skip(rest, "") is [next, ..] and next.is_currency_sign() { return true }
+    if starts_with(rest, "-") and starts_with(rest[1..], currencies) { return true }
   }
 
-  false
+  has_sum_of(text, plural_currencies) or has_limit_scaled_by(text, full_scales)
 }
 
 const clause_words = "clause section paragraph article part exclusion condition"

@@ -94,19 +94,29 @@ fn read_paragraph(text: Str, declared: Facts, place: Place) -> List<Piece> {
   }
 
   refuse_unmarked(pieces.flat_map(piece => piece.tokens(declared)), place)
+  refuse_sums(printed_tokens(pieces, Map()), place)
   pieces
 }
 
 fn Piece.tokens(self, declared: Facts) -> List<Token> {
   match self {
     :fixed(:words(text) | :term(_, text)) => unmarked.tokens(text)
-    :fixed(:paragraph_break) => []
+    :fixed(:paragraph_break) => [:boundary]
     :fixed(:reference(_)) => [:reference]
     :fixed(:limit(_)) | :limit(_, _) => [:limit]
     :citation(_) => [:detail]
     :amount(_) => [:amount]
     :fact(fact) => [if declared.get(fact) is some(:number) { :figure } else { :detail }]
   }
+}
+
+// The wording with its citations and these details spelled out.
+fn printed_tokens(pieces: [Piece], details: Details) -> List<Token> {
+  pieces.flat_map(piece => match piece {
+    :citation(text) => unmarked.tokens(text)
+    :fact(fact) => details.get(fact).map(value => unmarked.tokens(value.show())) else [:boundary]
+    else => piece.tokens(Map())
+  })
 }
 
 fn refuse_unmarked(text: [Token], place: Place) {
@@ -174,10 +184,7 @@ fn read_term(mark: Str, place: Place) -> Piece {
 fn read_mark(mark: Str, declared: Facts, place: Place) -> Piece {
   match mark.trim().cut(' ') {
     ("ref", some(id)) => :fixed(:reference(:clause(outline.read_name(id, place))))
-    ("cite", some(citation)) => {
-      refuse_sums(unmarked.tokens(citation), place)
-      :citation(read_words(citation, place))
-    }
+    ("cite", some(citation)) => :citation(read_words(citation, place))
     ("amount", some(amount)) => :amount(read_amount(amount, declared, place))
     ("limit", some(limit)) => {
       (label, some(amount)) =
@@ -280,6 +287,19 @@ pub fn Piece.fill(self, details: Details) -> Span {
     :amount(amount) => :words(money.show(amount.work_out(details)))
     :limit(label, amount) => :limit(Limit { label, amount: amount.work_out(details) })
   }
+}
+
+// Returns the first fact whose detail, with the words around it, makes a sum or changes a limit.
+pub fn find_unmarked_sum(pieces: [Piece], details: Details) -> Text? {
+  var filled: Details = Map()
+  for piece in pieces {
+    :fact(fact) = piece else continue
+    if filled.has(fact) { continue }
+    filled[fact] = details.get(fact) else continue
+    if unmarked.has_sum_once_filled(printed_tokens(pieces, filled)) { return fact }
+  }
+
+  none
 }
 
 fn Amount.work_out(self, details: Details) -> Money {
