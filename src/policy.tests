@@ -193,3 +193,11 @@ test "a sum isn't read across the end of a paragraph" {
   expect fate("We pay \{limit A: $500}\n    |\n    | \{fact a} is the address.", "12 Elm St")
     == "issued"
 }
+
+fn quotes_in(fact: Str) -> Text {
+  "{fact} has double quotation marks, which would pass for a defined term in clause 'c': use ' marks"
+}
+
+test "a detail can't put a term with no definition into a policy" {
+  expect fate(`We cover {fact a}.`, `"named perils" only`) == quotes_in("a")
+}
