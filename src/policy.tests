@@ -201,3 +201,20 @@ fn quotes_in(fact: Str) -> Text {
 test "a detail can't put a term with no definition into a policy" {
   expect fate(`We cover {fact a}.`, `"named perils" only`) == quotes_in("a")
 }
+
+test "only a marked term is printed in double quotation marks, however the words get there" {
+  quoted = each(
+    `"peril"`,
+    "“peril”",
+    "„peril\u{201f}",
+    "\u{ff02}peril\u{ff02}",
+    "\u{301d}peril\u{301e}",
+    `peril" only`,
+  )
+  expect ["refused", quotes_in("a")].has(fate("We cover {printed(quoted, "a")}.", quoted))
+}
+
+test "apostrophes and single quotation marks are printed, and an unprinted detail may have any" {
+  words = each("O'Neil's", "Robert 'Bob' Smith", "‘Rose Cottage’")
+  expect fate("We cover {printed(words, "a")}.", words, `"peril"`) == "issued"
+}
