@@ -97,6 +97,7 @@ A policy is withheld if:
   isn't there;
 - it gives one limit two different amounts;
 - it would print a sum, such as `$500`, from a detail that isn't declared as `money`;
+- it would print double quotation marks from a detail, which would pass for a defined term;
 - one of its details is malformed, or is needed and blank.
 
 ## What's proved, and what's tested

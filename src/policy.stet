@@ -405,6 +405,9 @@ pub fn Reason.explain(self) -> Text {
     :defective(:unfilled(name, :too_large(fact))) => "{fact} is too large for {name.show()}"
     :defective(:unfilled(name, :unmarked_sum(fact))) =>
       "{fact} has a sum of money, which {name.show()} would state without marking it"
+    :defective(:unfilled(name, :quoted(fact))) =>
+      "{fact} has double quotation marks, which would pass for a defined term in {name.show()}"
+        + ": use ' marks"
     :two_amounts(first, second) =>
       "the limit '{first.label}' is both {money.show(first.amount)} and {money.show(second.amount)}"
   }

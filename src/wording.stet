@@ -154,18 +154,24 @@ pub fn read_plain(text: Str, place: Place) -> Text {
   read_words(text, place)
 }
 
-// A word in double quotation marks would pass for a defined term.
 fn read_words(text: Str, place: Place) -> Text {
   for char in text.chars {
-    match char {
-      '[' | ']' | '{' | '}' => fail place.mistake("a {char} is out of place")
-      '"' | '“' | '”' =>
-        fail place.mistake("write a defined term as [term], and quote anything else with ' marks")
-      else => {}
-    }
+    if char is '[' | ']' | '{' | '}' { fail place.mistake("a {char} is out of place") }
+  }
+
+  if has_double_quote(text) {
+    fail place.mistake("write a defined term as [term], and quote anything else with ' marks")
   }
 
   text
+}
+
+// A word in double quotation marks would pass for a defined term.
+fn has_double_quote(text: Str) -> Bool {
+  text.chars.any(
+    char => char is '"' | '“' | '”' | '„' | '\u{201f}' | '\u{ff02}' | '\u{301d}' | '\u{301e}'
+      | '\u{301f}'
+  )
 }
 
 // Reads a heading, a title, a term or a label.
@@ -222,7 +228,11 @@ fn parse_amount(text: Str) -> Amount? {
 }
 
 // Why some wording can't be filled in for a home.
-pub type Gap = blank(fact: Text) | too_large(fact: Text) | unmarked_sum(fact: Text)
+pub type Gap =
+  | blank(fact: Text)
+  | too_large(fact: Text)
+  | unmarked_sum(fact: Text)
+  | quoted(fact: Text)
 
 // A share is to the nearest cent, and half a cent goes up.
 spec fn Amount.comes_to(self, sum: Money, details: Details) -> Bool {
@@ -254,7 +264,7 @@ pub spec fn Piece.is_filled_as(self, span: Span, details: Details) -> Bool {
 pub spec fn Piece.has_gap(self, gap: Gap, details: Details) -> Bool {
   match (self, gap) {
     (:fact(fact), :blank(named)) => fact == named and not details.has(fact)
-    (:fact(fact), :unmarked_sum(named)) => fact == named and details.has(fact)
+    (:fact(fact), :unmarked_sum(named) | :quoted(named)) => fact == named and details.has(fact)
     (:amount(amount) | :limit(_, amount), _) => amount.has_gap(gap, details)
     else => false
   }
@@ -282,6 +292,7 @@ pub fn Piece.fill(self, details: Details) -> Span {
     :fact(fact) => {
       text = (details.get(fact) else fail Gap.blank(fact)).show()
       if unmarked.has_sum_in_detail(text) { fail Gap.unmarked_sum(fact) }
+      if has_double_quote(text) { fail Gap.quoted(fact) }
       :words(text)
     }
     :amount(amount) => :words(money.show(amount.work_out(details)))
