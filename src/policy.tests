@@ -218,3 +218,7 @@ test "apostrophes and single quotation marks are printed, and an unprinted detai
   words = each("O'Neil's", "Robert 'Bob' Smith", "‘Rose Cottage’")
   expect fate("We cover {printed(words, "a")}.", words, `"peril"`) == "issued"
 }
+
+test "a cell that only holds a zero-width space is blank" {
+  expect fate(`We insure {fact a}.`, "\u{200b}") == "a is blank, and clause 'c' needs it"
+}
