@@ -222,3 +222,30 @@ test "apostrophes and single quotation marks are printed, and an unprinted detai
 test "a cell that only holds a zero-width space is blank" {
   expect fate(`We insure {fact a}.`, "\u{200b}") == "a is blank, and clause 'c' needs it"
 }
+
+fn invisible() -> Text {
+  each("\u{ad}", "\u{200b}", "\u{200d}", "\u{2060}", "\u{feff}")
+}
+
+test "an invisible character, wherever it is, doesn't get a faulty policy issued" {
+  text = each(
+    `{limit A: $1},000`,
+    `{limit A: $1}k`,
+    `{limit A: $1} million`,
+    `{limit : $1}`,
+    `{limit Cash: $1} or {limit Cash: $2}`,
+    `{ref c}.2`,
+    `{ref c}b`,
+    `2.{ref c}`,
+    "clause 4",
+    "500 dollars",
+  )
+  at = each(0..=text.size)
+  expect fate(text) != "issued" and fate("{text[..at]}{invisible()}{text[at..]}") != "issued"
+}
+
+test "a detail is blank just when none of it can be seen" {
+  mark = invisible()
+  expect fate(`{fact a}`, each(mark, " {mark} {mark}")) == "a is blank, and clause 'c' needs it"
+  expect fate(`{fact a}`, "An{mark}n") == "issued"
+}
