@@ -54,4 +54,6 @@
 - A mistake in the library, a missing column, or a bad or repeated home id stops the whole run, and
   only the first is reported. Ids that differ only in case count as repeated.
 - In the table of homes, extra columns and blank rows are ignored, and a choice may be in any case.
+- A cell that holds only characters that can't be seen, such as a zero-width space, is blank. They're
+  left out of a limit's label too.
 - Mending the reasons that a policy was withheld for may bring others to light.

@@ -27,7 +27,7 @@ fn read_rows(file: Str, contents: Str, declared: Facts) -> List<Home> {
 
   var homes = List<Home>(), lines_by_id = Map<Text, Int>()
   while reader.next() {
-    if reader.row.all(text => text.is_blank()) { continue }  // Spreadsheets leave such rows.
+    if reader.row.all(text => is_blank(text)) { continue }  // Spreadsheets leave such rows.
 
     place = Place { file, line: reader.line }
     id = outline.read_name(cell(reader, id_column), place)
@@ -48,7 +48,7 @@ fn read_home(id: Str, reader: csv.Reader, declared: Facts) -> Home {
   var home = Home { id, details: Map() }
   for fact, kind in declared {
     text = cell(reader, fact)
-    if text.is_empty() { continue }
+    if is_blank(text) { continue }
     if kind.read(text) is some(value) {
       home.details[fact] = value
     } else {
@@ -58,6 +58,8 @@ fn read_home(id: Str, reader: csv.Reader, declared: Facts) -> Home {
 
   home
 }
+
+fn is_blank(text: Str) -> Bool { outline.visible(text).is_blank() }
 
 fn cell(reader: csv.Reader, column: Str) -> Text {
   outline.single_spaced(reader.get(column) else panic("the columns have been checked"))

@@ -26,6 +26,11 @@ pub fn Line.refuse_children(self) {
 // Trims the text, and makes each run of whitespace inside it one space.
 pub fn single_spaced(text: Str) -> Text { unicode.words(text).join(" ") }
 
+// Leaves out the characters that can't be seen, such as a soft hyphen or a zero-width space.
+pub fn visible(text: Str) -> Text {
+  unicode.split_where(text, char => unicode.is_default_ignorable(char)).join("")
+}
+
 pub fn has_control_character(text: Str) -> Bool {
   text.chars.any(char => char.is_unsafe_to_print())
 }

@@ -144,7 +144,9 @@ fn refuse_sums(text: [Token], place: Place) {
 
 // Whether this text might change the number before it, as ",000" would a limit or ".2" a reference.
 fn could_extend_number(text: Str) -> Bool {
-  next = text.trim_prefix(".").trim_prefix(",").get(0) else return false
+  end = text.find_in(openers).map(opener => opener + 1) else text.size
+  seen = outline.visible(text[..end])
+  next = seen.trim_prefix(".").trim_prefix(",").get(0) else return false
   next.is_digit() or next.is_letter() or next == '{'
 }
 
@@ -176,7 +178,7 @@ fn has_double_quote(text: Str) -> Bool {
 
 // Reads a heading, a title, a term or a label.
 pub fn read_phrase(text: Str, what: Str, place: Place) -> Text {
-  if text.is_blank() { fail place.mistake("the {what} is missing") }
+  if outline.visible(text).is_blank() { fail place.mistake("the {what} is missing") }
   read_plain(text.trim(), place)
 }
 
@@ -193,8 +195,11 @@ fn read_mark(mark: Str, declared: Facts, place: Place) -> Piece {
     ("cite", some(citation)) => :citation(read_words(citation, place))
     ("amount", some(amount)) => :amount(read_amount(amount, declared, place))
     ("limit", some(limit)) => {
-      (label, some(amount)) =
+      (typed, some(amount)) =
         limit.cut_last(':') else fail place.mistake(`write a limit as {limit LABEL: AMOUNT}`)
+
+      // Two labels that look the same have to name the same limit.
+      label = outline.single_spaced(outline.visible(typed))
       :limit(read_phrase(label, "label", place), read_amount(amount.trim(), declared, place))
     }
     ("fact", some(fact)) => {
