@@ -37,3 +37,9 @@ test "a table whose homes or columns can't be told apart is refused" {
   expect mistake("{header}../x,,\n").starts_with("homes.csv:2: '../x' isn't a name")
   expect mistake("{header}H1,1,Elm St,4\n").starts_with("homes.csv:2: ")
 }
+
+test "neither a line of spaces nor two columns of notes stops the run" {
+  contents =
+    each("home,address,roof_age\nH1,,4\n  \n", "home,notes,address,notes,roof_age\nH1,a,,b,4\n")
+  expect mistake(contents) == "none"
+}
