@@ -43,3 +43,30 @@ test "neither a line of spaces nor two columns of notes stops the run" {
     each("home,address,roof_age\nH1,,4\n  \n", "home,notes,address,notes,roof_age\nH1,a,,b,4\n")
   expect mistake(contents) == "none"
 }
+
+test "blank rows and extra columns make no difference, wherever they are" {
+  var rows: List<List<Text>> = [
+    ["home", "address", "roof_age"],
+    ["H1", "Elm St", "4"],
+    ["H2", "", "9"],
+  ]
+  plain = homes(rows.map(row => row.join(",")).join("\n"))
+
+  extra = each("notes", "", "Home")
+  for _ in 0..each(0..3) {
+    column = each(0..=rows[0].size)
+    for edit row in rows { row.insert(column, extra) }
+  }
+
+  var lines = rows.map(row => row.join(","))
+  lines.insert(each(0..=lines.size), each("", "  ", ",", " , ,", ",,,,,,,,", `""`))
+  expect plain.size == 2 and homes(lines.join("\n")) == plain
+}
+
+test "a column that is needed can't be there twice, and a row has to fit the header" {
+  column = each("home", "address", "roof_age")
+  expect mistake("home,address,roof_age,{each("", " ")}{column}\nH1,,,\n")
+    == "homes.csv:1: two columns have the same name"
+  expect mistake("home,address,roof_age,notes\n\n{each("H1,,4", "H1,,4,,")}\n")
+    == "homes.csv:3: a row has a different number of cells than the header"
+}
