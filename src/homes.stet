@@ -16,21 +16,26 @@ pub fn read(file: Str, contents: Str, declared: Facts) -> List<Home> {
   }
 }
 
+// A named reader won't do, since it refuses a blank row that's too short or too long, and extra
+// columns that share a name.
 fn read_rows(file: Str, contents: Str, declared: Facts) -> List<Home> {
-  var reader = csv.named_reader(contents, ',')
-  reader.rename_columns(name => name.trim())
-  for column in [copy id_column] + declared.keys() {
-    if not reader.names.has(column) {
-      fail Place { file, line: 1 }.mistake("there is no column '{column}'")
-    }
+  var reader = csv.reader(contents, ',')
+  header: List<Text> = if next_row(edit reader) {
+    reader.row.map(name => copy name.trim())
+  } else {
+    []
   }
 
-  var homes = List<Home>(), lines_by_id = Map<Text, Int>()
-  while reader.next() {
-    if reader.row.all(text => is_blank(text)) { continue }  // Spreadsheets leave such rows.
+  columns = find_columns(header, declared, Place { file, line: reader.line })
 
+  var homes = List<Home>(), lines_by_id = Map<Text, Int>()
+  while next_row(edit reader) {
     place = Place { file, line: reader.line }
-    id = outline.read_name(cell(reader, id_column), place)
+    if reader.row.size != header.size {
+      fail place.mistake("a row has a different number of cells than the header")
+    }
+
+    id = outline.read_name(cell(reader.row, columns, id_column), place)
 
     // An id names a folder, and some disks ignore case.
     if lines_by_id.get(id.lower_ascii()) is some(line) {
@@ -38,16 +43,40 @@ fn read_rows(file: Str, contents: Str, declared: Facts) -> List<Home> {
     }
 
     lines_by_id[id.lower_ascii()] = place.line
-    homes.push(read_home(id, reader, declared))
+    homes.push(read_home(id, reader.row, columns, declared))
   }
 
   homes
 }
 
-fn read_home(id: Str, reader: csv.Reader, declared: Facts) -> Home {
+// Passes over blank rows, which spreadsheets leave.
+fn next_row(edit reader: csv.Reader) -> Bool {
+  while reader.next() {
+    if not reader.row.all(text => is_blank(text)) { return true }
+  }
+
+  false
+}
+
+// Where the id and each fact are in a row.
+type Columns = Map<Text, Size>
+
+fn find_columns(header: [Text], declared: Facts, place: Place) -> Columns {
+  var columns: Columns = Map()
+  for name in [copy id_column] + declared.keys() {
+    columns[name] = header.find(name) else fail place.mistake("there is no column '{name}'")
+    if header.count(other => other == name) > 1 {
+      fail place.mistake("two columns have the same name")
+    }
+  }
+
+  columns
+}
+
+fn read_home(id: Str, row: [Text], columns: Columns, declared: Facts) -> Home {
   var home = Home { id, details: Map() }
   for fact, kind in declared {
-    text = cell(reader, fact)
+    text = cell(row, columns, fact)
     if is_blank(text) { continue }
     if kind.read(text) is some(value) {
       home.details[fact] = value
@@ -61,6 +90,6 @@ fn read_home(id: Str, reader: csv.Reader, declared: Facts) -> Home {
 
 fn is_blank(text: Str) -> Bool { outline.visible(text).is_blank() }
 
-fn cell(reader: csv.Reader, column: Str) -> Text {
-  outline.single_spaced(reader.get(column) else panic("the columns have been checked"))
+fn cell(row: [Text], columns: Columns, name: Str) -> Text {
+  outline.single_spaced(row[columns.get(name) else panic("the columns have been checked")])
 }
