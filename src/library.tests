@@ -98,3 +98,15 @@ test "a line that isn't understood is refused, and not passed over" {
     == "more:1: expected a 'fact', a 'base' or an 'endorsement'"
   expect mistake("fact age") == "more:1: expected 'fact NAME: KIND'"
 }
+
+// Returns the terms in the order that a policy would define them in.
+fn filed(terms: [Str]) -> List<Text> {
+  found = with_base(
+    endorsement("E1", terms.map(term => "add term {term}\n    | x").map(line => line[..]))
+  )
+  found.provisions.filter(each => each.origin == "E1").map(each => bare(each.name))
+}
+
+test "décor is defined before deductible" {
+  expect filed(["deductible", "décor"]) == ["décor", "deductible"]
+}
