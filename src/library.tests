@@ -1,3 +1,4 @@
+import unicode
 import ./wording { Name }
 
 const base_text = """
@@ -109,4 +110,21 @@ fn filed(terms: [Str]) -> List<Text> {
 
 test "décor is defined before deductible" {
   expect filed(["deductible", "décor"]) == ["décor", "deductible"]
+}
+
+test "an accent doesn't move a term, wherever it is" {
+  plain = ["cafe", "cafe table", "cafeteria", "canon", "decor", "deductible", "ease", "egg"]
+  at = each(0..plain.size)
+  letter = each(0..plain[at].size)
+  if plain[at][letter] == ' ' { return }
+
+  accent = each("\u{301}", "\u{303}", "\u{308}", "\u{327}")
+  accented = "{plain[at][..=letter]}{accent}{plain[at][letter + 1..]}"
+  typed = each(unicode.nfc(accented), unicode.nfd(accented))
+  others = plain.filter(term => term != plain[at])
+  expect filed([typed[..]] + others.reversed()).find(unicode.name_key(typed)) == at
+}
+
+test "terms that differ only by an accent have one order, whichever is added first" {
+  expect filed(each(["rosé", "rose"], ["rose", "rosé"])) == ["rose", "rosé"]
 }
