@@ -38,7 +38,8 @@
 - Each clause name and each term is added by just one form. A term that several need goes in the base.
 - Clauses added at the same position go in the order of their endorsements' codes, compared as text.
   One that's added before or after a clause keeps that position in a policy which lacks the clause.
-- Definitions are the last section, in alphabetical order. A policy that uses none has no such section.
+- Definitions are the last section, in alphabetical order. An accent only settles a tie, but ø, æ and
+  other letters of their own come after z. A policy that uses no terms has no such section.
 - A limit that's stated in several places is listed for each. Labels are compared whatever their case.
 - Half a cent rounds up.
 - Wording that runs into a limit or a reference, as in `{ref a}.2`, `2.{ref a}` or

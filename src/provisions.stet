@@ -66,9 +66,12 @@ fn checked_names(arranged: [Provision]) -> Set<Name> {
   names
 }
 
-fn alphabetical_key(name: Name) -> Text {
+// An accented letter is filed with the plain one, and the accent only settles a tie.
+fn alphabetical_key(name: Name) -> (Text, Text) {
   :term(term) = name else panic("only terms are put under the definitions")
-  unicode.nfd(term)  // This files an accented letter with the plain one.
+  accented = unicode.nfd(term)
+  plain = unicode.split_where(accented, char => unicode.category(char) is :nonspacing_mark).join("")
+  (plain, accented)
 }
 
 type Index {
