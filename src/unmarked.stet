@@ -94,7 +94,7 @@ const currencies = "dollar cent euro " + plural_currencies
 
 // What may stand between a number and its currency, as in "fifty (50) U.S. dollars".
 const currency_qualifiers =
-  "- ( ) . u s us united states american canadian australian " + "n z nz new zealand"
+  "- ( ) . u s us united states american canadian australian n z nz new zealand"
 
 fn Token.is_currency_sign(self) -> Bool {
   self is :sign(sign) and unicode.category(sign) is :currency_symbol

@@ -168,13 +168,10 @@ fn read_words(text: Str, place: Place) -> Text {
   text
 }
 
+const double_quotes = "\"“”„\u{201f}\u{ff02}\u{301d}\u{301e}\u{301f}"
+
 // A word in double quotation marks would pass for a defined term.
-fn has_double_quote(text: Str) -> Bool {
-  text.chars.any(
-    char => char is '"' | '“' | '”' | '„' | '\u{201f}' | '\u{ff02}' | '\u{301d}' | '\u{301e}'
-      | '\u{301f}'
-  )
-}
+fn has_double_quote(text: Str) -> Bool { double_quotes.chars.any(mark => text.contains("{mark}")) }
 
 // Reads a heading, a title, a term or a label.
 pub fn read_phrase(text: Str, what: Str, place: Place) -> Text {
