@@ -1,6 +1,18 @@
 # Notes
 
 ## Open questions about the spec
+- **Should wording that only may be a limit or a reference be refused?** Taken as no, since ordinary
+  wording looks the same. So "up to 500" or "up to 10% of the dwelling limit" is missing from the
+  summary, and "see 2.1" or "section two" can point at the wrong clause. README.md has the full list.
+- **Should `{amount …}`, `{cite …}` and `[shown|term]` be trusted?** Taken as yes. A limit that's
+  marked as an amount is missing from the summary, `{cite clause 9}` is never renumbered, and
+  `[earthquake|flood]` prints "earthquake" but defines "flood".
+- **Should a name such as Robert "Bob" Smith withhold a policy?** Taken as yes, since the policy says
+  that such words are defined. It could be printed as typed, or with single marks.
+- **Should a clause go once all its subclauses are struck, if it has no wording of its own?** Taken as
+  no. Its heading is printed with nothing under it, and other clauses may still refer to it.
+- **May a whole number be negative?** Taken as yes. So a roof age of -1, typed to mean "unknown",
+  counts as a new roof.
 - **Does a clause still come from the endorsement that added it, once another has replaced it?**
   Taken as no, since none of its words are printed. That clause doesn't get it listed.
 - **May an endorsement's own title end in "(in part)"?** Taken as yes. It's printed as typed, though
@@ -26,7 +38,8 @@
   declaration, even if they make the same change or a third overrides them both.
 - Changing a subclause doesn't change the clause above it. Striking a clause does change every
   clause inside it, so wording that goes with it counts as overridden.
-- A clause number that's marked with `{cite …}` is taken on trust. A sum in a citation is refused.
+- A circle of priorities doesn't withhold a policy if another change to that clause overrides them all.
+- A sum in a citation is a mistake in the library.
 - Sums are in dollars and cents.
 - Endorsements are listed in the order of their codes, compared as text.
 - An endorsement that loses one clause to another is still attached, and its other changes apply.
@@ -40,7 +53,8 @@
   One that's added before or after a clause keeps that position in a policy which lacks the clause.
 - Definitions are the last section, in alphabetical order. An accent only settles a tie, but ø, æ and
   other letters of their own come after z. A policy that uses no terms has no such section.
-- A limit that's stated in several places is listed for each. Labels are compared whatever their case.
+- A limit that's stated in several places is listed for each. Labels are compared whatever their case,
+  but any other difference that can be seen, even a curly apostrophe, makes them two limits.
 - Half a cent rounds up.
 - Wording that runs into a limit or a reference, as in `{ref a}.2`, `2.{ref a}` or
   `{limit A: $1} 000`, is a mistake in the library. A separate figure may follow either one if it's
@@ -51,10 +65,13 @@
   it: a number beside a currency's sign or code, or before "dollars", "cents" or "euros". So does one
   that runs on from a limit, as "million" would. "12 Dollar Street" doesn't count. A sum only
   withholds the policy if the detail is printed.
-- A condition can't test a `text` fact, and can test a choice only with `=` or `!=`.
+- A condition can't test a `text` fact, and can test a choice only with `=` or `!=`. A choice can't
+  hold a comma, and can't be tested if it holds " and ".
 - A mistake in the library, a missing column, or a bad or repeated home id stops the whole run, and
   only the first is reported. Ids that differ only in case count as repeated.
 - In the table of homes, extra columns and blank rows are ignored, and a choice may be in any case.
 - A cell that holds only characters that can't be seen, such as a zero-width space, is blank. They're
   left out of a limit's label too.
+- A run that's killed leaves its unfinished work beside the output, in `.partial-tree-of-NAME`, until
+  the next run with that output.
 - Mending the reasons that a policy was withheld for may bring others to light.

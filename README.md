@@ -91,12 +91,13 @@ letters and digits joined by `-` or `_`. A cell may be blank if that home's poli
 
 A policy is withheld if:
 - two of its endorsements change the same clause or term with no priority, or the priorities go
-  round in a circle;
+  round in a circle so that none wins;
 - it refers to a clause, or uses a term, that it doesn't have;
 - an endorsement's wording has nowhere to go, because the clause that it replaces or belongs inside
   isn't there;
 - it gives one limit two different amounts;
-- it would print a sum, such as `$500`, from a detail that isn't declared as `money`;
+- a detail that isn't declared as `money` would print a sum, such as `$500`, or change a limit, as
+  "million" would after one;
 - it would print double quotation marks from a detail, which would pass for a defined term;
 - one of its details is malformed, or is needed and blank.
 
@@ -137,16 +138,24 @@ each clause comes before its subclauses.
 
 Only tested:
 - reading the inputs, which includes filing each change under its clause, placing added clauses,
-  and finding the sums and clause numbers that weren't marked;
+  and refusing two forms with one code;
+- finding the sums, clause numbers and quotation marks that weren't marked, in the library and in a
+  home's details;
 - printing the three documents, which includes the list of endorsements and its "(in part)", the
-  number that a reference prints, how an amount is written, and the trail's lists of what was
-  overridden or struck;
+  number that a reference prints, how an amount or a detail is written, and the trail's lists of
+  what was overridden or struck;
 - that the output folder appears whole or not at all, despite a kill, a power cut or a second run.
 
 A separate, slow model gives the three documents, or the kind of reason for withholding them, for
 three homes on each of 5,000 random libraries. The program has to agree on all but the layout.
 
-Unmarked numbers are found by the words around them, so these get through: a limit that names no
-currency ("up to 500"), a reference with no word like "clause" ("see 2.1"), one that has no figure
-("Section B", "section two", "the section above"), and a clause number in `{cite …}` or in a home's
-details.
+Unmarked numbers are found by the words around them, so these get through:
+- a limit that names no currency ("up to 500", "10% of the dwelling limit"), or names it in a way
+  that isn't known ("500 yen", "CHF 500", "500 pounds", "500 Singapore dollars", "500 in dollars");
+- a detail with a currency in the singular ("1 dollar"), since that may be a street;
+- a reference with no word like "clause" ("see 2.1", "item 3"), or with no figure ("Section B",
+  "section two", "the section above");
+- a clause number in a home's details.
+
+The marks themselves are trusted. Nothing checks that an `{amount …}` isn't a limit, that a
+`{cite …}` is about another document, or that the words shown by `[floods|flood]` mean that term.
