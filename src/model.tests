@@ -137,6 +137,8 @@ fn Kept.label(self, kept: [Kept]) -> Text {
 
 fn Model.clause_text(self, clause: Kept, kept: [Kept]) -> Text {
   words = clause.words
+  if words.is_heading_only { return clause.label(kept) }
+
   var text = "{clause.label(kept)} By {clause.history[0].form}"
   for (_, sum) in words.limits { text += " pay {dollars(@cents(sum))}" }
   if words.deductible is some(sum) { text += " less {dollars(@cents(sum))}" }
@@ -209,14 +211,28 @@ fn Model.limits(self, kept: [Kept]) -> List<Text> {
   ["Home ({base})", "Summary of limits for home H1", copy top] + lines
 }
 
+// Whether the policy has wording for the item, or for a clause at any depth inside it.
+fn Model.has_wording_in(self, item: Item) -> Bool {
+  for other in @world.items {
+    if other != item and not @around(other).has(item) { continue }
+    if @history(other) is some([Edit { words: some(words), .. }, ..])
+        and not words.is_heading_only {
+      return true
+    }
+  }
+
+  false
+}
+
 fn Model.papers(self) -> Papers {
   var standing = List<Kept>(), struck = List<Text>()
   for item in @world.items {
     history = @history(item) else continue
-    if history[0].words is some(words) {
-      standing.push(Kept { item, words, history })
-    } else {
-      struck += trail_lines("{item.kind()} '{item.id}'", history)
+    label = "{item.kind()} '{item.id}'"
+    match history[0].words {
+      none => struck += trail_lines(label, history)
+      some(words) if @has_wording_in(item) => standing.push(Kept { item, words, history })
+      some(_) => struck.push("{label} nothing is left in it")
     }
   }
 
@@ -257,7 +273,7 @@ fn actual(source: Library, table_of_homes: Str) -> Answer {
 test "random libraries give the model's documents, or are withheld by both" {
   set_time_limit(120s)
   var rng = random.new(1), issued = 0, withheld = Map<Refusal, Int>()
-  var in_part = 0, left_off = 0
+  var in_part = 0, left_off = 0, emptied = 0
   for _ in 0..5_000 {
     world = worlds.random_world(edit rng)
     source = library.read(world.files)
@@ -271,10 +287,14 @@ test "random libraries give the model's documents, or are withheld by both" {
         if papers.wording.contains("Title of F2 (in part)") { in_part += 1 }
         if not papers.wording.contains("Title of F2") { left_off += 1 }
       }
+
+      if answer is :issued(papers) and papers.trail.any(line => line.ends_with("left in it")) {
+        emptied += 1
+      }
     }
   }
 
   // Every outcome has to be common for the comparison to mean much.
   expect issued > 3_000 and Refusal.all.all(refusal => (withheld.get(refusal) else 0) > 300)
-  expect in_part > 50 and left_off > 50
+  expect in_part > 50 and left_off > 50 and emptied > 300
 }

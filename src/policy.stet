@@ -61,6 +61,7 @@ pub fn issue(source: Library, home: Home) -> Policy {
     }
   }
 
+  claim if succeeds { has_no_bare_heading(result.contract, source) }
   claim if succeeds { has_one_amount_each(result.contract.limits()) }
 
   // Nobody is told of an endorsement that their contract lacks, or left unaware of one that it has.
@@ -212,6 +213,19 @@ spec fn is_folded(whole: Contract, source: Library, attached: Set<Text>, details
     and every name, _ in whole.clauses {
       name is :definitions or any provision in source.provisions { provision.name == name }
     }
+}
+
+spec fn has_subclause(whole: Contract, source: Library, at: Int) -> Bool {
+  any inner in source.provisions { inner.parent == at and whole.clauses.has(inner.name) }
+}
+
+// Nobody finds a heading with nothing under it.
+spec fn has_no_bare_heading(whole: Contract, source: Library) -> Bool {
+  every at, provision in source.provisions {
+    if whole.clauses.get(provision.name) is some(clause) {
+      not clause.spans.is_empty() or has_subclause(whole, source, at)
+    }
+  }
 }
 
 // A clause is only there in the words of an attached form that overrides every other which changes

@@ -9,11 +9,12 @@ pub data Item { id: Text, is_term: Bool, path: List<Text>, parent: Text?, origin
 pub type Sum = cents(Int) | share(Int)
 
 pub data Words {
-  limits: List<(Text, Sum)>,
-  deductible: Sum?,
-  gives_age: Bool,
-  reference: Text?,
-  term: Text?,
+  is_heading_only: Bool = false,
+  limits: List<(Text, Sum)> = [],
+  deductible: Sum? = none,
+  gives_age: Bool = false,
+  reference: Text? = none,
+  term: Text? = none,
 }
 
 // A home's details are all numbers here. A choice is its position, and money is in cents.
@@ -191,6 +192,13 @@ fn World.random_words(self, edit rng: Rng, label: Str) -> Words {
 fn World.write(edit self, edit rng: Rng, form: Str, item: Item, front: Str, position: Str = "") {
   heading = if item.is_term { "" } else { ": {item.heading(form)}" }
   place = @add_line("{front}{item.kind()} {item.id}{position}{heading}")
+
+  // A clause that comes with subclauses needs no wording of its own.
+  if form == item.origin and @items.any(inner => inner.parent == item.id) and rng.below(2) == 0 {
+    @edits.push(Edit { form, id: item.id, words: Words { is_heading_only: true }, place })
+    return
+  }
+
   words = @random_words(edit rng, item.id)
   @edits.push(Edit { form, id: item.id, words, place })
 
@@ -264,14 +272,13 @@ fn World.add_clause(edit self, edit rng: Rng, form: Str) {
   anchor = pick(edit rng, @items.filter(item => not item.is_term))
   slot = pick(edit rng, [Slot.before, :inside, :after])
   added = anchor.beside(slot, "n{@items.size.zero_pad(2)}", form)
+  inner = added.beside(:under, "{added.id}s", form)
+  has_inner = rng.below(4) == 0
   @items.push(added)
-  @write(edit rng, form, added, "  add ", " {slot.name} {anchor.id}")
+  if has_inner { @items.push(inner) }
 
-  if rng.below(4) == 0 {
-    inner = added.beside(:under, "{added.id}s", form)
-    @items.push(inner)
-    @write(edit rng, form, inner, "    ")
-  }
+  @write(edit rng, form, added, "  add ", " {slot.name} {anchor.id}")
+  if has_inner { @write(edit rng, form, inner, "    ") }
 }
 
 pub fn random_world(edit rng: Rng) -> World {
