@@ -9,8 +9,6 @@
   `[earthquake|flood]` prints "earthquake" but defines "flood".
 - **Should a name such as Robert "Bob" Smith withhold a policy?** Taken as yes, since the policy says
   that such words are defined. It could be printed as typed, or with single marks.
-- **Should a clause go once all its subclauses are struck, if it has no wording of its own?** Taken as
-  no. Its heading is printed with nothing under it, and other clauses may still refer to it.
 - **May a whole number be negative?** Taken as yes. So a roof age of -1, typed to mean "unknown",
   counts as a new roof.
 - **Does a clause still come from the endorsement that added it, once another has replaced it?**
@@ -30,6 +28,9 @@
 7. The output never holds a half-written policy, or any policy for a home that was withheld.
 8. My policy never lists an endorsement that has no part in it, and never leaves off one that has.
 9. A listed endorsement is marked "(in part)" just when my policy lost some of it to another.
+10. Every clause in my policy has wording or a subclause.
+11. Leaving out an empty heading never costs my policy any wording, and never leaves a gap in its
+    numbers or a reference to nothing.
 
 ## Other rules
 - A reference to a struck clause withholds the policy, until an endorsement amends the referring
@@ -47,6 +48,8 @@
 - Adding a clause counts as changing it, so an endorsement that amends it needs a priority.
 - Striking a clause that the policy never had does nothing. A strike from further up still reaches
   whatever was added inside that clause.
+- An emptied heading overrides nothing, so the trail gives it one line. A strike of it that lost on
+  priority still counts as carried out, in the list of endorsements.
 - A conflict over a term withholds the policy even if the term goes unused.
 - Each clause name and each term is added by just one form. A term that several need goes in the base.
 - Clauses added at the same position go in the order of their endorsements' codes, compared as text.

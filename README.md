@@ -84,6 +84,10 @@ An **endorsement** has a condition and at least one change:
 | `strike clause NAME` | removes it, with its subclauses |
 | `add term X`, `replace term X`, `strike term X` | the same for a definition |
 
+A clause with no wording of its own is left out once none of its subclauses is left, which may empty
+the clause above it too. That needs no priority. It counts as struck out for numbers, references and
+the list of endorsements, and the trail gives it under "Struck out" with `nothing is left in it`.
+
 ## The homes
 
 A CSV file with a `home` column and a column for each fact. A home's id names its folder, and is
@@ -116,8 +120,10 @@ Proved of every issued policy:
   that the library declares, and each endorsement's over the base.
 - Each clause and definition has the heading and the words of the change that overrides the rest,
   filled in with this home's details. The trail is given that same change as its source.
-- A clause whose strike wins isn't there, and nor is anything inside it. No other clause of the base
-  or of an attached endorsement is missing, and none is added but the section for the definitions.
+- A clause whose strike wins isn't there, and nor is anything inside it. Every clause that is there
+  has wording or a subclause. The only other clauses of the base or of an attached endorsement that
+  are missing are headings with neither, and none is added but the section for the definitions.
+  That this section is never empty is only tested.
 - Each definition is used by a clause, or by a chain of definitions that starts at one.
 - Its numbers start at 1, and have no gap or repeat. That the clauses are in the right order, and
   that each is numbered under the right parent, is only tested.
@@ -133,8 +139,8 @@ Checked on every policy, by checks that are proved to be exact:
   made without passing this.
 - No limit has two amounts.
 
-Checked on every library, since the proofs rely on it: no two clauses or terms have one name, and
-each clause comes before its subclauses.
+Checked on every library, since the proofs rely on it: no two clauses or terms have one name, no
+form changes one twice, no term is inside a clause, and each clause comes before its subclauses.
 
 Only tested:
 - reading the inputs, which includes filing each change under its clause, placing added clauses,
@@ -143,7 +149,7 @@ Only tested:
   home's details;
 - printing the three documents, which includes the list of endorsements and its "(in part)", the
   number that a reference prints, how an amount or a detail is written, and the trail's lists of
-  what was overridden or struck;
+  what was overridden, struck or emptied;
 - that the output folder appears whole or not at all, despite a kill, a power cut or a second run.
 
 A separate, slow model gives the three documents, or the kind of reason for withholding them, for

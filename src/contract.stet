@@ -41,7 +41,7 @@ spec fn shows_all_are_used(order: [Name], clauses: Map<Name, Clause>) -> Bool {
 
 // Whether the clause has this heading and these words, and no others.
 pub spec fn Clause.says(self, heading: Text, pieces: [Piece], details: Details) -> Bool {
-  @heading == heading and are_filled_as(pieces, @spans, details)
+  @heading == heading and @spans.size == pieces.size and are_filled_as(pieces, @spans, details)
 }
 
 spec fn are_filled_as(pieces: [Piece], spans: [Span], details: Details) -> Bool {

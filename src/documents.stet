@@ -103,6 +103,7 @@ pub fn trail_text(issued: Policy) -> Text {
 
   for name, decision in issued.decisions {
     if decision.is_struck() { struck.append(history(name.show(), decision)) }
+    if issued.emptied.has(name) { struck.push([name.show(), "nothing is left in it"]) }
   }
 
   title(issued, "Trail of sources")

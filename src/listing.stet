@@ -73,25 +73,23 @@ fn gather_fates(decisions: Map<Name, Decision>, whole: Contract) -> Fates {
 
   var fates = Fates {}
   for name, decision in decisions {
-    if not is_unused_term(name, whole) { fates.record(decision) }
+    if not is_unused_term(name, whole) { fates.record(decision, whole.clauses.has(name)) }
   }
 
   fates
 }
 
-fn Fates.record(edit self, decision: Decision) {
+// `is_kept` says whether the contract has the provision. An emptied heading counts as struck out,
+// and the form that added it has already lost the subclauses that it came with.
+fn Fates.record(edit self, decision: Decision, is_kept: Bool) {
   claim every code: Text {
-    @applied.has(code) == ((old @applied).has(code) or favors(decision, code))
-      and @lost.has(code) == ((old @lost).has(code) or defeats(decision, code))
+    @applied.has(code) == ((old @applied).has(code) or favors(decision, is_kept, code))
+      and @lost.has(code) == ((old @lost).has(code) or defeats(decision, is_kept, code))
   }
 
-  @applied.add(decision.winner.form)
+  if is_kept or decision.is_struck() { @applied.add(decision.winner.form) }
   for change in decision.overridden {
-    if is_carried_out(change, decision) {
-      @applied.add(change.form)
-    } else {
-      @lost.add(change.form)
-    }
+    if is_carried_out(change, is_kept) { @applied.add(change.form) } else { @lost.add(change.form) }
   }
 }
 
@@ -99,7 +97,7 @@ fn is_unused_term(name: Name, whole: Contract) -> Bool {
   name is :term(_) and not whole.clauses.has(name)
 }
 
-// A strike loses nothing by giving way to another strike.
-fn is_carried_out(overridden: Change, decision: Decision) -> Bool {
-  overridden.action is :strike and decision.is_struck()
+// A strike loses nothing by giving way, if the clause goes anyway.
+fn is_carried_out(overridden: Change, is_kept: Bool) -> Bool {
+  overridden.action is :strike and not is_kept
 }

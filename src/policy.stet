@@ -5,6 +5,7 @@ import ./conditions { Alternative }
 import ./contract { Contract, Defect, Draft, StatedLimit }
 import ./facts { Details }
 import ./forms { Change, Endorsement, Form }
+import ./headings
 import ./homes { BadCell, Home }
 import ./library { Library }
 import ./listing { Listing }
@@ -18,6 +19,7 @@ pub data Policy {
   attachments: List<Attachment>,
   listed: List<Listing>,           // The attached endorsements that have a part in the contract.
   decisions: Map<Name, Decision>,  // This has the struck clauses and the unused terms too.
+  emptied: Set<Name>,              // The headings that went because nothing is left in them.
   contract: Contract,
 }
 
@@ -50,14 +52,8 @@ pub fn issue(source: Library, home: Home) -> Policy {
 
   // Whatever the rule of priority may be, nobody gains or loses a clause that they shouldn't.
   claim if succeeds {
-    every provision in source.provisions {
-      is_fair(
-        result.contract,
-        provision,
-        source,
-        codes(source.base, result.attachments),
-        home.details,
-      )
+    every at in 0..source.provisions.size {
+      is_fair(result.contract, at, source, codes(source.base, result.attachments), home.details)
     }
   }
 
@@ -91,7 +87,8 @@ pub fn issue(source: Library, home: Home) -> Policy {
   attachments = select(source.endorsements, home.details)
   attached = codes(source.base, attachments)
   decisions = settle(source, attached)
-  drafted = drafts(source.provisions, decisions)
+  emptied = headings.find_emptied(source.provisions, decisions)
+  drafted = drafts(source.provisions, decisions, emptied)
   assembled = contract.assemble(drafted, home.details) catch e {
     fail Withheld { reasons: e.defects.map(defect => Reason.defective(defect)) }
   }
@@ -105,8 +102,10 @@ pub fn issue(source: Library, home: Home) -> Policy {
     )
   }
 
-  prove every at, provision in source.provisions {
-    is_fair(assembled, provision, source, attached, home.details)
+  prove has_no_bare_heading(assembled, source)
+  prove is_folded(assembled, source, attached, home.details)
+  prove every at in 0..source.provisions.size {
+    is_fair(assembled, at, source, attached, home.details)
   } by {
     folding_is_fair(assembled, decisions, source, attached, home.details, at)
   }
@@ -115,7 +114,15 @@ pub fn issue(source: Library, home: Home) -> Policy {
   endorsements = attachments.map(each => each.form)
   listed = listing.list(endorsements, decisions, assembled)
   proof listing.list_is_true(endorsements, decisions, assembled, source, attached)
-  Policy { home: home.id, base: source.base, attachments, listed, decisions, contract: assembled }
+  Policy {
+    home: home.id,
+    base: source.base,
+    attachments,
+    listed,
+    decisions,
+    emptied,
+    contract: assembled,
+  }
 }
 
 fn withhold_for(take reasons: List<Reason>) {
@@ -200,15 +207,17 @@ spec fn has_wording_of(whole: Contract, name: Name, winner: Change?, details: De
   match (winner?.action, whole.clauses.get(name)) {
     (some(:add(text, _) | :replace(text)), some(clause)) =>
       clause.says(text.heading, text.pieces, details)
-    (some(:add(_, _) | :replace(_)), none) => name is :term(_)
+    (some(:add(text, _) | :replace(text)), none) => name is :term(_) or text.pieces.is_empty()
     (some(:strike) | none, found) => found is none
   }
 }
 
-// The contract has the wording that prevails for each provision, and nothing else.
+// The contract has the wording that prevails for each provision, the heading above each subclause,
+// and nothing else.
 spec fn is_folded(whole: Contract, source: Library, attached: Set<Text>, details: Details) -> Bool {
   (every at, provision in source.provisions {
     has_wording_of(whole, provision.name, amending.prevailing(source, attached, at), details)
+      and if has_subclause(whole, source, at) { whole.clauses.has(provision.name) }
   })
     and every name, _ in whole.clauses {
       name is :definitions or any provision in source.provisions { provision.name == name }
@@ -229,14 +238,16 @@ spec fn has_no_bare_heading(whole: Contract, source: Library) -> Bool {
 }
 
 // A clause is only there in the words of an attached form that overrides every other which changes
-// or strikes it. It's only missing if it was never added, was struck, or went with its parent.
+// or strikes it. It's only missing if it was never added, was struck, went with a parent that was,
+// or is a mere heading with no subclause left.
 spec fn is_fair(
   whole: Contract,
-  provision: Provision,
+  at: Int,
   source: Library,
   attached: Set<Text>,
   details: Details,
 ) -> Bool {
+  provision = source.provisions.get(at) else return false
   changes = provision.changes.filter(change => attached.has(change.form))
   is_orphan = provision.parent is some(up)
     and source.provisions.get(up) is some(outer)
@@ -244,15 +255,54 @@ spec fn is_fair(
   clause = whole.clauses.get(provision.name)
     else return provision.name is :term(_)
       or not attached.has(provision.origin)
-      or is_orphan
+      or is_orphan and may_be_cut(source, attached, at)
       or changes.any(change => change.action is :strike)
+      or not has_subclause(whole, source, at) and any chosen in changes {
+        chosen.action is :add(text, _) | :replace(text)
+          and text.pieces.is_empty()
+          and overrides_all(chosen, changes, source)
+      }
 
   attached.has(provision.origin) and not is_orphan and any chosen in changes {
     chosen.action is :add(text, _) | :replace(text)
       and clause.says(text.heading, text.pieces, details)
-      and every other in changes {
-        other.form == chosen.form or source.priorities.has((chosen.form, other.form))
-      }
+      and overrides_all(chosen, changes, source)
+  }
+}
+
+spec fn overrides_all(chosen: Change, changes: [Change], source: Library) -> Bool {
+  every other in changes {
+    other.form == chosen.form or source.priorities.has((chosen.form, other.form))
+  }
+}
+
+// The provision, or a clause above it, was never added or has a strike against it. So a heading
+// that's left out is no excuse for losing what's inside it.
+spec fn may_be_cut(source: Library, attached: Set<Text>, at: Int) -> Bool {
+  decreases at
+
+  provision = source.provisions.get(at) else return false
+  not attached.has(provision.origin)
+    or provision.changes.any(change => attached.has(change.form) and change.action is :strike)
+    or provision.parent is some(up) and up < at and may_be_cut(source, attached, up)
+}
+
+proof fn only_a_cut_removes(
+  decisions: Map<Name, Decision>,
+  source: Library,
+  attached: Set<Text>,
+  at: Size,
+) {
+  require at < source.provisions.size and is_settled(decisions, source, attached)
+  decreases at
+  claim amending.survives(source, attached, at) or may_be_cut(source, attached, at)
+
+  if amending.prevailing(source, attached, at) is some(winner) {
+    amending.priority_is_kept(source, attached, at, winner)
+  }
+
+  if source.provisions[at].parent is some(up) {
+    only_a_cut_removes(decisions, source, attached, up)
   }
 }
 
@@ -266,7 +316,9 @@ proof fn folding_is_fair(
 ) {
   require at < source.provisions.size
   require is_settled(decisions, source, attached) and is_folded(whole, source, attached, details)
-  claim is_fair(whole, source.provisions[at], source, attached, details)
+  claim is_fair(whole, at, source, attached, details)
+
+  only_a_cut_removes(decisions, source, attached, at)
 }
 
 spec fn is_real_dispute(reason: Reason, source: Library, attached: Set<Text>) -> Bool {
@@ -321,16 +373,18 @@ spec fn is_drafted(draft: Draft, decisions: Map<Name, Decision>) -> Bool {
     and draft.pieces == text.pieces
 }
 
-fn drafts(all: [Provision], decisions: Map<Name, Decision>) -> List<Draft> {
+fn drafts(all: [Provision], decisions: Map<Name, Decision>, emptied: Set<Name>) -> List<Draft> {
   proved require provisions.are_arranged(all)
   claim result.all_distinct(draft => draft.name)
   claim every draft in result {
     draft.name is :definitions
-      or is_drafted(draft, decisions) and any provision in all { provision.name == draft.name }
+      or is_drafted(draft, decisions)
+        and not emptied.has(draft.name)
+        and any provision in all { provision.name == draft.name }
   }
 
   claim every provision in all {
-    if decisions.get(provision.name) is some(decision) and decision.winner.action is not :strike {
+    if headings.is_left(provision.name, decisions, emptied) {
       any draft in result { draft.name == provision.name }
     }
   }
@@ -353,6 +407,7 @@ fn drafts(all: [Provision], decisions: Map<Name, Decision>) -> List<Draft> {
     name = provision.name
     decision = decisions.get(name) else continue
     text = decision.winner.wording() else continue
+    if emptied.has(name) { continue }
     if name is :term(_) {
       terms.push(Draft { name, depth: 1, heading: text.heading, pieces: text.pieces })
     } else {

@@ -12,11 +12,15 @@ pub data Provision {
   parent: Size?,          // The index of the clause that it's inside, which comes earlier.
 }
 
-// Each provision is a clause or a term with a name of its own, and its parent is an earlier clause.
+// Each provision is a clause or a term with a name of its own, which no form changes twice. Only a
+// clause has a parent, which is an earlier clause.
 pub spec fn are_arranged(all: [Provision]) -> Bool {
   all.all_distinct(provision => provision.name) and every at, provision in all {
     provision.name is not :definitions
-      and if provision.parent is some(up) { up < at and all[up].name is :clause(_) }
+      and provision.changes.all(a => provision.changes.all(b => a.form != b.form or a == b))
+      and if provision.parent is some(up) {
+        provision.name is :clause(_) and up < at and all[up].name is :clause(_)
+      }
   }
 }
 
@@ -58,7 +62,13 @@ fn checked_names(arranged: [Provision]) -> Set<Name> {
       panic("each clause and term is added once, at one position")
     }
 
-    if provision.parent is some(up) and not (up < at and arranged[up].name is :clause(_)) {
+    changes = provision.changes
+    if changes.any(a => changes.any(b => a.form == b.form and a != b)) {
+      panic("a form changes each clause and term at most once")
+    }
+
+    if provision.parent is some(up)
+        and not (provision.name is :clause(_) and up < at and arranged[up].name is :clause(_)) {
       panic("a subclause is inside an earlier clause")
     }
   }

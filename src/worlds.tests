@@ -194,7 +194,7 @@ fn World.write(edit self, edit rng: Rng, form: Str, item: Item, front: Str, posi
   place = @add_line("{front}{item.kind()} {item.id}{position}{heading}")
 
   // A clause that comes with subclauses needs no wording of its own.
-  if form == item.origin and @items.any(inner => inner.parent == item.id) and rng.below(2) == 0 {
+  if form == item.origin and @items.any(inner => inner.parent == item.id) and rng.below(3) > 0 {
     @edits.push(Edit { form, id: item.id, words: Words { is_heading_only: true }, place })
     return
   }

@@ -5,26 +5,25 @@ part of listing
 spec fn Fates.account_for(self, decided: [MapEntry<Name, Decision>], whole: Contract) -> Bool {
   every code: Text {
     @applied.has(code) == (any each in decided {
-      not is_unused_term(each.key, whole) and favors(each.value, code)
+      not is_unused_term(each.key, whole) and favors(each.value, whole.clauses.has(each.key), code)
     })
       and @lost.has(code) == (any each in decided {
-        not is_unused_term(each.key, whole) and defeats(each.value, code)
+        not is_unused_term(each.key, whole)
+          and defeats(each.value, whole.clauses.has(each.key), code)
       })
   }
 }
 
-spec fn favors(decision: Decision, code: Text) -> Bool {
-  decision.winner.form == code or any change in decision.overridden {
-    change.form == code and is_carried_out(change, decision)
-  }
+spec fn favors(decision: Decision, is_kept: Bool, code: Text) -> Bool {
+  decision.winner.form == code and (is_kept or decision.is_struck())
+    or any change in decision.overridden { change.form == code and is_carried_out(change, is_kept) }
 }
 
-spec fn defeats(decision: Decision, code: Text) -> Bool {
-  any change in decision.overridden { change.form == code and not is_carried_out(change, decision) }
+spec fn defeats(decision: Decision, is_kept: Bool, code: Text) -> Bool {
+  any change in decision.overridden { change.form == code and not is_carried_out(change, is_kept) }
 }
 
-// The decisions are those of the library's provisions, and the contract has the ones that survive,
-// apart from some terms.
+// The decisions are those of the library's provisions, and the contract only has ones that survive.
 pub spec fn are_behind(
   decisions: Map<Name, Decision>,
   whole: Contract,
@@ -33,8 +32,7 @@ pub spec fn are_behind(
 ) -> Bool {
   amending.are_on_record(decisions, source, attached) and every at, provision in source.provisions {
     if amending.survives(source, attached, at) {
-      (provision.name is :term(_) or whole.clauses.has(provision.name))
-        and if provision.parent is some(up) { amending.survives(source, attached, up) }
+      if provision.parent is some(up) { amending.survives(source, attached, up) }
     } else {
       not whole.clauses.has(provision.name)
     }
@@ -113,7 +111,8 @@ proof fn lost_is_exact(
     if decisions.get(provision.name) is some(decision)
         and not is_unused_term(provision.name, whole) {
       every change in decision.overridden {
-        is_carried_out(change, decision) or has_lost(change.form, whole, source, attached)
+        is_carried_out(change, whole.clauses.has(provision.name))
+          or has_lost(change.form, whole, source, attached)
       }
     }
   }

@@ -1,0 +1,62 @@
+// Finds the headings that the amendments leave with nothing under them.
+import ./amending { Decision }
+import ./provisions { Provision }
+import ./wording { Name }
+
+// Whether the provision is neither struck nor emptied, and the policy had it in the first place.
+pub spec fn is_left(name: Name, decisions: Map<Name, Decision>, emptied: Set<Name>) -> Bool {
+  decisions.get(name) is some(decision) and not decision.is_struck() and not emptied.has(name)
+}
+
+spec fn is_heading_only(name: Name, decisions: Map<Name, Decision>) -> Bool {
+  decisions.get(name)?.winner.action is some(:add(text, _) | :replace(text))
+    and text.pieces.is_empty()
+}
+
+spec fn is_empty_heading(
+  all: [Provision],
+  at: Int,
+  decisions: Map<Name, Decision>,
+  emptied: Set<Name>,
+) -> Bool {
+  all.get(at) is some(provision)
+    and is_heading_only(provision.name, decisions)
+    and not any inner in all {
+      inner.parent == at and is_left(inner.name, decisions, emptied)
+    }
+}
+
+// Returns the clauses that have no wording of their own, and no subclause left.
+pub fn find_emptied(all: [Provision], decisions: Map<Name, Decision>) -> Set<Name> {
+  proved require provisions.are_arranged(all)
+  claim every at, provision in all {
+    result.has(provision.name) == is_empty_heading(all, at, decisions, result)
+  }
+
+  // Going backward settles each clause's subclauses before the clause itself.
+  var emptied = Set<Name>(), has_subclause = List.filled(all.size, false)
+  for at, provision in reverse all {
+    invariant has_subclause.size == all.size
+    invariant every later in 0..at { not emptied.has(all[later].name) }
+    invariant every done in at..all.size {
+      emptied.has(all[done].name)
+        == (is_heading_only(all[done].name, decisions) and not has_subclause[done])
+    }
+
+    invariant every up in 0..all.size {
+      has_subclause[up] == any done in at..all.size {
+        all[done].parent == up and is_left(all[done].name, decisions, emptied)
+      }
+    }
+
+    decision = decisions.get(provision.name) else continue
+    text = decision.winner.wording() else continue
+    if text.pieces.is_empty() and not has_subclause[at] {
+      emptied.add(provision.name)
+    } else if provision.parent is some(up) {
+      has_subclause[up] = true
+    }
+  }
+
+  emptied
+}
