@@ -136,3 +136,14 @@ test "a strike that lost to a heading is carried out once the heading is emptied
   expect listed_in(issued(contents)) == ["E-2  No Trees", "E-3  No Garden"]
   expect listed_in(issued(contents, "yes,no")) == ["E-1  Garden"]
 }
+
+test "a policy with no clause left is withheld" {
+  contents = base_text + strikes + """
+    endorsement E-3: Land Only
+      always
+      strike clause cover
+      strike clause roof
+    """
+  expect why_withheld(contents) == ["no clause is left in this policy"]
+  expect outline_of(issued(contents, "yes,no")) == "1 WHAT WE DO NOT COVER, 1.1 Water, 1.1.1 Flood"
+}
