@@ -11,6 +11,7 @@ pub data Clause { number: Number, heading: Text, spans: List<Span> }
 
 // The clauses are in reading order.
 pub type Contract { pub readonly clauses: Map<Name, Clause> }
+  claim any name, _ in @clauses { name is :clause(_) }
   claim is_self_contained(@clauses)
   claim numbering.are_in_sequence(@clauses.values().map(clause => clause.number))
   claim any order: List<Name> { shows_all_are_used(order, @clauses) }

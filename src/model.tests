@@ -7,7 +7,7 @@ import ./policy
 import ./worlds { Edit, Home, Item, Sum, Test, Words, World, base, codes, definitions, dollars }
 
 // Why a policy is withheld.
-type Refusal = undecided | dispute | defect | two_amounts
+type Refusal = undecided | dispute | no_clause | defect | two_amounts
 
 // The documents without their layout.
 data Papers { wording: Text, limits: List<Text>, trail: List<Text> }
@@ -235,6 +235,8 @@ fn Model.papers(self) -> Papers {
       some(_) => struck.push("{label} nothing is left in it")
     }
   }
+
+  if standing.all(each => each.item.is_term) { fail Refusal.no_clause }
 
   kept = in_use(standing)
   var trail: List<Text> = ["Home ({base})", "Trail of sources for home H1"]
