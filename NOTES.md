@@ -28,7 +28,7 @@
 7. The output never holds a half-written policy, or any policy for a home that was withheld.
 8. My policy never lists an endorsement that has no part in it, and never leaves off one that has.
 9. A listed endorsement is marked "(in part)" just when my policy lost some of it to another.
-10. Every clause in my policy has wording or a subclause.
+10. My policy has at least one clause, and every clause in it has wording or a subclause.
 11. Leaving out an empty heading never costs my policy any wording, and never leaves a gap in its
     numbers or a reference to nothing.
 

@@ -96,6 +96,7 @@ letters and digits joined by `-` or `_`. A cell may be blank if that home's poli
 A policy is withheld if:
 - two of its endorsements change the same clause or term with no priority, or the priorities go
   round in a circle so that none wins;
+- no clause is left in it;
 - it refers to a clause, or uses a term, that it doesn't have;
 - an endorsement's wording has nowhere to go, because the clause that it replaces or belongs inside
   isn't there;
@@ -138,6 +139,9 @@ Checked on every policy, by checks that are proved to be exact:
 - Each reference and marked term has its clause or definition in that policy. No contract can be
   made without passing this.
 - No limit has two amounts.
+
+Every policy is also checked to have at least one clause, and it's proved that no contract can be
+made without one.
 
 Checked on every library, since the proofs rely on it: no two clauses or terms have one name, no
 form changes one twice, no term is inside a clause, and each clause comes before its subclauses.

@@ -51,7 +51,7 @@ spec fn are_filled_as(pieces: [Piece], spans: [Span], details: Details) -> Bool 
     and every at in 0..pieces.size { pieces[at].is_filled_as(spans[at], details) }
 }
 
-pub type Defect = dangling(from: Name, to: Name) | unfilled(Name, Gap)
+pub type Defect = no_clause | dangling(from: Name, to: Name) | unfilled(Name, Gap)
 pub data Defective { defects: List<Defect> }
 
 // The drafts are in reading order. Those of terms that nothing uses are left out.
@@ -76,6 +76,8 @@ pub fn assemble(drafts: [Draft], details: Details) -> Contract {
   }
 
   claim if fails defective { not defective.defects.is_empty() }
+
+  if not drafts.any(draft => draft.name is :clause(_)) { fail Defective { defects: [:no_clause] } }
 
   needs = Map.of(drafts, draft => (draft.name, draft.needs()))
   prove every name, needed in needs {

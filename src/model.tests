@@ -259,6 +259,7 @@ fn actual(source: Library, table_of_homes: Str) -> Answer {
     return :withheld(match e.reasons[0] {
       :undecided(_, _) => :undecided
       :disputed(_, _) => :dispute
+      :defective(:no_clause) => :no_clause
       :defective(_) => :defect
       :two_amounts(_, _) => :two_amounts
       :bad_cell(_) => panic("the model's homes are well formed")
@@ -297,6 +298,10 @@ test "random libraries give the model's documents, or are withheld by both" {
   }
 
   // Every outcome has to be common for the comparison to mean much.
-  expect issued > 3_000 and Refusal.all.all(refusal => (withheld.get(refusal) else 0) > 300)
+  expect issued > 3_000
+  for refusal in Refusal.all {
+    expect (withheld.get(refusal) else 0) > if refusal is :no_clause { 20 } else { 300 }
+  }
+
   expect in_part > 50 and left_off > 50 and emptied > 300
 }

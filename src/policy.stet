@@ -466,6 +466,7 @@ pub fn Reason.explain(self) -> Text {
       "{form} replaces {name.show()}, which isn't in this policy"
     :disputed(name, :stranded(form)) =>
       "{form} words {name.show()}, but the clause that it belongs inside isn't in this policy"
+    :defective(:no_clause) => "no clause is left in this policy"
     :defective(:dangling(from, :term(term))) =>
       "{from.show()} uses the term '{term}', which has no definition in this policy"
     :defective(:dangling(from, to)) =>
