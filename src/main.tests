@@ -84,6 +84,48 @@ test "a mistake in an input stops the run before anything is written" with scena
   })
 }
 
+const roof_base = """
+  fact roof_age: whole number
+  base B-1: Home Policy
+    clause roof: Roofs
+      | We pay for a new roof.
+  """
+const older_roof = """
+  endorsement E-1: Older Roof
+    when roof_age >= 20
+    replace clause roof: Older roofs
+      | We pay only what the roof was worth.
+  """
+
+// `rows` has each home's id and the age of its roof.
+fn run_roofs(endorsement: Str, rows: Str) -> CommandResult {
+  write_file("roofs/base.txt", roof_base)
+  write_file("roofs/endorsements.txt", endorsement)
+  write_file("homes.csv", "home,roof_age\n{rows}\n")
+  run_command("roofs homes.csv out")
+}
+
+test "a roof age of -1 isn't taken for a new roof" with scenarios {
+  with_tool(() => {
+    expect run_roofs(older_roof, "new,0\nunknown,-1\nold,20") == CommandResult {
+      exit_code: 1,
+      stdout: "unknown is withheld: roof_age isn't a whole number\n2 issued, 1 withheld\n",
+    }
+
+    expect read_file("out/new/policy.txt")?.contains("1  ROOFS") == true
+    expect read_file("out/old/policy.txt")?.contains("1  OLDER ROOFS") == true
+  })
+}
+
+test "a negative number in a condition is a mistake in the library" with scenarios {
+  with_tool(() => {
+    expect run_roofs(older_roof.replace("20", "-1"), "new,0") == CommandResult {
+      exit_code: 2,
+      stderr: "policies: endorsements.txt:2: '-1' isn't a whole number\n",
+    }
+  })
+}
+
 test "whatever fails, the output is whole or isn't there" with scenarios {
   with_tool(() => check_all_or_nothing("lib dry.csv out"))
 }
