@@ -4,7 +4,8 @@ import ./money { Money }
 import ./outline { Place }
 
 pub type Kind = text | number | money | choice(List<Text>)
-pub type Value = text(Text) | number(Int) | money(Money)
+pub type Value = text(Text) | number(WholeNumber) | money(Money)
+pub type WholeNumber = Int where it >= 0
 
 // The kind of each fact that the library declares, by the fact's name.
 pub type Facts = Map<Text, Kind>
