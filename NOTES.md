@@ -9,8 +9,6 @@
   `[earthquake|flood]` prints "earthquake" but defines "flood".
 - **Should a name such as Robert "Bob" Smith withhold a policy?** Taken as yes, since the policy says
   that such words are defined. It could be printed as typed, or with single marks.
-- **May a whole number be negative?** Taken as yes. So a roof age of -1, typed to mean "unknown",
-  counts as a new roof.
 - **Does a clause still come from the endorsement that added it, once another has replaced it?**
   Taken as no, since none of its words are printed. That clause doesn't get it listed.
 - **May an endorsement's own title end in "(in part)"?** Taken as yes. It's printed as typed, though

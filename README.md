@@ -52,7 +52,8 @@ with `#` is a comment.
       add clause backup-cover after cover: Water backup
         | We pay up to {limit Water backup: 5% of rebuild_cost}.
 
-A **fact** is `text`, a `whole number`, `money`, `yes or no`, or `one of A, B, C`.
+A **fact** is `text`, a `whole number`, `money`, `yes or no`, or `one of A, B, C`. A whole number
+has no minus sign, in a condition or in a home's details.
 
 **Wording** begins with `|`, and a `|` by itself starts a new paragraph. It can hold these marks:
 

@@ -38,7 +38,7 @@ pub fn kind_of(declared: Facts, name: Str, place: Place) -> Kind {
 pub fn Kind.read(self, text: Str) -> Value? {
   match self {
     :text => if outline.has_control_character(text) { none } else { :text(text) }
-    :number => :number(try text.to_int())
+    :number => if text.starts_with("-") { none } else { :number(try text.to_int()) }
     :money => :money(try money.read(text))
     :choice(options) => {
       key = unicode.name_key(text)
