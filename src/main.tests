@@ -1,6 +1,7 @@
 // These tests run the real main on a simulated machine.
 import server/scenarios {
-  CommandResult, check_all_or_nothing, check_concurrent, read_file, run_command, write_file,
+  CommandResult, check_all_or_nothing, check_concurrent, main_host, read_file, run_command,
+  write_file,
 }
 
 const base_text = """
@@ -105,6 +106,8 @@ fn run_roofs(endorsement: Str, rows: Str) -> CommandResult {
   run_command("roofs homes.csv out")
 }
 
+fn has_output() -> Bool { main_host().edit_disk(disk => disk.is_folder("out")) }
+
 test "a roof age of -1 isn't taken for a new roof" with scenarios {
   with_tool(() => {
     expect run_roofs(older_roof, "new,0\nunknown,-1\nold,20") == CommandResult {
@@ -112,6 +115,7 @@ test "a roof age of -1 isn't taken for a new roof" with scenarios {
       stdout: "unknown is withheld: roof_age isn't a whole number\n2 issued, 1 withheld\n",
     }
 
+    expect has_output()
     expect read_file("out/new/policy.txt")?.contains("1  ROOFS") == true
     expect read_file("out/old/policy.txt")?.contains("1  OLDER ROOFS") == true
   })
@@ -123,6 +127,19 @@ test "a negative number in a condition is a mistake in the library" with scenari
       exit_code: 2,
       stderr: "policies: endorsements.txt:2: '-1' isn't a whole number\n",
     }
+  })
+}
+
+test "a title that ends in (in part) is a mistake in the library" with scenarios {
+  with_tool(() => {
+    expect run_roofs(older_roof.replace("Older Roof", "Older Roof (In Part)"), "new,0")
+      == CommandResult {
+        exit_code: 2,
+        stderr: "policies: endorsements.txt:1: an endorsement's title can't end in '(in part)', "
+          + "which marks one that is partly overridden\n",
+      }
+
+    expect not has_output()
   })
 }
 
