@@ -2,6 +2,7 @@
 import ./documents
 import ./homes
 import ./library { File }
+import ./outline
 import ./policy { Policy }
 
 const base_text = """
@@ -182,4 +183,39 @@ test "a clause that one endorsement adds and another replaces comes from the sec
         | We pay to remove a fallen oak.
     """
   expect printed_list(endorsements) == ["E-2  Oaks"]
+}
+
+fn titled(title: Str) -> Text { "endorsement E-1: {title}\n  always\n  strike clause cash" }
+
+test "no title can pass for the mark, whatever its case or spacing" {
+  var mark = ""
+  for char in "(in part)".chars {
+    mark += if char == ' ' {
+      each(" ", "  ", "\u{a0}")
+    } else if char is '(' | ')' {
+      "{char}"
+    } else {
+      each("{char}", "{char}".upper_ascii())
+    }
+  }
+
+  expect issued(titled("{each("Cash ", "Cash", "")}{mark}")) fails outline.Mistake { .. }
+}
+
+test "no title can pass for the mark by a character that can't be seen" {
+  title = "Cash (in part)"
+  at = each(0..=title.size)
+  hidden = each("\u{ad}", "\u{200b}", "\u{2060}")
+  gap = if at == title.size or title[at] == ' ' { each("", " ") } else { "" }
+  expect issued(titled("{title[..at]}{gap}{hidden}{title[at..]}")) fails outline.Mistake { .. }
+}
+
+test "any other title is listed as it's typed" {
+  title = each("Cash (in part) and Coins", "Cash in Part", "Cash (in parts)", "Cash (Part A)")
+  expect printed_list(titled(title)) == ["E-1  {title}"]
+}
+
+test "the base is never listed, so its title may end like the mark" {
+  contents = base_text.replace("Home Policy", "Home Policy (in part)")
+  expect library.read([File { name: "f", contents }]) succeeds
 }
