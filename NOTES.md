@@ -11,8 +11,6 @@
   that such words are defined. It could be printed as typed, or with single marks.
 - **Does a clause still come from the endorsement that added it, once another has replaced it?**
   Taken as no, since none of its words are printed. That clause doesn't get it listed.
-- **May an endorsement's own title end in "(in part)"?** Taken as yes. It's printed as typed, though
-  it then reads like the mark in rule 9.
 
 ## Rules that must always hold
 1. My policy never refers to a clause that isn't in it, and each reference gives the number that

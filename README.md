@@ -73,7 +73,8 @@ library is refused if it has any of these, since each would get past the checks:
 - a typed clause number, as in "clause 4", "Section II", "paragraph (2.1)" or `{ref a} and 3`;
 - double quotation marks.
 
-An **endorsement** has a condition and at least one change:
+An **endorsement** has a title that doesn't end in "(in part)", in any case. It has a condition and
+at least one change:
 
 | Line | Meaning |
 |-|-|

@@ -44,7 +44,7 @@ fn title(issued: Policy, document: Str) -> Text {
 }
 
 fn listing_row(listed: Listing) -> List<Text> {
-  mark = if listed.is_partial { " (in part)" } else { "" }
+  mark = if listed.is_partial { " {forms.partial_mark}" } else { "" }
   [listed.form.code, "{listed.form.title}{mark}"]
 }
 

@@ -1,10 +1,14 @@
 // Reads one form, which is the base wording or an endorsement, as a list of changes.
+import unicode
 import ./conditions { Alternative }
 import ./facts { Facts }
 import ./outline { Line, Place }
 import ./wording { Name, Piece }
 
 pub data Form { code: Text, title: Text, place: Place }
+
+// A policy's list has this after the title of an endorsement that is partly overridden.
+pub const partial_mark = "(in part)"
 
 // A term's heading is the term, as its definition spells it.
 pub data Wording { heading: Text, pieces: List<Piece> }
@@ -64,6 +68,12 @@ pub fn read_base(header: Str, line: Line, declared: Facts) -> Base {
 
 pub fn read_endorsement(header: Str, line: Line, declared: Facts) -> Endorsement {
   form = read_header(header, line.place)
+  if unicode.name_key(outline.single_spaced(outline.visible(form.title))).ends_with(partial_mark) {
+    fail line.place.mistake(
+      "an endorsement's title can't end in '{partial_mark}', which marks one that is partly overridden"
+    )
+  }
+
   var reader = ChangeReader { form: form.code, declared }
   var condition = List<Alternative>(), overrides = List<Text>()
   for child in line.children {
