@@ -143,6 +143,17 @@ test "a title that ends in (in part) is a mistake in the library" with scenarios
   })
 }
 
+test "an id that is too long for a folder is blamed, and not the output" with scenarios {
+  with_tool(() => {
+    expect run_roofs(older_roof, "{"a".repeat(255)},3\n{"b".repeat(256)},3") == CommandResult {
+      exit_code: 2,
+      stderr: "policies: homes.csv:3: a home's id can't have more than 255 characters\n",
+    }
+
+    expect not has_output()
+  })
+}
+
 test "whatever fails, the output is whole or isn't there" with scenarios {
   with_tool(() => check_all_or_nothing("lib dry.csv out"))
 }
