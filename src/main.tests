@@ -154,6 +154,20 @@ test "an id that is too long for a folder is blamed, and not the output" with sc
   })
 }
 
+test "an id either names its home's folder, or is refused with its line" with scenarios {
+  (part, is_allowed) = each(("a", true), ("7-_Z", true), ("é", false), (".", false), ("a/", false))
+  size = each(1, 2, 200, 254, 255, 256, 257, 4_097)
+  id = part.repeat(size).first_bytes(max(size, part.size))
+  with_tool(() => {
+    ran = run_roofs(older_roof, "{id},3")
+    if is_allowed and size <= 255 {
+      expect ran.exit_code == 0 and read_file("out/{id}/policy.txt") is not none
+    } else {
+      expect ran.exit_code == 2 and ran.stderr.starts_with("policies: homes.csv:2: ")
+    }
+  })
+}
+
 test "whatever fails, the output is whole or isn't there" with scenarios {
   with_tool(() => check_all_or_nothing("lib dry.csv out"))
 }

@@ -32,6 +32,12 @@ expect_exit 1 "$PROGRAM" library/ homes.csv empty/
 expect_text out '1 issued, 1 withheld'
 [ "$(ls empty/H2)" = withheld.txt ]
 
+# The longest id fits on a real disk.
+longest=$(printf '%0255d' 1)
+printf 'home,age\n%s,7\n' "$longest" > longest.csv
+expect_exit 0 "$PROGRAM" library longest.csv longest
+expect_text "longest/$longest/policy.txt" 'Aged 7.'
+
 # An endorsement in a subfolder mustn't be passed over.
 mkdir library/more
 expect_exit 2 "$PROGRAM" library homes.csv second
