@@ -93,7 +93,8 @@ the list of endorsements, and the trail gives it under "Struck out" with `nothin
 ## The homes
 
 A CSV file with a `home` column and a column for each fact. A home's id names its folder, and is
-letters and digits joined by `-` or `_`. A cell may be blank if that home's policy doesn't need it.
+letters and digits joined by `-` or `_`, up to 255 characters in all. A cell may be blank if that
+home's policy doesn't need it.
 
 A policy is withheld if:
 - two of its endorsements change the same clause or term with no priority, or the priorities go

@@ -5,6 +5,9 @@ import ./outline { Place }
 
 pub const id_column = "home"
 
+// An id names a folder, and most disks allow no longer name.
+const max_id_size = 255
+
 pub data Home { id: Text, details: Details, bad_cells: List<BadCell> = [] }
 
 // A cell that doesn't suit its fact. It only holds up its own home.
@@ -36,6 +39,9 @@ fn read_rows(file: Str, contents: Str, declared: Facts) -> List<Home> {
     }
 
     id = outline.read_name(cell(reader.row, columns, id_column), place)
+    if id.size > max_id_size {
+      fail place.mistake("a home's id can't have more than {max_id_size} characters")
+    }
 
     // An id names a folder, and some disks ignore case.
     if lines_by_id.get(id.lower_ascii()) is some(line) {
