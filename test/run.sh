@@ -32,6 +32,15 @@ expect_exit 1 "$PROGRAM" library/ homes.csv empty/
 expect_text out '1 issued, 1 withheld'
 [ "$(ls empty/H2)" = withheld.txt ]
 
+# An empty folder is refused unless it's given by its own name.
+mkdir spare
+ln -s spare link
+expect_exit 3 "$PROGRAM" library homes.csv link
+expect_text err 'give the folder by its own name'
+expect_exit 3 sh -c 'cd spare && "$PROGRAM" ../library ../homes.csv .'
+expect_text err 'give the folder by its own name'
+[ -z "$(ls -A spare)" ]
+
 # The longest id fits on a real disk.
 longest=$(printf '%0255d' 1)
 printf 'home,age\n%s,7\n' "$longest" > longest.csv
