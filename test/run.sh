@@ -32,14 +32,32 @@ expect_exit 1 "$PROGRAM" library/ homes.csv empty/
 expect_text out '1 issued, 1 withheld'
 [ "$(ls empty/H2)" = withheld.txt ]
 
-# An empty folder is refused unless it's given by its own name.
+# Runs the program in the folder $1, with $2 as its output.
+write_from() {
+  (top=$PWD && cd "$1" && "$PROGRAM" "$top/library" "$top/homes.csv" "$2")
+}
+
+# However an empty folder is named, the advice can be followed.
 mkdir spare
 ln -s spare link
-expect_exit 3 "$PROGRAM" library homes.csv link
-expect_text err 'give the folder by its own name'
-expect_exit 3 sh -c 'cd spare && "$PROGRAM" ../library ../homes.csv .'
-expect_text err 'give the folder by its own name'
-[ -z "$(ls -A spare)" ]
+ln -s link chain
+for name in . ./ ./. ../spare/. ../link ../link/ ../link/. ../link/./ ../chain "$PWD/link"; do
+  expect_exit 3 write_from spare "$name"
+  expect_text err 'give the folder by its own name'
+  [ -z "$(ls -A spare)" ] && [ -L link ] || { echo "$name was changed"; exit 1; }
+done
+expect_exit 1 write_from . spare
+
+# Its own name won't help with a folder that's full, or with a link to something else.
+ln -s nowhere dangling
+ln -s homes.csv file
+for name in spare spare/./ link dangling file; do
+  expect_exit 3 write_from . "$name"
+  expect_text err 'already exists: name a new or empty folder'
+done
+
+# A link on the way to the folder is fine.
+expect_exit 1 write_from . link/new
 
 # The longest id fits on a real disk.
 longest=$(printf '%0255d' 1)
