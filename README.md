@@ -6,8 +6,9 @@ with fresh numbering, repaired references and only the definitions that it uses.
     stet build
     tmp/main example/library example/homes.csv tmp/policies
 
-The arguments are the library's folder, the table of homes, and a new or empty folder to write. One
-of the example's homes has a conflict, so this prints:
+The arguments are the library's folder, the table of homes, and a new or empty folder to write. That
+one has to be given by its own name, and not as `.` or `..` or by a link. One of the example's homes
+has a conflict, so this prints:
 
     H-1004 is withheld: HE-220 and HE-410 both change clause 'jewelry', and neither overrides the other
     3 issued, 1 withheld

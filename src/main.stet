@@ -1,6 +1,7 @@
 // policies LIBRARY HOMES OUT
 import cli
 import error
+import file_details
 import file_trees { TreeWriter }
 import io
 import system
@@ -82,6 +83,27 @@ fn add_document(edit tree: TreeWriter, name: Str, text: Str) {
   tree.add_file(name, add => add(text))
 }
 
+// The finished folder is renamed to OUT, which can't be done if that is only another name for one.
+fn why_not_written(options: Options, failure: error.Error) -> Text {
+  advice = "give the folder by its own name, and not as . or .. or by a link"
+  match failure.code {
+    "invalid" if ends_in_dots(options.out.text()) => "can't write {options.out}: {advice}"
+    "exists" if is_link_to_empty_folder(options.out.path()) => "can't write {options.out}: {advice}"
+    "exists" => "{options.out} already exists: name a new or empty folder"
+    else => "can't write {options.out}: {failure}"
+  }
+}
+
+fn ends_in_dots(path: Str) -> Bool {
+  path.split('/').list().last_where(name => not name.is_empty()) is some("." | "..")
+}
+
+// This only chooses the words for another failure, so it has none of its own.
+fn is_link_to_empty_folder(path: Path) -> Bool {
+  found = file_details.metadata(path, follow: false) catch _ { return false }
+  found?.kind is some(:link) and (io.list_names(path).is_empty() catch _ { false })
+}
+
 fn report(exit_code: u8, message: Str) -> u8 {
   io.report(exit_code, "policies: {system.unquoted_line(message)}")
 }
@@ -97,11 +119,7 @@ fn main() -> u8 {
   }
 
   tally = write_all(options.out.path(), source, all) catch e {
-    if e is error.Error { code: "exists", .. } {
-      return report(not_written, "{options.out} already exists: name a new or empty folder")
-    }
-
-    return report(not_written, "can't write {options.out}: {e}")
+    return report(not_written, why_not_written(options, e))
   }
 
   for notice in tally.notices { Console.print(notice) }
