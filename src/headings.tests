@@ -147,3 +147,8 @@ test "a policy with no clause left is withheld" {
   expect why_withheld(contents) == ["no clause is left in this policy"]
   expect outline_of(issued(contents, "yes,no")) == "1 WHAT WE DO NOT COVER, 1.1 Water, 1.1.1 Flood"
 }
+
+test "a zero-width space doesn't keep a heading that has nothing else under it" {
+  contents = base_text.replace(": Water\n", ": Water\n      | \u{200b}\n") + strikes
+  expect outline_of(issued(contents)) == "1 WHAT WE COVER, 2 ROOFS"
+}
