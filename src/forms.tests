@@ -81,3 +81,12 @@ test "a change has to be complete" {
   expect mistake("replace clause a\n  | x") == "2: expected a colon and a heading"
   expect mistake("add clause a: A\n  | x").starts_with("2: say where the clause goes")
 }
+
+test "wording is missing just when none of it can be seen" {
+  mark = each("\u{ad}", "\u{200b}", "\u{200d}", "\u{2060}", "\u{feff}")
+  unseen = each(mark, "{mark} {mark}", "{mark}\n  |\n  | {mark}", "\{cite {mark}}")
+  line = each("add clause a after b: A", "replace clause a: A", "add term a", "replace term a")
+  expect mistake("always\n{line}\n  | {unseen}") == "3: the wording is missing"
+  expect mistake("always\n{line}\n  | {unseen} {each("x", "[t]", `{cite x}`, `{fact age}`)}")
+    == "none"
+}
