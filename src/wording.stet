@@ -56,6 +56,7 @@ pub fn Piece.target(self) -> Name? {
 }
 
 // Reads lines that begin with a bar. They run together, and a bar by itself ends a paragraph.
+// Wording that can't be seen is the same as none.
 pub fn read(lines: [Line], declared: Facts) -> List<Piece> {
   var pieces = List<Piece>()
   for paragraph in lines.split_where(line => line.text == "|") {
@@ -65,7 +66,15 @@ pub fn read(lines: [Line], declared: Facts) -> List<Piece> {
     pieces.append(read_paragraph(text, declared, first.place))
   }
 
-  pieces
+  if pieces.all(piece => piece.is_blank()) { [] } else { pieces }
+}
+
+fn Piece.is_blank(self) -> Bool {
+  match self {
+    :fixed(:words(text)) | :citation(text) => outline.visible(text).is_blank()
+    :fixed(:paragraph_break) => true
+    else => false
+  }
 }
 
 const openers = ascii_set("[\{")
