@@ -1,16 +1,7 @@
 # Notes
 
 ## Open questions about the spec
-- **Should wording that only may be a limit or a reference be refused?** Taken as no, since ordinary
-  wording looks the same. So "up to 500" or "up to 10% of the dwelling limit" is missing from the
-  summary, and "see 2.1" or "section two" can point at the wrong clause. README.md has the full list.
-- **Should `{amount …}`, `{cite …}` and `[shown|term]` be trusted?** Taken as yes. A limit that's
-  marked as an amount is missing from the summary, `{cite clause 9}` is never renumbered, and
-  `[earthquake|flood]` prints "earthquake" but defines "flood".
-- **Should a name such as Robert "Bob" Smith withhold a policy?** Taken as yes, since the policy says
-  that such words are defined. It could be printed as typed, or with single marks.
-- **Does a clause still come from the endorsement that added it, once another has replaced it?**
-  Taken as no, since none of its words are printed. That clause doesn't get it listed.
+None.
 
 ## Rules that must always hold
 1. My policy never refers to a clause that isn't in it, and each reference gives the number that
@@ -42,6 +33,8 @@
 - An endorsement that loses one clause to another is still attached, and its other changes apply.
 - If a replacement overrides a strike, the clause's subclauses stay too.
 - Adding a clause counts as changing it, so an endorsement that amends it needs a priority.
+- A clause that one endorsement adds and another replaces comes from the second, so it doesn't get
+  the first listed.
 - Striking a clause that the policy never had does nothing. A strike from further up still reaches
   whatever was added inside that clause.
 - An emptied heading overrides nothing, so the trail gives it one line. A strike of it that lost on
@@ -64,6 +57,9 @@
   it: a number beside a currency's sign or code, or before "dollars", "cents" or "euros". So does one
   that runs on from a limit, as "million" would. "12 Dollar Street" doesn't count. A sum only
   withholds the policy if the detail is printed.
+- A detail is never altered to get a policy issued, since 6" isn't 6'. So a printed name such as
+  Robert "Bob" Smith withholds it.
+- A whole number may have a plus sign. -0 is refused like any other with a minus sign.
 - A condition can't test a `text` fact, and can test a choice only with `=` or `!=`. A choice can't
   hold a comma, and can't be tested if it holds " and ".
 - A mistake in the library, a missing column, or a bad or repeated home id stops the whole run, and
