@@ -36,7 +36,6 @@ pub fn find_emptied(all: [Provision], decisions: Map<Name, Decision>) -> Set<Nam
   // Going backward settles each clause's subclauses before the clause itself.
   var emptied = Set<Name>(), has_subclause = List.filled(all.size, false)
   for at, provision in reverse all {
-    invariant has_subclause.size == all.size
     invariant every later in 0..at { not emptied.has(all[later].name) }
     invariant every done in at..all.size {
       emptied.has(all[done].name)

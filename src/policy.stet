@@ -297,10 +297,6 @@ proof fn only_a_cut_removes(
   decreases at
   claim amending.survives(source, attached, at) or may_be_cut(source, attached, at)
 
-  if amending.prevailing(source, attached, at) is some(winner) {
-    amending.priority_is_kept(source, attached, at, winner)
-  }
-
   if source.provisions[at].parent is some(up) {
     only_a_cut_removes(decisions, source, attached, up)
   }
