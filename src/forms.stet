@@ -70,7 +70,8 @@ pub fn read_endorsement(header: Str, line: Line, declared: Facts) -> Endorsement
   form = read_header(header, line.place)
   if unicode.name_key(outline.single_spaced(outline.visible(form.title))).ends_with(partial_mark) {
     fail line.place.mistake(
-      "an endorsement's title can't end in '{partial_mark}', which marks one that is partly overridden"
+      "an endorsement's title can't end in '{partial_mark}', "
+        + "which marks one that is partly overridden"
     )
   }
 
