@@ -1,7 +1,9 @@
 # Notes
 
 ## Open questions about the spec
-None.
+- Should a notice report a marked term that prints the same but has another definition behind it, as
+  when `[water|flood]` becomes `[water|seepage]`? Today that doesn't change the clause, since the
+  ticket goes by the printed words. A definition that comes or goes as a result is reported.
 
 ## Rules that must always hold
 1. My policy never refers to a clause that isn't in it, and each reference gives the number that
@@ -18,6 +20,10 @@ None.
 10. My policy has at least one clause, and every clause in it has wording or a subclause.
 11. Leaving out an empty heading never costs my policy any wording, and never leaves a gap in its
     numbers or a reference to nothing.
+12. My notice gives every clause, definition and limit that differs from my old policy, and never
+    calls one changed just because numbers moved.
+13. My notice's amounts match my old and new summaries to the cent.
+14. Asking for notices never alters my policy, or whether it's issued.
 
 ## Other rules
 - A reference to a struck clause withholds the policy, until an endorsement amends the referring
@@ -70,3 +76,16 @@ None.
 - A run that's killed leaves its unfinished work beside the output, in `.partial-tree-of-NAME`, until
   the next run with that output.
 - Mending the reasons that a policy was withheld for may bring others to light.
+- A top-level heading is printed in capitals, so changing only its case isn't a change. For a
+  subclause or a definition it is. A notice quotes each heading as the library spells it.
+- A notice compares wording character by character, even those that can't be seen. It doesn't matter
+  whether the words were typed, cited or filled in from a detail.
+- Turning a limit into an `{amount …}`, or giving it another label, changes its clause.
+- A clause has moved if its parent has another name in the library, even with the same heading. One
+  that goes along with its parent hasn't moved.
+- Referring to a clause that uses a definition doesn't count as using that definition.
+- A notice spells a limit's label as the new summary first does, or the old one if it's gone. Those
+  that are gone follow the old summary's order.
+- A home that's only in the old table is "not renewed" even if the old inputs would withhold it. Its
+  id is spelled as in that table, and every other id as in the current one.
+- A table that stands in for the old one needs a column for each of the old library's facts.
