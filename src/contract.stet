@@ -1,5 +1,6 @@
 // Makes one contract from the clauses and terms that are left after the amendments.
 import graph
+import unicode
 import ./facts { Details }
 import ./numbering { Number }
 import ./wording { Gap, Limit, Name, Piece, Span }
@@ -8,6 +9,10 @@ pub data Draft { name: Name, depth: Size, heading: Text, pieces: List<Piece> }
 
 // Definitions are numbered clauses too.
 pub data Clause { number: Number, heading: Text, spans: List<Span> }
+
+pub fn Clause.printed_heading(self) -> Text {
+  if @number.size == 1 { unicode.upper(@heading) } else { @heading }
+}
 
 // The clauses are in reading order.
 pub type Contract { pub readonly clauses: Map<Name, Clause> }
@@ -226,6 +231,17 @@ fn find_dangling(clauses: Map<Name, Clause>) -> Set<Defect> {
 
 pub fn Contract.number_of(self, name: Name) -> Text? {
   numbering.show((try @clauses.get(name)).number)
+}
+
+// Gives the clause that each is directly inside. One at the top level has no entry.
+pub fn Contract.parents(self) -> Map<Name, Name> {
+  var names = Map<Number, Name>(), parents = Map<Name, Name>()
+  for name, clause in @clauses {
+    names[clause.number] = name
+    if names.get(clause.number[..clause.number.size - 1]) is some(parent) { parents[name] = parent }
+  }
+
+  parents
 }
 
 pub data StatedLimit { limit: Limit, clause: Number }

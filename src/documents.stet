@@ -28,7 +28,7 @@ pub fn policy_text(issued: Policy) -> Text {
   for name, clause in issued.contract.clauses {
     number = numbering.show(clause.number).pad_end(margin.size)
     out += if clause.number.size == 1 {
-      "\n\n{number}{unicode.upper(clause.heading)}\n"
+      "\n\n{number}{clause.printed_heading()}\n"
     } else {
       "\n{number}{heading(name, clause)}\n"
     }

@@ -1,0 +1,135 @@
+import ./homes
+import ./library { File }
+import ./policy
+
+const base_text = """
+  fact owner: text
+  fact worth: money
+  base B: Base
+    clause cover: Cover
+      clause house: House
+        | We pay Ada up to \{limit House: worth} for the [home], but see clause \{ref flood}.
+      clause cash: Cash
+        | You pay \{amount $50}. We pay \{limit Cash: $200}.
+    clause exclusions: Exclusions
+      clause wear: Wear
+        | Rust or rot.
+      clause flood: Flood
+        | A river.
+        clause tide: Tides
+          | The sea.
+    term home
+      | The house on the [land].
+    term land
+      | What you own.
+  """
+
+// `cells` has the home's owner and worth.
+fn contract_of(contents: Str, cells: Str = "Ada,1000") -> Contract {
+  source = library.read([File { name: "f", contents }])
+  policy.issue(source, homes.read("f", "home,owner,worth\nH1,{cells}", source.facts)[0]).contract
+}
+
+fn edited(from: Str, to: Str) -> Text {
+  expect base_text.contains(from)
+  base_text.replace(from, to)
+}
+
+fn endorsed(change: Str) -> Text { "{base_text}\nendorsement E: E\n  always\n  {change}" }
+
+fn short_names(names: [Name]) -> Text {
+  names.map(name => if name is :clause(id) | :term(id) { copy id } else { name.show() }).join(" ")
+}
+
+fn between(was: Str, now: Str, new_cells: Str = "Ada,1000") -> Text {
+  found = find(contract_of(was), contract_of(now, new_cells))
+  sections = [
+    ("removed", found.removed),
+    ("changed", found.changed),
+    ("added", found.added),
+    ("renumbered", found.renumbered),
+  ]
+
+  sections
+    .filter(((_, names)) => not names.is_empty())
+    .map(((caption, names)) => "{caption} {short_names(names)}")
+    .join("; ")
+}
+
+fn after_edit(from: Str, to: Str) -> Text { between(base_text, edited(from, to)) }
+
+test "a clause isn't changed by its own number, or by those in its references" {
+  expect between(base_text, base_text) == ""
+  expect between(base_text, endorsed("strike clause wear")) == "removed wear; renumbered flood tide"
+  expect between(base_text, endorsed("add clause first before cover: First\n    | x"))
+    == "added first; renumbered cover house cash exclusions wear flood tide home land"
+}
+
+test "a reference to another clause is a change, even if it prints the same number" {
+  was = edited(`{ref flood}`, `{ref wear}`)
+  expect between(was, endorsed("strike clause wear"))
+    == "removed wear; changed house; renumbered flood tide"
+}
+
+test "a limit is compared by its label in any case, and any other sum by what it prints" {
+  expect between(base_text, base_text, "Ada,2000") == ""
+  expect after_edit("limit Cash: $200", "limit CASH: $300") == ""
+  expect after_edit("limit Cash:", "limit Coins:") == "changed cash"
+  expect after_edit("limit Cash:", "amount") == "changed cash"
+  expect after_edit("amount $50", "amount $50.01") == "changed cash"
+  expect after_edit("amount $50", "amount 5% of worth") == ""
+}
+
+test "it doesn't matter where the words came from, or where their lines break" {
+  expect after_edit("Rust or", "Rust\n      | or") == ""
+  expect after_edit("Rust or", `Ru{cite st o}r`) == ""
+  expect after_edit("Ada", `{fact owner}`) == ""
+  expect between(base_text, edited("Ada", `{fact owner}`), "Bo,1000") == "changed house"
+  expect between(base_text, endorsed("replace clause wear: Wear\n    | Rust or rot.")) == ""
+}
+
+test "a detail can't pass for a reference" {
+  expect between(base_text, edited(`{ref flood}`, `{fact owner}`), "2.2,1000") == "changed house"
+}
+
+test "any other difference in words or paragraphs is a change" {
+  for words in ["rust or rot.", "Rust or rot", "Rustor rot.", "Rust\n      |\n      | or rot."] {
+    expect after_edit("Rust or rot.", words) == "changed wear"
+  }
+
+  expect after_edit("Exclusions\n", "Exclusions\n    | These.\n") == "changed exclusions"
+  expect after_edit("What you own", "What you rent") == "changed land"
+}
+
+test "a marked term is compared as it's printed" {
+  expect after_edit("[home]", "[home|HOME]") == ""
+  expect after_edit("[home]", "[Home]") == "changed house"
+  expect after_edit("[home]", "[home|land]") == "removed home; renumbered land"
+}
+
+test "a heading is compared as it's printed, which is in capitals at the top level" {
+  expect after_edit(": Cover", ": COVER") == ""
+  expect after_edit(": Cover", ": Our cover") == "changed cover"
+  expect after_edit(": Wear", ": WEAR") == "changed wear"
+  expect after_edit("term land", "term Land") == "changed land"
+}
+
+test "only the definitions that are printed count, and their heading never does" {
+  without = edited("[home]", "home")
+  expect between(base_text, without) == "removed home land; changed house"
+  expect between(without, base_text) == "changed house; added home land"
+  expect between(without, without.replace("you own", "you rent")) == ""
+}
+
+test "a clause with a new name is removed and added, and its subclauses have moved" {
+  expect after_edit("clause cover:", "clause insured:")
+    == "removed cover; changed house cash; added insured"
+}
+
+test "a clause is changed if it moves, and what goes along with it is only renumbered" {
+  moved = edited("    clause flood", "  clause flood")
+    .replace("      | A river", "    | A river")
+    .replace("      clause tide: Tides\n  ", "    clause tide: Tides\n")
+  expect between(base_text, moved) == "changed flood; renumbered tide home land"
+  expect between(moved, base_text) == "changed flood; renumbered tide home land"
+}
