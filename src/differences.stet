@@ -1,14 +1,27 @@
 // Works out how a home's new contract differs from its old one.
 import unicode
-import ./contract { Clause, Contract }
-import ./wording { Name, Span }
+import ./contract { Clause, Contract, StatedLimit }
+import ./money { Money }
+import ./wording { Limit, Name, Span }
 
-// Those that are removed are in the old contract's order, and the others in the new one's.
+// What's removed or gone is in the old contract's order, and the rest in the new one's.
 pub data Differences {
+  limits: List<LimitChange>,
   removed: List<Name>,
   changed: List<Name>,
   added: List<Name>,
   renumbered: List<Name>,
+}
+
+// An amount is none if that contract doesn't have the limit.
+pub data LimitChange { label: Text, was: Money?, now: Money? } where was != now
+
+pub type Direction = raised | lowered | new | gone
+
+pub fn LimitChange.direction(self) -> Direction {
+  was = @was else return :new
+  now = @now else return :gone
+  if now > was { :raised } else { :lowered }
 }
 
 pub fn find(was: Contract, now: Contract) -> Differences {
@@ -24,7 +37,13 @@ pub fn find(was: Contract, now: Contract) -> Differences {
     }
   }
 
-  Differences { removed: only_in(was, now), changed, added: only_in(now, was), renumbered }
+  Differences {
+    limits: limit_changes(was.limits(), now.limits()),
+    removed: only_in(was, now),
+    changed,
+    added: only_in(now, was),
+    renumbered,
+  }
 }
 
 fn only_in(whole: Contract, other: Contract) -> List<Name> {
@@ -50,3 +69,33 @@ fn symbols(spans: [Span]) -> List<Symbol> {
 }
 
 fn spelled(words: Str) -> List<Symbol> { words.bytes.map(byte => Symbol.printed(byte)) }
+
+fn limit_changes(was: [StatedLimit], now: [StatedLimit]) -> List<LimitChange> {
+  (old_limits, new_limits) = (by_label(was), by_label(now))
+  var changes = List<LimitChange>()
+  for key, limit in new_limits {
+    earlier = old_limits.get(key)?.amount
+    if earlier != limit.amount {
+      changes.push(LimitChange { label: limit.label, was: earlier, now: limit.amount })
+    }
+  }
+
+  for key, limit in old_limits {
+    if not new_limits.has(key) {
+      changes.push(LimitChange { label: limit.label, was: limit.amount, now: none })
+    }
+  }
+
+  changes
+}
+
+// A policy gives each limit one amount, so its first statement stands for them all.
+fn by_label(limits: [StatedLimit]) -> Map<Text, Limit> {
+  var first_stated = Map<Text, Limit>()
+  for stated in limits {
+    key = unicode.name_key(stated.limit.label)
+    if not first_stated.has(key) { first_stated[key] = stated.limit }
+  }
+
+  first_stated
+}

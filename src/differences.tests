@@ -133,3 +133,42 @@ test "a clause is changed if it moves, and what goes along with it is only renum
   expect between(base_text, moved) == "changed flood; renumbered tide home land"
   expect between(moved, base_text) == "changed flood; renumbered tide home land"
 }
+
+// Each of `was` and `now` has a policy's limits in order, such as "A: $1".
+fn limits_between(was: [Str], now: [Str]) -> List<Text> {
+  find(stating(was), stating(now)).limits.map(each => {
+    amounts = [each.was, each.now].map(amount => amount.map(sum => money.show(sum)) else "-")
+    "{each.label} {amounts.join(" ")} {each.direction()}"
+  })
+}
+
+fn stating(limits: [Str]) -> Contract {
+  words = limits.map(limit => " or \{limit {limit}}").join("")
+  contract_of("base B: Base\n  clause a: A\n    | Nothing{words}")
+}
+
+test "a limit differs by a cent, or by being new or gone even at $0" {
+  expect limits_between([], []).is_empty()
+  expect limits_between(["A: $1"], ["A: $1.00"]).is_empty()
+  expect limits_between(["A: $1"], ["A: $1.01"]) == ["A $1 $1.01 raised"]
+  expect limits_between(["A: $1"], ["A: $0"]) == ["A $1 $0 lowered"]
+  expect limits_between([], ["A: $0"]) == ["A - $0 new"]
+  expect limits_between(["A: $0"], []) == ["A $0 - gone"]
+}
+
+test "a limit is given once, however often and in whatever case it's stated" {
+  expect limits_between(["Café: $1"], ["CAFÉ: $1", "café: $1"]).is_empty()
+  expect limits_between(["cash: $1", "Gems: $5", "GEMS: $5"], ["Cash: $2", "CASH: $2"])
+    == ["Cash $1 $2 raised", "Gems $5 - gone"]
+}
+
+test "limits follow the new summary, and then come those that are gone" {
+  expect limits_between(["Z: $1", "A: $1", "Y: $1", "B: $2"], ["B: $1", "N: $1", "A: $2"])
+    == ["B $2 $1 lowered", "N - $1 new", "A $1 $2 raised", "Z $1 - gone", "Y $1 - gone"]
+}
+
+test "a limit in a definition counts if the policy has that definition" {
+  was = edited("What you own", `Up to {limit Land: $5}`)
+  expect find(contract_of(was), contract_of(was.replace("$5}", "$6}"))).limits.size == 1
+  expect find(contract_of(base_text), contract_of(was.replace("[home]", "home"))).limits.is_empty()
+}
