@@ -1,17 +1,29 @@
 // Works out how a home's new contract differs from its old one.
+import graph
 import unicode
 import ./contract { Clause, Contract, StatedLimit }
 import ./money { Money }
+import ./numbering { Number }
 import ./wording { Limit, Name, Span }
 
 // What's removed or gone is in the old contract's order, and the rest in the new one's.
 pub data Differences {
   limits: List<LimitChange>,
   removed: List<Name>,
-  changed: List<Name>,
+  changed: List<Revision>,
   added: List<Name>,
   renumbered: List<Name>,
 }
+
+// A clause or a definition that's changed.
+pub data Revision {
+  name: Name,
+  moved: Move?,
+  used_by: List<Number>,  // For a definition, the new contract's clauses that depend on it.
+}
+
+// The old parent and the new one. A clause at the top level has none.
+pub data Move { from: Name?, to: Name? }
 
 // An amount is none if that contract doesn't have the limit.
 pub data LimitChange { label: Text, was: Money?, now: Money? } where was != now
@@ -26,12 +38,15 @@ pub fn LimitChange.direction(self) -> Direction {
 
 pub fn find(was: Contract, now: Contract) -> Differences {
   (old_parents, new_parents) = (was.parents(), now.parents())
-  var changed = List<Name>(), renumbered = List<Name>()
+  users = direct_users(now)
+  var changed = List<Revision>(), renumbered = List<Name>()
   for name, clause in now.clauses {
     if name is :definitions { continue }
     earlier = was.clauses.get(name) else continue
-    if old_parents.get(name) != new_parents.get(name) or not reads_the_same(earlier, clause) {
-      changed.push(name)
+    (from, to) = (old_parents.get(name), new_parents.get(name))
+    moved: Move? = if from != to { Move { from, to } } else { none }
+    if moved is not none or not reads_the_same(earlier, clause) {
+      changed.push(Revision { name, moved, used_by: clauses_using(name, users, now) })
     } else if earlier.number != clause.number {
       renumbered.push(name)
     }
@@ -69,6 +84,30 @@ fn symbols(spans: [Span]) -> List<Symbol> {
 }
 
 fn spelled(words: Str) -> List<Symbol> { words.bytes.map(byte => Symbol.printed(byte)) }
+
+// The clauses and definitions that mark each term.
+type Users = Map<Name, List<Name>>
+
+fn direct_users(whole: Contract) -> Users {
+  var users: Users = Map()
+  for name, clause in whole.clauses {
+    for span in clause.spans {
+      if span is :term(term, _) { users.get_or_insert(term, []).push(name) }
+    }
+  }
+
+  users
+}
+
+// Goes through other definitions, but doesn't list them.
+fn clauses_using(term: Name, users: Users, whole: Contract) -> List<Number> {
+  if term is not :term(_) { return [] }
+
+  reached = graph.reachable([term], name => users.get(name) else [])
+  whole.clauses.filter_map((name, clause) => {
+    if name is :clause(_) and reached.has(name) { clause.number } else { none }
+  })
+}
 
 fn limit_changes(was: [StatedLimit], now: [StatedLimit]) -> List<LimitChange> {
   (old_limits, new_limits) = (by_label(was), by_label(now))

@@ -45,7 +45,7 @@ fn between(was: Str, now: Str, new_cells: Str = "Ada,1000") -> Text {
   found = find(contract_of(was), contract_of(now, new_cells))
   sections = [
     ("removed", found.removed),
-    ("changed", found.changed),
+    ("changed", found.changed.map(each => each.name)),
     ("added", found.added),
     ("renumbered", found.renumbered),
   ]
@@ -132,6 +132,40 @@ test "a clause is changed if it moves, and what goes along with it is only renum
     .replace("      clause tide: Tides\n  ", "    clause tide: Tides\n")
   expect between(base_text, moved) == "changed flood; renumbered tide home land"
   expect between(moved, base_text) == "changed flood; renumbered tide home land"
+  expect revisions(base_text, moved)[0].moved == Move { from: :clause("exclusions"), to: none }
+  expect revisions(moved, base_text)[0].moved == Move { from: none, to: :clause("exclusions") }
+}
+
+fn revisions(was: Str, now: Str) -> List<Revision> {
+  find(contract_of(was), contract_of(now)).changed
+}
+
+test "a clause that's only reworded hasn't moved, and has no users" {
+  expect revisions(base_text, edited("A river", "A lake"))
+    == [Revision { name: :clause("flood"), moved: none, used_by: [] }]
+}
+
+test "a definition gives each new clause that uses it once, even through a circle of others" {
+  was = """
+    base B: Base
+      clause far: Far
+        | A [c].
+      clause pointer: Pointer
+        | See clause \{ref near}, and [d].
+      clause near: Near
+        | An [a], an [a] and a [b].
+      term a
+        | Old, like a [c].
+      term b
+        | An [a].
+      term c
+        | A [b].
+      term d
+        | As in clause \{ref near}.
+    """
+  now = was.replace("Old", "New").replace("Base\n", "Base\n  clause first: First\n    | A [b].\n")
+  expect revisions(was, now)
+    == [Revision { name: :term("a"), moved: none, used_by: [[1], [2], [4]] }]
 }
 
 // Each of `was` and `now` has a policy's limits in order, such as "A: $1".
