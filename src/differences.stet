@@ -15,6 +15,14 @@ pub data Differences {
   renumbered: List<Name>,
 }
 
+pub fn Differences.is_empty(self) -> Bool {
+  @limits.is_empty()
+    and @removed.is_empty()
+    and @changed.is_empty()
+    and @added.is_empty()
+    and @renumbered.is_empty()
+}
+
 // A clause or a definition that's changed.
 pub data Revision {
   name: Name,

@@ -1,8 +1,11 @@
 // Writes out a policy, its summary of limits and its trail, as plain text.
+part notice
+
 import unicode
 import unicode/wrapping
 import ./amending { Decision }
 import ./contract { Clause, Contract }
+import ./differences { Differences, LimitChange, Revision }
 import ./forms { Change }
 import ./listing { Listing }
 import ./money
@@ -33,7 +36,7 @@ pub fn policy_text(issued: Policy) -> Text {
       "\n{number}{heading(name, clause)}\n"
     }
 
-    out += body(clause, issued.contract, margin)
+    out += body(clause, issued.contract, margin, :number)
   }
 
   out
@@ -52,26 +55,40 @@ fn heading(name: Name, clause: Clause) -> Text {
   if name is :term(_) { "\"{clause.heading}\"" } else { clause.heading }
 }
 
-fn body(clause: Clause, whole: Contract, margin: Str) -> Text {
+// What a reference prints.
+type ReferenceStyle = number | number_and_heading
+
+fn body(clause: Clause, whole: Contract, margin: Str, style: ReferenceStyle) -> Text {
   if clause.spans.is_empty() { return "" }
 
   var paragraphs = List<Text>()
   for spans in clause.spans.split_where(span => span is :paragraph_break) {
-    text = spans.map(span => span_text(span, whole)).join("")
-    rows = wrapping.at_spaces(text, wording_columns, word => F64(unicode.display_width(word)))
-    paragraphs.push(rows.map(row => "{margin}{row}\n").join(""))
+    paragraphs.push(wrapped(spans.map(span => span_text(span, whole, style)).join(""), margin))
   }
 
   paragraphs.join("\n")
 }
 
-fn span_text(span: Span, whole: Contract) -> Text {
+fn wrapped(text: Str, margin: Str) -> Text {
+  rows = wrapping.at_spaces(text, wording_columns, word => F64(unicode.display_width(word)))
+  rows.map(row => "{margin}{row}\n").join("")
+}
+
+fn span_text(span: Span, whole: Contract, style: ReferenceStyle) -> Text {
   match span {
     :words(words) => words
     :paragraph_break => "\n"
-    :reference(name) => whole.number_of(name) else panic("a contract has all that it refers to")
+    :reference(name) => reference_text(name, whole, style)
     :term(_, shown) => "\"{shown}\""
     :limit(limit) => money.show(limit.amount)
+  }
+}
+
+fn reference_text(name: Name, whole: Contract, style: ReferenceStyle) -> Text {
+  clause = whole.clauses.get(name) else panic("a contract has all that it refers to")
+  match style {
+    :number => numbering.show(clause.number)
+    :number_and_heading => "{numbering.show(clause.number)} ({clause.heading})"
   }
 }
 
