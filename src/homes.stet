@@ -13,6 +13,9 @@ pub data Home { id: Text, details: Details, bad_cells: List<BadCell> = [] }
 // A cell that doesn't suit its fact. It only holds up its own home.
 pub data BadCell { fact: Text, expected: Text }
 
+// Ids match in any case, since an id names a folder and some disks ignore case.
+pub fn key(id: Str) -> Text { id.lower_ascii() }
+
 pub fn read(file: Str, contents: Str, declared: Facts) -> List<Home> {
   read_rows(file, contents, declared) catch csv.ParseError(error) {
     fail Place { file, line: error.line }.mistake("{error.kind.message()}")
@@ -43,12 +46,11 @@ fn read_rows(file: Str, contents: Str, declared: Facts) -> List<Home> {
       fail place.mistake("a home's id can't have more than {max_id_size} characters")
     }
 
-    // An id names a folder, and some disks ignore case.
-    if lines_by_id.get(id.lower_ascii()) is some(line) {
+    if lines_by_id.get(key(id)) is some(line) {
       fail place.mistake("the home '{id}' is already on line {line}")
     }
 
-    lines_by_id[id.lower_ascii()] = place.line
+    lines_by_id[key(id)] = place.line
     homes.push(read_home(id, reader.row, columns, declared))
   }
 

@@ -1,4 +1,4 @@
-// policies LIBRARY HOMES OUT
+// policies LIBRARY HOMES OUT [--old-library FOLDER] [--old-homes FILE]
 import cli
 import error
 import file_details
@@ -9,17 +9,26 @@ import ./documents
 import ./homes { Home }
 import ./library { Library }
 import ./outline
-import ./policy
+import ./policy { Policy }
+import ./renewal { OldInputs }
 
 // Folds each home's endorsements into the base wording, and writes its policy, a summary of limits
-// and a trail of sources.
+// and a trail of sources. With either old input, it also writes a notice of what has changed.
 data Options {
-  library: cli.File,  // the folder of facts, base wording and endorsements
-  homes: cli.File,    // a CSV file with a row for each home
-  out: cli.File,      // the folder to write, which has to be new or empty
+  library: cli.File,       // the folder of facts, base wording and endorsements
+  homes: cli.File,         // a CSV file with a row for each home
+  out: cli.File,           // the folder to write, which has to be new or empty
+  old_library: cli.File?,  // the library behind the old policies, if it isn't LIBRARY
+  old_homes: cli.File?,    // the table behind the old policies, if it isn't HOMES
 }
 
-Options is cli.Cli { library as "LIBRARY", homes as "HOMES", out as "OUT" }
+Options is cli.Cli {
+  library as "LIBRARY",
+  homes as "HOMES",
+  out as "OUT",
+  old_library as "--old-library FOLDER",
+  old_homes as "--old-homes FILE"
+}
 
 const some_withheld: u8 = 1
 const bad_input: u8 = 2
@@ -36,16 +45,58 @@ fn read_library(folder: Path) -> Library {
   library.read(files)
 }
 
-fn read_inputs(options: Options) -> (Library, List<Home>) {
+// The table's text is kept, since it may stand in for the old one and a pipe can't be read twice.
+data Inputs { source: Library, table_text: Text, all: List<Home> }
+
+fn read_inputs(options: Options) -> Inputs {
   source = read_library(options.library.path())
-  (source, homes.read("{options.homes}", io.read_text(options.homes.path()), source.facts))
+  table_text = io.read_text(options.homes.path())
+  all = homes.read("{options.homes}", table_text, source.facts)
+  Inputs { source, table_text, all }
 }
 
-data Tally { issued: Int = 0, withheld: Int = 0, notices: List<Text> = [] }
+// Returns none if no notices are asked for.
+fn read_old_inputs(options: Options, current: Inputs) -> OldInputs? {
+  if options.old_library is none and options.old_homes is none { return none }
+
+  source = if options.old_library is some(folder) {
+    read_library(folder.path())
+  } else {
+    current.source
+  }
+
+  all = match options.old_homes {
+    some(file) => homes.read("{file}", io.read_text(file.path()), source.facts)
+    none => homes.read("{options.homes}", current.table_text, source.facts)
+  }
+
+  OldInputs(source, all)
+}
+
+data BadInput { message: Text }
+
+// Puts any failure to read the inputs into words. `folder` is the library that's being read.
+fn explaining<T>(
+  folder: cli.File,
+  reading: fn() -> T fails outline.Mistake | library.NoBase | io.Error,
+) -> T {
+  reading() catch e {
+    fail BadInput {
+      message: match e {
+        outline.Mistake(mistake) => "{mistake.place}: {mistake.message}"
+        library.NoBase(_) => "{folder}: the library has no base wording"
+        io.Error(failure) => failure.unquoted()
+      },
+    }
+  }
+}
+
+// The lines are printed once the output is safely written.
+data Tally { issued: Int = 0, withheld: Int = 0, lines: List<Text> = [] }
 
 // The folder appears whole or not at all. It's never merged with an earlier run's, where a home
 // that is now withheld might still have a policy.
-fn write_all(out: Path, source: Library, all: [Home]) -> Tally {
+fn write_all(out: Path, current: Inputs, previous: OldInputs?) -> Tally {
   options = system.TreeOptions {
     max_total_bytes: Size.largest(),
     max_entries: Size.largest(),
@@ -55,18 +106,26 @@ fn write_all(out: Path, source: Library, all: [Home]) -> Tally {
 
   var tally = Tally {}
   file_trees.save_tree_with(out, options, (edit tree) => {
-    for home in all { write_home(edit tree, source, home, edit tally) }
+    for home in current.all {
+      write_home(edit tree, current.source, home, previous, edit tally)
+    }
   })
 
   tally
 }
 
-fn write_home(edit tree: TreeWriter, source: Library, home: Home, edit tally: Tally) {
+fn write_home(
+  edit tree: TreeWriter,
+  source: Library,
+  home: Home,
+  previous: OldInputs?,
+  edit tally: Tally,
+) {
   tree.add_folder(home.id)
   issued = policy.issue(source, home) catch withheld {
     add_document(edit tree, "{home.id}/withheld.txt", documents.withheld_text(home.id, withheld))
     for reason in withheld.reasons {
-      tally.notices.push("{home.id} is withheld: {reason.explain()}")
+      tally.lines.push("{home.id} is withheld: {reason.explain()}")
     }
 
     tally.withheld += 1
@@ -77,6 +136,16 @@ fn write_home(edit tree: TreeWriter, source: Library, home: Home, edit tally: Ta
   add_document(edit tree, "{home.id}/limits.txt", documents.limits_text(issued))
   add_document(edit tree, "{home.id}/trail.txt", documents.trail_text(issued))
   tally.issued += 1
+  if previous is some(old_inputs) { write_notice(edit tree, old_inputs, issued, edit tally) }
+}
+
+fn write_notice(edit tree: TreeWriter, old_inputs: OldInputs, issued: Policy, edit tally: Tally) {
+  outcome = old_inputs.compare(issued)
+  tally.lines.push("{issued.home} {outcome.describe()}")
+  if outcome is :compared(earlier, found) {
+    text = documents.changes_text(earlier, issued, found)
+    add_document(edit tree, "{issued.home}/changes.txt", text)
+  }
 }
 
 fn add_document(edit tree: TreeWriter, name: Str, text: Str) {
@@ -110,19 +179,24 @@ fn report(exit_code: u8, message: Str) -> u8 {
 
 fn main() -> u8 {
   options = cli.read<Options>("policies") catch e { return cli.report(e) }
-  (source, all) = read_inputs(options) catch e {
-    return report(bad_input, match e {
-      outline.Mistake(mistake) => "{mistake.place}: {mistake.message}"
-      library.NoBase(_) => "{options.library}: the library has no base wording"
-      io.Error(failure) => failure.unquoted()
-    })
+  current = explaining(options.library, () => read_inputs(options)) catch BadInput(e) {
+    return report(bad_input, e.message)
   }
 
-  tally = write_all(options.out.path(), source, all) catch e {
+  old_folder = options.old_library else options.library
+  previous = explaining(old_folder, () => read_old_inputs(options, current)) catch BadInput(e) {
+    return report(bad_input, "old inputs: {e.message}")
+  }
+
+  tally = write_all(options.out.path(), current, previous) catch e {
     return report(not_written, why_not_written(options, e))
   }
 
-  for notice in tally.notices { Console.print(notice) }
+  for line in tally.lines { Console.print(line) }
+  if previous is some(old_inputs) {
+    for id in old_inputs.not_renewed(current.all) { Console.print("{id} is not renewed") }
+  }
+
   Console.print("{tally.issued} issued, {tally.withheld} withheld")
   if tally.withheld > 0 { some_withheld } else { 0 }
 }

@@ -189,3 +189,63 @@ test "an endorsement whose lines end in CR isn't passed over as a comment" with 
     }
   })
 }
+
+test "without the old inputs there is no notice" with scenarios {
+  with_tool(() => {
+    expect run_command("lib dry.csv out").exit_code == 0
+    expect read_file("out/H1/changes.txt") is none
+  })
+}
+
+test "asking for notices alters no policy, nor whether it's issued" with scenarios {
+  old_inputs =
+    each("--old-homes old.csv", "--old-library old", "--old-library old --old-homes old.csv")
+  with_tool(() => {
+    write_file("old/base.txt", base_text.replace("$200", "$100").replace("B: Base", "A: Old"))
+    write_file("old.csv", "home,pool\nh2,no\nh1,no\nh3,maybe\n")
+    write_file("homes.csv", "home,pool\nH1,yes\nH2,no\nH3,no\nH4,no\n")
+    expect run_command("lib homes.csv plain").exit_code == 1
+    ran = run_command("lib homes.csv out {old_inputs}")
+    expect ran.exit_code == 1 and ran.stdout.ends_with("\n3 issued, 1 withheld\n")
+    for home in ["H1", "H2", "H3", "H4"] {
+      for name in ["policy", "limits", "trail", "withheld"] {
+        expect read_file("out/{home}/{name}.txt") == read_file("plain/{home}/{name}.txt")
+      }
+    }
+
+    expect read_file("out/H1/changes.txt") is none and read_file("out/H2/changes.txt") is not none
+  })
+}
+
+test "a home that the old inputs withhold doesn't affect the exit code" with scenarios {
+  with_tool(() => {
+    expect run_command("--old-homes mixed.csv lib dry.csv out")
+      == CommandResult { stdout: "H1 has no old policy\nH2 is not renewed\n1 issued, 0 withheld\n" }
+  })
+}
+
+test "a mistake in the old inputs stops the run, and is said to be in them" with scenarios {
+  (old_inputs, message) = each(
+    ("--old-homes none.csv", "none.csv: no such file or folder"),
+    ("--old-homes twice.csv", "twice.csv:3: the home 'h1' is already on line 2"),
+    ("--old-library none", "none: no such file or folder"),
+    ("--old-library bare", "bare: the library has no base wording"),
+    ("--old-library roofs", "dry.csv:1: there is no column 'roof_age'"),
+  )
+  with_tool(() => {
+    write_file("twice.csv", "home,pool\nH1,no\nh1,no\n")
+    write_file("bare/facts", "fact pool: yes or no")
+    write_file("roofs/base.txt", roof_base)
+    expect run_command("lib dry.csv out {old_inputs}")
+      == CommandResult { exit_code: 2, stderr: "policies: old inputs: {message}\n" }
+    expect not has_output()
+
+    // The current inputs are read first.
+    expect run_command("lib gone.csv out {old_inputs}")
+      == CommandResult { exit_code: 2, stderr: "policies: gone.csv: no such file or folder\n" }
+  })
+}
+
+test "whatever fails, the output is whole or isn't there when it has a notice" with scenarios {
+  with_tool(() => check_all_or_nothing("lib dry.csv out --old-library lib --old-homes dry.csv"))
+}
