@@ -1,5 +1,7 @@
 // Compares the documents for random libraries with those of a slow model of the rules.
 import random
+import ./contract { Contract }
+import ./differences
 import ./documents
 import ./homes
 import ./library { Library }
@@ -23,7 +25,9 @@ fn passes(home: Home, wanted: Test, guess: Bool) -> Bool {
   wanted.symbol == "!=" or wanted.symbol.starts_with(if value < wanted.value { "<" } else { ">" })
 }
 
-fn expected(world: World, home: Home) -> Papers {
+fn expected(world: World, home: Home) -> Papers { model_of(world, home).papers() }
+
+fn model_of(world: World, home: Home) -> Model {
   var attached = Map<Text, Text>()
   attached[base] = ""
   for form in codes {
@@ -35,7 +39,7 @@ fn expected(world: World, home: Home) -> Papers {
     }
   }
 
-  Model { world, home, attached }.papers()
+  Model { world, home, attached }
 }
 
 fn Model.detail(self, fact: worlds.Fact) -> Int { @home.get(fact) else fail Refusal.defect }
@@ -224,7 +228,8 @@ fn Model.has_wording_in(self, item: Item) -> Bool {
   false
 }
 
-fn Model.papers(self) -> Papers {
+// Returns what the policy has, and the trail's lines on what it doesn't.
+fn Model.fold(self) -> (List<Kept>, List<Text>) {
   var standing = List<Kept>(), struck = List<Text>()
   for item in @world.items {
     history = @history(item) else continue
@@ -237,8 +242,11 @@ fn Model.papers(self) -> Papers {
   }
 
   if standing.all(each => each.item.is_term) { fail Refusal.no_clause }
+  (in_use(standing), struck)
+}
 
-  kept = in_use(standing)
+fn Model.papers(self) -> Papers {
+  (kept, struck) = @fold()
   var trail: List<Text> = ["Home ({base})", "Trail of sources for home H1"]
   trail += section(
     "Endorsements, and why each is attached",
@@ -304,4 +312,172 @@ test "random libraries give the model's documents, or are withheld by both" {
   }
 
   expect in_part > 50 and left_off > 50 and emptied > 300
+}
+
+// A clause or a definition, as a notice sees it.
+data Entry {
+  id: Text,
+  is_term: Bool,
+  parent: Text?,
+  number: Text,
+  heading: Text,
+  quoted: Text,
+  // This has each limit's label and each reference's clause, and not what they print.
+  compared: Text,
+  term: Text?,
+  limits: List<(Text, Int)>,
+}
+
+fn Model.entry(self, clause: Kept, kept: [Kept]) -> Entry {
+  (item, words, form) = (clause.item, clause.words, clause.history[0].form)
+  heading = if item.is_term { "\"{item.id}\"" } else { item.heading(form) }
+  var quoted = copy @clause_text(clause, kept).trim_prefix("{number_of(item.id, kept)} ")
+  if words.reference is some(id) {
+    target = kept.first_where(each => each.item.id == id) else fail Refusal.defect
+    term = words.term.map(used => " \"{used}\"") else ""
+    quoted = "{quoted.trim_suffix(term)} ({target.item.heading(target.history[0].form)}){term}"
+  }
+
+  var compared = "{heading} {words.is_heading_only} {form}"
+  for (label, _) in words.limits { compared += " limit {label.lower_ascii()}" }
+  if words.deductible is some(sum) { compared += " less {@cents(sum)}" }
+  if words.gives_age { compared += " aged {@detail(:age)}" }
+  compared += " see {words.reference else "-"} and {words.term else "-"}"
+
+  var limits = List<(Text, Int)>()
+  for (label, sum) in words.limits { limits.push((label, @cents(sum))) }
+  Entry {
+    id: item.id,
+    is_term: item.is_term,
+    parent: item.parent,
+    number: number_of(item.id, kept),
+    heading,
+    quoted,
+    compared,
+    term: words.term,
+    limits,
+  }
+}
+
+fn Model.entries(self) -> List<Entry> {
+  (kept, _) = @fold()
+  var entries = List<Entry>()
+  for clause in kept { entries.push(@entry(clause, kept)) }
+  entries
+}
+
+fn entry_for(id: Text?, entries: [Entry]) -> Entry? { entries.first_where(each => each.id == id) }
+
+fn amount_of(label: Str, entries: [Entry]) -> Int? {
+  limits = entries.flat_map(each => each.limits)
+  limits.first_where(each => each.0.lower_ascii() == label.lower_ascii())?.1
+}
+
+fn limit_lines(was: [Entry], now: [Entry]) -> List<Text> {
+  var lines = List<Text>(), seen = List<Text>()
+  for (label, _) in now.flat_map(each => each.limits) + was.flat_map(each => each.limits) {
+    if seen.has(label.lower_ascii()) { continue }
+    seen.push(label.lower_ascii())
+    match (amount_of(label, was), amount_of(label, now)) {
+      (some(a), some(b)) if a < b => lines.push("{label} {dollars(a)} {dollars(b)} raised")
+      (some(a), some(b)) if a > b => lines.push("{label} {dollars(a)} {dollars(b)} lowered")
+      (none, some(b)) => lines.push("{label} none {dollars(b)} new")
+      (some(a), none) => lines.push("{label} {dollars(a)} none gone")
+      else => {}
+    }
+  }
+
+  lines
+}
+
+// Each entry marks at most one term, so there is just one chain to follow.
+fn depends_on(clause: Entry, term: Str, entries: [Entry]) -> Bool {
+  var next = clause.term
+  for _ in 0..entries.size {
+    if next == term { return true }
+    next = entry_for(next, entries)?.term
+  }
+
+  false
+}
+
+fn place_of(clause: Entry, age: Str, entries: [Entry]) -> Text {
+  outer = entry_for(clause.parent, entries) else return "at the top level"
+  "inside {age} {outer.number} ({outer.heading})"
+}
+
+fn changed_line(a: Entry, b: Entry, was: [Entry], now: [Entry]) -> Text {
+  var line = "old {a.number}, new {b.number}"
+  if a.parent != b.parent {
+    line += " It was {place_of(a, "old", was)}. It is now {place_of(b, "new", now)}."
+  }
+
+  if b.is_term {
+    users = now.filter(each => not each.is_term and depends_on(each, b.id, now))
+    line += " In your new policy, it is used by clause{if users.size > 1 { "s" } else { "" }}"
+    line += " {users.map(each => each.number).join(", ")}."
+  }
+
+  "{line} Was (old numbers): {a.quoted} Now (new numbers): {b.quoted}"
+}
+
+fn expected_notice(was: [Entry], now: [Entry]) -> Text {
+  var changed = List<Text>(), added = List<Text>(), renumbered = List<Text>()
+  for b in now {
+    match entry_for(b.id, was) {
+      none => added.push("new {b.number} {b.quoted}")
+      some(a) if a.compared != b.compared or a.parent != b.parent =>
+        changed.push(changed_line(a, b, was, now))
+      some(a) if a.number != b.number =>
+        renumbered.push("old {a.number} new {b.number} {b.heading}")
+      some(_) => {}
+    }
+  }
+
+  gone = was.filter(a => entry_for(a.id, now) is none)
+  sections = [
+    ("Limits Limit Old amount New amount", limit_lines(was, now)),
+    (
+      "Removed The numbers here are those of your old policy.",
+      gone.map(a => "old {a.number} {a.quoted}"),
+    ),
+    ("Changed", changed),
+    ("Added The numbers here are those of your new policy.", added),
+    ("Renumbered", renumbered),
+  ].filter(each => not each.1.is_empty())
+  text = sections.map(((caption, lines)) => "{caption} {lines.join(" ")}").join(" ")
+  "Home ({base}) Notice of changes for home H1 {if text.is_empty() { "Nothing has changed." } else { text }}"
+}
+
+// Each policy renews the one before it, which may be from the same library or from another.
+test "random renewals give the model's notice" {
+  set_time_limit(120s)
+  var rng = random.new(2), previous: (Contract, List<Entry>)? = none, seen = Map<Text, Int>()
+  outcomes = [
+    "Nothing has", "raised", "lowered", "  new\n", "gone", "Removed", "Changed", "Added",
+    "Renumbered", "It was inside", "It was at the top", "by clause ", "by clauses ",
+  ]
+
+  for _ in 0..5_000 {
+    world = worlds.random_world(edit rng)
+    source = library.read(world.files)
+    for _ in 0..3 {
+      home = worlds.random_home(edit rng)
+      row = homes.read("f", worlds.table_of(home), source.facts)[0]
+      issued = policy.issue(source, row) catch _ { continue }
+      now = model_of(world, home).entries()
+      if previous is some((earlier, was)) {
+        text = documents.changes_text(earlier, issued, differences.find(earlier, issued.contract))
+        expect plain_lines(text).join(" ") == expected_notice(was, now)
+        for outcome in outcomes {
+          if text.contains(outcome) { seen.increment(outcome) }
+        }
+      }
+
+      previous = (issued.contract, now)
+    }
+  }
+
+  // Every outcome has to be common for the comparison to mean much.
+  for outcome in outcomes { expect (seen.get(outcome) else 0) > 20 }
 }
