@@ -40,3 +40,19 @@ diff - listed <<'END'
   HE-310  Older Roof
 END
 grep -qx '  HE-320 *Coastal Wind *coastal = yes' policies/H-1002/trail.txt
+
+# At renewal, H-1001 has a sump pump and a higher rebuild cost. That changes no clause it had.
+sed '/^H-1001/s/300000,1000,owner,6,no,no/320000,1000,owner,6,no,yes/' "$example/homes.csv" > new.csv
+code=0
+"$PROGRAM" "$example/library" new.csv renewed --old-homes "$example/homes.csv" > printed || code=$?
+[ "$code" = 1 ]
+
+diff - printed <<'END'
+H-1001 differs: limits 5, removed 1, changed 0, added 2, renumbered 8
+H-1002 is unchanged
+H-1003 is unchanged
+H-1004 is withheld: HE-220 and HE-410 both change clause 'jewelry', and neither overrides the other
+3 issued, 1 withheld
+END
+grep -qx ' *Dwelling *$300,000 *$320,000 *raised' renewed/H-1001/changes.txt
+grep -qF 'Clause 3.1 (Flood) still applies' renewed/H-1001/changes.txt

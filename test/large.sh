@@ -31,3 +31,18 @@ awk -v homes="$homes" 'BEGIN {
 [ "$(grep -cF '$12,345' out/H200/limits.txt)" = 1800 ]
 [ "$(grep -cF 'A kind of' out/H200/policy.txt)" = 1000 ]
 [ "$(grep -cx '  E[0-9]* *More' out/H200/policy.txt)" = 200 ]
+
+# At renewal every limit and every definition differs, and each clause uses them all.
+mkdir old
+sed 's/10% of/5% of/; s/A kind of/A sort of/' library/all.txt > old/all.txt
+printf 'home,age,worth\nH0,0,123450\nH200,200,123450\n' > new.csv
+printf 'home,age,worth\nH0,0,123450\nH200,0,123450\n' > old.csv
+"$PROGRAM" library new.csv renewed --old-library old --old-homes old.csv > printed
+diff - printed <<'END'
+H0 differs: limits 2000, removed 0, changed 1000, added 0, renumbered 0
+H200 differs: limits 2000, removed 200, changed 1000, added 0, renumbered 1800
+2 issued, 0 withheld
+END
+cmp out/H200/policy.txt renewed/H200/policy.txt
+[ "$(grep -c '$6,172.50 *$12,345 *raised' renewed/H200/changes.txt)" = 1800 ]
+[ "$(grep -cF ' 200.9.' renewed/H200/changes.txt)" = 1000 ]

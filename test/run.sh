@@ -65,6 +65,11 @@ printf 'home,age\n%s,7\n' "$longest" > longest.csv
 expect_exit 0 "$PROGRAM" library longest.csv longest
 expect_text "longest/$longest/policy.txt" 'Aged 7.'
 
+# A table that comes through a pipe can stand in for the old one too.
+cp -R library old
+cat longest.csv | expect_exit 0 "$PROGRAM" --old-library old library /dev/stdin piped
+expect_text "piped/$longest/changes.txt" 'Nothing has changed.'
+
 # An endorsement in a subfolder mustn't be passed over.
 mkdir library/more
 expect_exit 2 "$PROGRAM" library homes.csv second
