@@ -233,15 +233,57 @@ pub fn Contract.number_of(self, name: Name) -> Text? {
   numbering.show((try @clauses.get(name)).number)
 }
 
+// Clause 4.2.1 is inside 4.2, and not inside 4.
+pub spec fn Contract.is_inside(self, name: Name, parent: Name) -> Bool {
+  @clauses.get(name) is some(inner)
+    and @clauses.get(parent) is some(outer)
+    and inner.number.size == outer.number.size + 1
+    and inner.number[..outer.number.size] == outer.number
+}
+
 // Gives the clause that each is directly inside. One at the top level has no entry.
 pub fn Contract.parents(self) -> Map<Name, Name> {
-  var names = Map<Number, Name>(), parents = Map<Name, Name>()
+  claim every name: Name {
+    every parent: Name { (result.get(name) == parent) == @is_inside(name, parent) }
+  }
+
+  names = @names_by_number()
+  var parents = Map<Name, Name>()
   for name, clause in @clauses {
-    names[clause.number] = name
+    invariant every done: Name {
+      every parent: Name {
+        (parents.get(done) == parent) == (not _rest.has(done) and @is_inside(done, parent))
+      }
+    }
+
     if names.get(clause.number[..clause.number.size - 1]) is some(parent) { parents[name] = parent }
   }
 
   parents
+}
+
+fn Contract.names_by_number(self) -> Map<Number, Name> {
+  claim every name, clause in @clauses { result.get(clause.number) == name }
+  claim every number, name in result { @clauses.get(name)?.number == number }
+
+  proof numbers_are_distinct(self)
+  var names = Map<Number, Name>()
+  for name, clause in @clauses { names[clause.number] = name }
+  names
+}
+
+proof fn numbers_are_distinct(whole: Contract) {
+  claim every a, first in whole.clauses {
+    every b, second in whole.clauses { a == b or first.number != second.number }
+  }
+
+  numbers = whole.clauses.values().map(clause => clause.number)
+  prove every at, entry in whole.clauses.entry_list() { numbers[at] == entry.value.number }
+  prove every at, entry in whole.clauses.entry_list() {
+    every other_at, other in whole.clauses.entry_list() {
+      at == other_at or entry.value.number != other.value.number
+    }
+  }
 }
 
 pub data StatedLimit { limit: Limit, clause: Number }

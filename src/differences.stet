@@ -4,6 +4,7 @@ import unicode
 import ./contract { Clause, Contract, StatedLimit }
 import ./money { Money }
 import ./numbering { Number }
+import ./policy
 import ./wording { Limit, Name, Span }
 
 // What's removed or gone is in the old contract's order, and the rest in the new one's.
@@ -45,13 +46,31 @@ pub fn LimitChange.direction(self) -> Direction {
 }
 
 pub fn find(was: Contract, now: Contract) -> Differences {
+  proved require policy.has_one_amount_each(was.limits())
+    and policy.has_one_amount_each(now.limits())
+  claim are_limit_changes(result.limits, was.limits(), now.limits())
+  claim result.removed == was.clauses.keys().filter(name => is_only_in(name, was, now))
+  claim result.added == now.clauses.keys().filter(name => is_only_in(name, now, was))
+  claim result.changed.map(each => each.name)
+    == now.clauses.keys().filter(name => is_changed(name, was, now))
+  claim result.renumbered == now.clauses.keys().filter(name => is_renumbered(name, was, now))
+
   (old_parents, new_parents) = (was.parents(), now.parents())
   users = direct_users(now)
   var changed = List<Revision>(), renumbered = List<Name>()
-  for name, clause in now.clauses {
+  names = now.clauses.keys()
+  for at, name in names {
+    invariant changed.map(each => each.name)
+      == names[..at].filter(done => is_changed(done, was, now))
+    invariant renumbered == names[..at].filter(done => is_renumbered(done, was, now))
+
     if name is :definitions { continue }
     earlier = was.clauses.get(name) else continue
+    clause = now.clauses[name]
     (from, to) = (old_parents.get(name), new_parents.get(name))
+    prove if from is some(parent) { was.is_inside(name, parent) }
+    prove if to is some(parent) { now.is_inside(name, parent) }
+    prove has_moved(name, was, now) == (from != to)
     moved: Move? = if from != to { Move { from, to } } else { none }
     if moved is not none or not reads_the_same(earlier, clause) {
       changed.push(Revision { name, moved, used_by: clauses_using(name, users, now) })
@@ -69,11 +88,70 @@ pub fn find(was: Contract, now: Contract) -> Differences {
   }
 }
 
+spec fn is_only_in(name: Name, whole: Contract, other: Contract) -> Bool {
+  name is not :definitions and whole.clauses.has(name) and not other.clauses.has(name)
+}
+
+spec fn has_moved(name: Name, was: Contract, now: Contract) -> Bool {
+  any parent: Name { was.is_inside(name, parent) != now.is_inside(name, parent) }
+}
+
+spec fn is_changed(name: Name, was: Contract, now: Contract) -> Bool {
+  name is not :definitions
+    and was.clauses.get(name) is some(a)
+    and now.clauses.get(name) is some(b)
+    and (has_moved(name, was, now) or not reads_the_same(a, b))
+}
+
+spec fn is_renumbered(name: Name, was: Contract, now: Contract) -> Bool {
+  name is not :definitions
+    and was.clauses.get(name) is some(a)
+    and now.clauses.get(name) is some(b)
+    and a.number != b.number
+    and not is_changed(name, was, now)
+}
+
 fn only_in(whole: Contract, other: Contract) -> List<Name> {
+  claim result == whole.clauses.keys().filter(name => is_only_in(name, whole, other))
+
   whole.clauses.keys().filter(name => name is not :definitions and not other.clauses.has(name))
 }
 
+spec fn differ_only_in_amounts(a: [Span], b: [Span]) -> Bool {
+  a.size == b.size and every at in 0..a.size {
+    a[at] == b[at]
+      or a[at] is :limit(first)
+        and b[at] is :limit(second)
+        and is_same_label(first.label, second.label)
+  }
+}
+
+// Each clause that the first wording refers to, and each limit that it states, is in the second.
+spec fn has_marks_within(a: [Span], b: [Span]) -> Bool {
+  every span in a {
+    match span {
+      :reference(_) => b.has(span)
+      :limit(limit) => any other in b {
+        other is :limit(found) and is_same_label(found.label, limit.label)
+      }
+      else => true
+    }
+  }
+}
+
 fn reads_the_same(a: Clause, b: Clause) -> Bool {
+  // Nobody is told of a change because of a clause's number, or a limit's amount.
+  claim if a.heading == b.heading
+      and (a.number.size == 1) == (b.number.size == 1)
+      and differ_only_in_amounts(a.spans, b.spans) {
+    result
+  }
+
+  // A reference or a limit can't come or go unnoticed, whatever it prints.
+  claim if result {
+    has_marks_within(a.spans, b.spans) and has_marks_within(b.spans, a.spans)
+  }
+
   a.printed_heading() == b.printed_heading() and symbols(a.spans) == symbols(b.spans)
 }
 
@@ -117,27 +195,87 @@ fn clauses_using(term: Name, users: Users, whole: Contract) -> List<Number> {
   })
 }
 
+// Whether the summary gives this amount for the label, or has no such label if the amount is none.
+spec fn gives(summary: [StatedLimit], label: Text, amount: Money?) -> Bool {
+  (amount is none or any stated in summary { is_same_label(stated.limit.label, label) })
+    and every stated in summary {
+      if is_same_label(stated.limit.label, label) { amount == stated.limit.amount }
+    }
+}
+
+spec fn is_same_label(a: Text, b: Text) -> Bool { unicode.name_key(a) == unicode.name_key(b) }
+
+// Each limit in one summary is either among the changes, or has the same amount in the other.
+spec fn are_covered(summary: [StatedLimit], other: [StatedLimit], changes: [LimitChange]) -> Bool {
+  every stated in summary {
+    gives(other, stated.limit.label, stated.limit.amount)
+      or any each in changes { is_same_label(each.label, stated.limit.label) }
+  }
+}
+
+spec fn are_limit_changes(changes: [LimitChange], was: [StatedLimit], now: [StatedLimit]) -> Bool {
+  changes.all_distinct(each => unicode.name_key(each.label))
+    and (every each in changes {
+      gives(was, each.label, each.was) and gives(now, each.label, each.now)
+    })
+    and are_covered(was, now, changes)
+    and are_covered(now, was, changes)
+}
+
 fn limit_changes(was: [StatedLimit], now: [StatedLimit]) -> List<LimitChange> {
+  proved require policy.has_one_amount_each(was) and policy.has_one_amount_each(now)
+  claim are_limit_changes(result, was, now)
+
   (old_limits, new_limits) = (by_label(was), by_label(now))
+  keys = new_limits.keys() + old_limits.keys().filter(key => not new_limits.has(key))
+  prove keys.all_distinct(key => key)
   var changes = List<LimitChange>()
-  for key, limit in new_limits {
-    earlier = old_limits.get(key)?.amount
-    if earlier != limit.amount {
-      changes.push(LimitChange { label: limit.label, was: earlier, now: limit.amount })
+  for at, key in keys {
+    invariant changes.all_distinct(each => unicode.name_key(each.label))
+    invariant every each in changes {
+      keys[..at].has(unicode.name_key(each.label))
+        and each.was == old_limits.get(unicode.name_key(each.label))?.amount
+        and each.now == new_limits.get(unicode.name_key(each.label))?.amount
     }
+
+    invariant every done in keys[..at] {
+      old_limits.get(done)?.amount == new_limits.get(done)?.amount
+        or any each in changes { unicode.name_key(each.label) == done }
+    }
+
+    (earlier, later) = (old_limits.get(key), new_limits.get(key))
+    if earlier?.amount == later?.amount { continue }
+    label = (later else earlier else panic("each key is from one of the summaries")).label
+    changes.push(LimitChange { label, was: earlier?.amount, now: later?.amount })
   }
 
-  for key, limit in old_limits {
-    if not new_limits.has(key) {
-      changes.push(LimitChange { label: limit.label, was: limit.amount, now: none })
-    }
+  prove every stated in was { keys.has(unicode.name_key(stated.limit.label)) }
+  prove every stated in now { keys.has(unicode.name_key(stated.limit.label)) }
+  prove every stated in was {
+    old_limits.get(unicode.name_key(stated.limit.label))?.amount == stated.limit.amount
   }
 
+  prove every stated in now {
+    new_limits.get(unicode.name_key(stated.limit.label))?.amount == stated.limit.amount
+  }
+
+  prove are_covered(was, now, changes)
+  prove are_covered(now, was, changes)
   changes
 }
 
 // A policy gives each limit one amount, so its first statement stands for them all.
 fn by_label(limits: [StatedLimit]) -> Map<Text, Limit> {
+  proved require policy.has_one_amount_each(limits)
+  claim every label: Text {
+    gives(limits, label, result.get(unicode.name_key(label))?.amount)
+  }
+
+  claim every stated in limits { result.has(unicode.name_key(stated.limit.label)) }
+  claim every key, limit in result {
+    unicode.name_key(limit.label) == key and any stated in limits { stated.limit == limit }
+  }
+
   var first_stated = Map<Text, Limit>()
   for stated in limits {
     key = unicode.name_key(stated.limit.label)

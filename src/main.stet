@@ -140,6 +140,8 @@ fn write_home(
 }
 
 fn write_notice(edit tree: TreeWriter, old_inputs: OldInputs, issued: Policy, edit tally: Tally) {
+  proved require policy.has_one_amount_each(issued.contract.limits())
+
   outcome = old_inputs.compare(issued)
   tally.lines.push("{issued.home} {outcome.describe()}")
   if outcome is :compared(earlier, found) {

@@ -414,7 +414,7 @@ fn drafts(all: [Provision], decisions: Map<Name, Decision>, emptied: Set<Name>) 
   clauses + [Draft { name: :definitions, depth: 0, heading: "Definitions", pieces: [] }] + terms
 }
 
-spec fn has_one_amount_each(limits: [StatedLimit]) -> Bool {
+pub spec fn has_one_amount_each(limits: [StatedLimit]) -> Bool {
   every a in limits {
     every b in limits {
       unicode.name_key(a.limit.label) != unicode.name_key(b.limit.label)

@@ -15,6 +15,8 @@ pub fn OldInputs.new(take source: Library, all: [Home]) -> OldInputs {
 pub type Outcome = new_home | no_old_policy | compared(earlier: Contract, Differences)
 
 pub fn OldInputs.compare(self, issued: Policy) -> Outcome {
+  proved require policy.has_one_amount_each(issued.contract.limits())
+
   home = @by_key.get(homes.key(issued.home)) else return :new_home
   earlier = policy.issue(@source, home) catch policy.Withheld(_) { return :no_old_policy }
   found = differences.find(earlier.contract, issued.contract)
