@@ -276,14 +276,6 @@ proof fn numbers_are_distinct(whole: Contract) {
   claim every a, first in whole.clauses {
     every b, second in whole.clauses { a == b or first.number != second.number }
   }
-
-  numbers = whole.clauses.values().map(clause => clause.number)
-  prove every at, entry in whole.clauses.entry_list() { numbers[at] == entry.value.number }
-  prove every at, entry in whole.clauses.entry_list() {
-    every other_at, other in whole.clauses.entry_list() {
-      at == other_at or entry.value.number != other.value.number
-    }
-  }
 }
 
 pub data StatedLimit { limit: Limit, clause: Number }
