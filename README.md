@@ -110,10 +110,48 @@ A policy is withheld if:
 - it would print double quotation marks from a detail, which would pass for a defined term;
 - one of its details is malformed, or is needed and blank.
 
+## Renewals
+
+    tmp/main LIBRARY HOMES OUT --old-library FOLDER --old-homes FILE
+
+With either option, each home that has both an old policy and a new one also gets `changes.txt`, its
+notice of changes. The old policy is what the old inputs give. If only one of them is given, the
+current table or library stands in for the other. Ids match in any case. The old inputs are read
+after the current ones, and a mistake in them stops the run, with `old inputs: ` before its message.
+
+Clauses are matched by their names in the library, definitions by their terms, and limits by their
+labels in any case. Only what's in the two policies counts, and the heading "Definitions" doesn't.
+A notice says `Nothing has changed.`, or has those of these sections that aren't empty:
+
+| Section | Has | Gives |
+|-|-|-|
+| Limits | each that's `raised`, `lowered`, `new` or `gone` | both amounts |
+| Removed | what's only in the old policy | its number, heading and wording |
+| Changed | what has another printed heading, words or paragraphs, or another parent | both numbers, and the heading and wording under `Was` and `Now`. Also where a clause moved, and which clauses use a definition, even through others |
+| Added | what's only in the new policy | its number, heading and wording |
+| Renumbered | what isn't changed, but has another number | both numbers, and the heading |
+
+What's removed follows the old policy's order, and the rest the new one's, with the limits that are
+gone after the others. Within wording, a reference is compared by the clause that it points to and a
+limit by its label, whatever they print. Where lines break, and which form supplied the words, don't
+matter. Numbers are marked, as in `old 2.3` and `new 2.2`. Wording is quoted with its own policy's
+numbers, and each reference has its heading, as in `clause 2.2 (Flood)`.
+
+Each issued home gets one of the first four lines below, in the table's order. The fourth is for a
+home that the old inputs withhold, which doesn't affect the exit code. Then each home that's only in
+the old table gets the last line, and no folder.
+
+    H-1 differs: limits 1, removed 1, changed 0, added 2, renumbered 3
+    H-2 is unchanged
+    H-3 is new
+    H-4 has no old policy
+    H-5 is not renewed
+
 ## What's proved, and what's tested
 
 The proofs start from a library and a home that have been read, and stop at the contract and the
-lists of endorsements and limits that the documents are printed from. They don't rule out a crash.
+lists of endorsements, limits and differences that the documents are printed from. They don't rule
+out a crash.
 
 Proved of every issued policy:
 - Just the endorsements whose conditions the home meets are attached, and none was decided by
@@ -139,6 +177,16 @@ Proved of a withheld policy: it has a reason, and if that's a conflict or wordin
 the home's endorsements really have that fault. That the other reasons are only given when they
 apply is tested.
 
+Proved of the lists behind a notice, given the old contract and the new one:
+- Each limit that's new, gone or has another amount is there once, with the amounts of the two
+  summaries, and no other is. Their order, and the word for what happened, are only tested.
+- Removed and Added have just what's in one policy and not the other. Changed has just what has moved
+  to another parent or reads differently, and Renumbered just the rest that has another number. Each
+  is in its policy's order.
+- New numbers and new amounts for limits never by themselves make a clause read differently. It
+  always does if it refers to a clause, or states a limit, in only one of the policies. That any other
+  difference in its heading, words or paragraphs is found is only tested.
+
 Checked on every policy, by checks that are proved to be exact:
 - Each reference and marked term has its clause or definition in that policy. No contract can be
   made without passing this.
@@ -158,10 +206,14 @@ Only tested:
 - printing the three documents, which includes the list of endorsements and its "(in part)", the
   number that a reference prints, how an amount or a detail is written, and the trail's lists of
   what was overridden, struck or emptied;
+- matching each home with its old policy, and that asking for notices alters no policy;
+- printing the notice and the home's line, which includes where a clause moved and which clauses use a
+  definition;
 - that the output folder appears whole or not at all, despite a kill, a power cut or a second run.
 
 A separate, slow model gives the three documents, or the kind of reason for withholding them, for
 three homes on each of 5,000 random libraries. The program has to agree on all but the layout.
+The model also gives the notice for thousands of pairs of such policies.
 
 Unmarked numbers are found by the words around them, so these get through:
 - a limit that names no currency ("up to 500", "10% of the dwelling limit"), or names it in a way
