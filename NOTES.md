@@ -1,9 +1,13 @@
 # Notes
 
 ## Open questions about the spec
-- Should a notice report a marked term that prints the same but has another definition behind it, as
-  when `[water|flood]` becomes `[water|seepage]`? Today that doesn't change the clause, since the
-  ticket goes by the printed words. A definition that comes or goes as a result is reported.
+- What should become of a clause that has only `?` lines and no subclause, once they're all left out?
+  The ticket says that it keeps its heading and number, but rule 10 forbids a bare heading. Today it's
+  left out like any emptied heading. Such a definition goes too, so by rule 2 a policy that uses the
+  term is withheld.
+- What if leaving out a line brings together words that the library would be refused for, such as
+  `{limit A: $1}` and "million"? Today that policy is withheld, to keep rules 1 and 4. The library is
+  accepted, and homes that keep the line are issued.
 
 ## Rules that must always hold
 1. My policy never refers to a clause that isn't in it, and each reference gives the number that
@@ -18,16 +22,25 @@
 8. My policy never lists an endorsement that has no part in it, and never leaves off one that has.
 9. A listed endorsement is marked "(in part)" just when my policy lost some of it to another.
 10. My policy has at least one clause, and every clause in it has wording or a subclause.
-11. Leaving out an empty heading never costs my policy any wording, and never leaves a gap in its
-    numbers or a reference to nothing.
+11. Leaving out an empty heading never costs my policy any wording but the `?` lines that point to
+    it, and never leaves a gap in its numbers or a reference to nothing.
 12. My notice gives every clause, definition and limit that differs from my old policy, and never
     calls one changed just because numbers moved.
 13. My notice's amounts match my old and new summaries to the cent.
 14. Asking for notices never alters my policy, or whether it's issued.
+15. A `?` line is left out of my policy just when none of the clauses that it points to is there.
+16. No `|` line is ever left out along with it.
 
 ## Other rules
-- A reference to a struck clause withholds the policy, until an endorsement amends the referring
-  clause too.
+- A `|` line's reference to a struck clause withholds the policy, until an endorsement amends the
+  referring clause too. So does a `?` line's, if the policy has another clause that the line refers to.
+- A `?` line needs a `{ref …}`, and each of its marks has to open and close on it. A reference to a
+  clause that's nowhere in the library is a mistake there too.
+- A line that's left out states no limit, uses no term and needs no detail.
+- The trail doesn't give the `?` lines of wording that's overridden, or of an unused definition.
+- Clauses that have only `?` lines, and point to each other in a circle, all stay.
+- A replacement whose lines are all left out doesn't bring back the wording that it overrode. If the
+  clause goes as a result, the endorsement is listed as if it had struck it.
 - Priority doesn't pass along a chain. Every two endorsements that change a clause need their own
   declaration, even if they make the same change or a third overrides them both.
 - Changing a subclause doesn't change the clause above it. Striking a clause does change every
@@ -43,8 +56,8 @@
   the first listed.
 - Striking a clause that the policy never had does nothing. A strike from further up still reaches
   whatever was added inside that clause.
-- An emptied heading overrides nothing, so the trail gives it one line. A strike of it that lost on
-  priority still counts as carried out, in the list of endorsements.
+- The trail only says what an emptied clause overrode if it had `?` lines. A strike of an emptied
+  clause that lost on priority still counts as carried out, in the list of endorsements.
 - A conflict over a term withholds the policy even if the term goes unused.
 - Each clause name and each term is added by just one form. A term that several need goes in the base.
 - Clauses added at the same position go in the order of their endorsements' codes, compared as text.
@@ -80,6 +93,7 @@
   subclause or a definition it is. A notice quotes each heading as the library spells it.
 - A notice compares wording character by character, even those that can't be seen. It doesn't matter
   whether the words were typed, cited or filled in from a detail.
+- A marked term that prints the same doesn't change its clause, even with another definition behind it.
 - Turning a limit into an `{amount …}`, or giving it another label, changes its clause.
 - A clause has moved if its parent has another name in the library, even with the same heading. One
   that goes along with its parent hasn't moved.
