@@ -4,7 +4,8 @@ import ./outline
 fn draft(name: Name, depth: Size, text: Str) -> Draft {
   var declared: Facts = Map()
   declared["worth"] = :money
-  Draft { name, depth, heading: "H", pieces: wording.read(outline.read("f", "| {text}"), declared) }
+  passages = wording.read(outline.read("f", "| {text}"), declared)
+  Draft { name, depth, heading: "H", pieces: wording.join(passages) }
 }
 
 // The clauses are called c0, c1 and so on, and the terms t0, t1 and so on.

@@ -3,7 +3,7 @@ import unicode
 import ./conditions { Alternative }
 import ./facts { Facts }
 import ./outline { Line, Place }
-import ./wording { Name, Piece }
+import ./wording { Name, Passage }
 
 pub data Form { code: Text, title: Text, place: Place }
 
@@ -11,7 +11,7 @@ pub data Form { code: Text, title: Text, place: Place }
 pub const partial_mark = "(in part)"
 
 // A term's heading is the term, as its definition spells it.
-pub data Wording { heading: Text, pieces: List<Piece> }
+pub data Wording { heading: Text, passages: List<Passage> }
 pub type Action = add(Wording, Position) | replace(Wording) | strike
 
 // What one form does to one clause or term. The base only adds.
@@ -156,15 +156,15 @@ fn ChangeReader.add_term(edit self, term: Str, line: Line) {
 // Reads a definition or a replacement, neither of which has subclauses.
 fn ChangeReader.read_wording(self, heading: Str, line: Line) -> Wording {
   if line.children.first_where(child => not child.is_wording()) is some(stray) {
-    fail stray.place.mistake("only wording, which begins with |, can go here")
+    fail stray.place.mistake("only wording, which begins with | or ?, can go here")
   }
 
-  pieces = @read_pieces(line.children)
-  if pieces.is_empty() { fail line.place.mistake("the wording is missing") }
-  Wording { heading: wording.read_plain(heading, line.place), pieces }
+  passages = @read_passages(line.children)
+  if passages.is_empty() { fail line.place.mistake("the wording is missing") }
+  Wording { heading: wording.read_plain(heading, line.place), passages }
 }
 
-fn ChangeReader.read_pieces(self, lines: [Line]) -> List<Piece> {
+fn ChangeReader.read_passages(self, lines: [Line]) -> List<Passage> {
   for line in lines { line.refuse_children() }
   wording.read(lines, @declared)
 }
@@ -189,16 +189,16 @@ fn ChangeReader.read_clause(edit self, header: Str, line: Line, position: Positi
 fn ChangeReader.add_clause(edit self, id: Str, heading: Str, line: Line, position: Position) {
   name: Name = :clause(outline.read_name(id, line.place))
   wording_end = line.children.find_where(child => not child.is_wording()) else line.children.size
-  pieces = @read_pieces(line.children[..wording_end])
+  passages = @read_passages(line.children[..wording_end])
   subclauses = line.children[wording_end..]
-  if pieces.is_empty() and subclauses.is_empty() {
+  if passages.is_empty() and subclauses.is_empty() {
     fail line.place.mistake("the wording is missing")
   }
 
-  @record(name, :add(Wording { heading, pieces }, position), line)
+  @record(name, :add(Wording { heading, passages }, position), line)
   for child in subclauses {
     header = child.text.strip_prefix("clause ") else fail child.place.mistake(
-      "a clause has its wording, which begins with |, and then only its subclauses"
+      "a clause has its wording, which begins with | or ?, and then only its subclauses"
     )
     @read_clause(header, child, :under(name))
   }

@@ -10,7 +10,7 @@ pub spec fn is_left(name: Name, decisions: Map<Name, Decision>, emptied: Set<Nam
 
 spec fn is_heading_only(name: Name, decisions: Map<Name, Decision>) -> Bool {
   decisions.get(name)?.winner.action is some(:add(text, _) | :replace(text))
-    and text.pieces.is_empty()
+    and text.passages.is_empty()
 }
 
 spec fn is_empty_heading(
@@ -50,7 +50,7 @@ pub fn find_emptied(all: [Provision], decisions: Map<Name, Decision>) -> Set<Nam
 
     decision = decisions.get(provision.name) else continue
     text = decision.winner.wording() else continue
-    if text.pieces.is_empty() and not has_subclause[at] {
+    if text.passages.is_empty() and not has_subclause[at] {
       emptied.add(provision.name)
     } else if provision.parent is some(up) {
       has_subclause[up] = true

@@ -14,8 +14,11 @@ pub fn Place.mistake(self, message: Str) -> Mistake { Mistake { place: self, mes
 
 pub data Line { place: Place, text: Text, children: List<Line> }
 
-// Contract wording begins with a bar, so that a mistyped instruction can't end up in a policy.
-pub fn Line.is_wording(self) -> Bool { @text.starts_with("|") }
+// Contract wording begins with | or ?, so that a mistyped instruction can't end up in a policy.
+pub fn Line.is_wording(self) -> Bool { @text.starts_with("|") or @is_pointer() }
+
+// A pointer is a line of wording that's only there for the clauses that it refers to.
+pub fn Line.is_pointer(self) -> Bool { @text.starts_with("?") }
 
 pub fn Line.refuse_children(self) {
   if @children.first() is some(child) {

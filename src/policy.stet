@@ -206,8 +206,8 @@ spec fn is_settled(decisions: Map<Name, Decision>, source: Library, attached: Se
 spec fn has_wording_of(whole: Contract, name: Name, winner: Change?, details: Details) -> Bool {
   match (winner?.action, whole.clauses.get(name)) {
     (some(:add(text, _) | :replace(text)), some(clause)) =>
-      clause.says(text.heading, text.pieces, details)
-    (some(:add(text, _) | :replace(text)), none) => name is :term(_) or text.pieces.is_empty()
+      clause.says(text.heading, wording.join(text.passages), details)
+    (some(:add(text, _) | :replace(text)), none) => name is :term(_) or text.passages.is_empty()
     (some(:strike) | none, found) => found is none
   }
 }
@@ -259,13 +259,13 @@ spec fn is_fair(
       or changes.any(change => change.action is :strike)
       or not has_subclause(whole, source, at) and any chosen in changes {
         chosen.action is :add(text, _) | :replace(text)
-          and text.pieces.is_empty()
+          and text.passages.is_empty()
           and overrides_all(chosen, changes, source)
       }
 
   attached.has(provision.origin) and not is_orphan and any chosen in changes {
     chosen.action is :add(text, _) | :replace(text)
-      and clause.says(text.heading, text.pieces, details)
+      and clause.says(text.heading, wording.join(text.passages), details)
       and overrides_all(chosen, changes, source)
   }
 }
@@ -366,7 +366,7 @@ fn settle(source: Library, attached: Set<Text>) -> Map<Name, Decision> {
 spec fn is_drafted(draft: Draft, decisions: Map<Name, Decision>) -> Bool {
   decisions.get(draft.name)?.winner.action is some(:add(text, _) | :replace(text))
     and draft.heading == text.heading
-    and draft.pieces == text.pieces
+    and draft.pieces == wording.join(text.passages)
 }
 
 fn drafts(all: [Provision], decisions: Map<Name, Decision>, emptied: Set<Name>) -> List<Draft> {
@@ -405,9 +405,19 @@ fn drafts(all: [Provision], decisions: Map<Name, Decision>, emptied: Set<Name>) 
     text = decision.winner.wording() else continue
     if emptied.has(name) { continue }
     if name is :term(_) {
-      terms.push(Draft { name, depth: 1, heading: text.heading, pieces: text.pieces })
+      terms.push(Draft {
+        name,
+        depth: 1,
+        heading: text.heading,
+        pieces: wording.join(text.passages),
+      })
     } else {
-      clauses.push(Draft { name, depth, heading: text.heading, pieces: text.pieces })
+      clauses.push(Draft {
+        name,
+        depth,
+        heading: text.heading,
+        pieces: wording.join(text.passages),
+      })
     }
   }
 

@@ -102,7 +102,7 @@ fn Index.check_names(self, change: Change) {
   var names: List<Name> = [change.target]
   if change.action is :add(_, position) and position.anchor() is some(anchor) { names.push(anchor) }
   if change.wording() is some(text) {
-    names.append(text.pieces.filter_map(piece => piece.target()))
+    names.append(wording.join(text.passages).filter_map(piece => piece.target()))
   }
 
   if names.first_where(name => name != :definitions and not @changes_to.has(name))

@@ -55,31 +55,85 @@ pub fn Piece.target(self) -> Name? {
   if self is :fixed(span) { span.target() } else { none }
 }
 
-// Reads lines that begin with a bar. They run together, and a bar by itself ends a paragraph.
-// Wording that can't be seen is the same as none.
-pub fn read(lines: [Line], declared: Facts) -> List<Piece> {
-  var pieces = List<Piece>()
-  for paragraph in lines.split_where(line => line.text == "|") {
-    first = paragraph.first() else continue
-    if not pieces.is_empty() { pieces.push(:fixed(:paragraph_break)) }
-    text = paragraph.map(line => line.text.trim_prefix("|").trim()).join(" ")
-    pieces.append(read_paragraph(text, declared, first.place))
+// Wording that stays or goes as a whole: one ? line, or the | lines that adjoin in a paragraph.
+pub data Passage {
+  paragraph: Int,
+  pieces: List<Piece>,
+  pointer: Place?,  // Where it is, if it's a ? line.
+} where not pieces.is_empty()
+
+// Reads lines of wording. A bar by itself ends a paragraph, and wording that can't be seen is the
+// same as none.
+pub fn read(lines: [Line], declared: Facts) -> List<Passage> {
+  // These come first, so that a mark which runs into a ? line is reported there.
+  for line in lines {
+    if line.is_pointer() { check_pointer(line, declared) }
   }
 
-  if pieces.all(piece => piece.is_blank()) { [] } else { pieces }
+  var passages = List<Passage>()
+  for number, paragraph in lines.split_where(line => line.text == "|") {
+    passages.append(read_paragraph(paragraph, number, declared))
+  }
+
+  if passages.all(passage => passage.pointer is not none or passage.is_blank()) {
+    passages.retain(passage => passage.pointer is not none)
+  }
+
+  passages
 }
+
+fn check_pointer(line: Line, declared: Facts) {
+  if not read_pieces([line], declared).any(piece => piece is :fixed(:reference(_))) {
+    fail line.place.mistake(`a line that begins with ? needs a {ref NAME}`)
+  }
+}
+
+// Runs the passages together, with a space or a paragraph break between each and the next.
+pub fn join(passages: [Passage]) -> List<Piece> {
+  var pieces = List<Piece>()
+  for at, passage in passages {
+    if at > 0 {
+      is_new_paragraph = passages[at - 1].paragraph != passage.paragraph
+      pieces.push(:fixed(if is_new_paragraph { :paragraph_break } else { :words(" ") }))
+    }
+
+    pieces.extend(passage.pieces)
+  }
+
+  pieces
+}
+
+fn Passage.is_blank(self) -> Bool { @pieces.all(piece => piece.is_blank()) }
 
 fn Piece.is_blank(self) -> Bool {
   match self {
     :fixed(:words(text)) | :citation(text) => outline.visible(text).is_blank()
-    :fixed(:paragraph_break) => true
     else => false
   }
 }
 
 const openers = ascii_set("[\{")
 
-fn read_paragraph(text: Str, declared: Facts, place: Place) -> List<Piece> {
+fn read_paragraph(lines: [Line], paragraph: Int, declared: Facts) -> List<Passage> {
+  first = lines.first() else return []
+  runs = lines.chunks_by(line => pointer_place(line))
+  passages = runs.map(run => Passage {
+    paragraph,
+    pieces: read_pieces(run, declared),
+    pointer: pointer_place(run[0]),
+  })
+
+  check_numbers(join(passages), declared, first.place)
+  passages
+}
+
+fn pointer_place(line: Line) -> Place? {
+  if line.is_pointer() { line.place } else { none }
+}
+
+fn read_pieces(lines: [Line], declared: Facts) -> List<Piece> {
+  place = lines[0].place
+  text = lines.map(line => line.text[1..].trim()).join(" ")
   var pieces = List<Piece>()
   var rest: Str = text
   while not rest.is_empty() {
@@ -102,9 +156,13 @@ fn read_paragraph(text: Str, declared: Facts, place: Place) -> List<Piece> {
     rest = after
   }
 
+  pieces
+}
+
+// Refuses a sum or a clause's number that isn't marked, or that runs on from a mark.
+fn check_numbers(pieces: [Piece], declared: Facts, place: Place) {
   refuse_unmarked(pieces.flat_map(piece => piece.tokens(declared)), place)
   refuse_sums(printed_tokens(pieces, Map()), place)
-  pieces
 }
 
 fn Piece.tokens(self, declared: Facts) -> List<Token> {

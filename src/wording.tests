@@ -7,7 +7,7 @@ fn filled(text: Str, cells: Str = "Ann,250000") -> List<Span> {
   declared["worth"] = :money
   declared["rooms"] = :number
   rows = homes.read("f", "home,rooms,owner,worth\nH1,4,{cells}", declared)
-  read(outline.read("f", text), declared).map(piece => piece.fill(rows[0].details))
+  join(read(outline.read("f", text), declared)).map(piece => piece.fill(rows[0].details))
 }
 
 fn mistake(text: Str) -> Text {
@@ -214,4 +214,44 @@ test "any number beside any dollar's name or code is refused, in either order" {
 test "a measure may follow a currency, in figures or in words" {
   measure = each("30 days", "ten days", "twenty-one business days", "ten (10) days", "one month")
   expect mistake("We pay in {each("USD", "Australian dollars")} {measure} later.") == "none"
+}
+
+test "each ? line is a passage of its own, and runs on like any other line" {
+  text = "| a\n| b\n? \{ref x}\n?\{ref y}\n|\n| c"
+  expect read(outline.read("f", text), Map()).map(passage => passage.pointer?.line)
+    == [none, 3, 4, none]
+  expect filled(text) == [
+    :words("a b"),
+    :words(" "),
+    :reference(:clause("x")),
+    :words(" "),
+    :reference(:clause("y")),
+    :paragraph_break,
+    :words("c"),
+  ]
+}
+
+fn placed_mistake(lines: [Str]) -> Text {
+  _ = filled(lines.join("\n")) catch outline.Mistake(e) { return "{e.place.line}: {e.message}" }
+  "none"
+}
+
+test "a ? line needs a reference to a clause" {
+  line = each("?", "? words", "? [flood]", `? {cite section 2}`, `? {limit A: $1}`, "? \u{200b}")
+  expect placed_mistake([`| See {ref a}`, line, `| and {ref b}`])
+    == `2: a line that begins with ? needs a {ref NAME}`
+}
+
+test "no mark runs out of a ? line, into it or across it" {
+  expect placed_mistake(["| a", `? {ref a} or {ref`, "| b}"]) == `2: a { isn't closed`
+  expect placed_mistake(["| a", `? {ref a} [insured`, "| person]"]) == "2: a [ isn't closed"
+  expect placed_mistake([`| {ref`, `? a} or {ref b}`]) == "2: a } is out of place"
+  expect placed_mistake(["| [insured", `? person] {ref b}`]) == "2: a ] is out of place"
+  expect placed_mistake(["| [insured", `? {ref b}`, "| person]"]) == "1: a [ isn't closed"
+}
+
+test "a ? line's numbers are read with the lines around it" {
+  expect placed_mistake([`| {limit A: $1}`, `? million under clause {ref a}`])
+    == "1: what follows a limit could be read as part of its number"
+  expect placed_mistake([`? Under clause {ref a}, 30`, "| days must pass."]) == "none"
 }
