@@ -7,6 +7,7 @@ import ./amending { Decision }
 import ./contract { Clause, Contract }
 import ./differences { Differences, LimitChange, Revision }
 import ./forms { Change }
+import ./headings
 import ./listing { Listing }
 import ./money
 import ./numbering
@@ -121,6 +122,7 @@ pub fn trail_text(issued: Policy) -> Text {
   for name, decision in issued.decisions {
     if decision.is_struck() { struck.append(history(name.show(), decision)) }
     if issued.emptied.has(name) { struck.push([name.show(), "nothing is left in it"]) }
+    if issued.contract.clauses.has(name) { struck.append(lines_left_out(name, decision, issued)) }
   }
 
   title(issued, "Trail of sources")
@@ -138,6 +140,21 @@ fn history(label: Str, decision: Decision) -> List<List<Text>> {
   for loser in decision.overridden {
     what = if loser.action is :strike { "strike" } else { "wording" }
     rows.push(["", "  overrides the {what} in {source(loser)}"])
+  }
+
+  rows
+}
+
+fn lines_left_out(name: Name, decision: Decision, issued: Policy) -> List<List<Text>> {
+  text = decision.winner.wording() else return []
+  var rows = List<List<Text>>()
+  for passage in text.passages {
+    place = passage.pointer else continue
+    if headings.stays(passage, issued.decisions, issued.emptied) { continue }
+    rows.push([
+      "a line of {name.show()}",
+      "{decision.winner.form} ({place}), which refers to no clause in this policy",
+    ])
   }
 
   rows

@@ -1,11 +1,19 @@
-// Finds the headings that the amendments leave with nothing under them.
+// Finds the headings that the amendments leave with nothing under them, and the ? lines that they
+// leave with nothing to point to.
 import ./amending { Decision }
 import ./provisions { Provision }
-import ./wording { Name }
+import ./wording { Name, Passage }
 
 // Whether the provision is neither struck nor emptied, and the policy had it in the first place.
-pub spec fn is_left(name: Name, decisions: Map<Name, Decision>, emptied: Set<Name>) -> Bool {
+pub fn is_left(name: Name, decisions: Map<Name, Decision>, emptied: Set<Name>) -> Bool {
   decisions.get(name) is some(decision) and not decision.is_struck() and not emptied.has(name)
+}
+
+// A ? line stays while any clause that it refers to is left.
+pub fn stays(passage: Passage, decisions: Map<Name, Decision>, emptied: Set<Name>) -> Bool {
+  passage.pointer is none or passage.pieces.any(piece => {
+    piece.target() is some(name) and name is :clause(_) and is_left(name, decisions, emptied)
+  })
 }
 
 spec fn is_heading_only(name: Name, decisions: Map<Name, Decision>) -> Bool {

@@ -152,3 +152,62 @@ test "a zero-width space doesn't keep a heading that has nothing else under it" 
   contents = base_text.replace(": Water\n", ": Water\n      | \u{200b}\n") + strikes
   expect outline_of(issued(contents)) == "1 WHAT WE COVER, 2 ROOFS"
 }
+
+// A library with a clause or a term called note, which has these lines from line 28 on.
+fn with_note(lines: [Str], opening: Str = "clause note after roof: Note") -> Text {
+  "{base_text}{strikes}endorsement E-3: Notes\n  always\n  add term sump\n    | A pit.\n"
+    + "  add clause last after roof: Last\n    | The end.\n\n  add {opening}\n"
+    + lines.map(line => "    {line}\n").join("")
+}
+
+// The wording of the policy's last clause.
+fn last_wording(result: Policy) -> Text {
+  lines = documents.policy_text(result).lines().map(line => copy line)
+  heading = lines.find_last_where(line => line.get(0)?.is_digit() == true) else panic("no clause")
+  lines[heading + 1..].map(line => line.trim_start()).join("\n")
+}
+
+fn struck_out(result: Policy) -> List<Text> {
+  trail = documents.trail_text(result)
+  rows = trail.cut_text("Struck out\n").1 else panic("the trail has this section")
+  rows.lines().map(line => line.words().list().join(" "))
+}
+
+const see_flood = `? See {ref flood}.`
+
+test "a line that's left out leaves no space and no blank paragraph" {
+  (lines, printed) = each(
+    ("?,| a,| b", "a b"),
+    ("| a,?,?,| b", "a b"),
+    ("| a,| b,?", "a b"),
+    ("?,|,| a,|,?", "a"),
+    ("| a,|,?,|,?,|,| b", "a\n\nb"),
+    ("| a,?,|,| b", "a\n\nb"),
+    ("| a,|,?,| b", "a\n\nb"),
+  )
+  contents = with_note(lines.replace("?", see_flood).split(',').list())
+  expect last_wording(issued(contents)) == printed
+}
+
+test "a line that's left out takes its limits and terms with it" {
+  contents = with_note(["| a", `? {ref flood}: {limit Pump: $5} for a [sump].`])
+  (kept, cut) = (issued(contents, "no,no"), issued(contents))
+  expect kept.contract.limits().size == 2 and kept.contract.clauses.has(:term("sump"))
+  expect cut.contract.limits().size == 1 and not cut.contract.clauses.has(:definitions)
+}
+
+test "a line that's left out needs no detail" {
+  contents = with_note(["| a", `? {ref flood}: {fact flood_cover}`])
+    .replace("when flood_cover = yes", "when sump_pump = yes")
+  expect last_wording(issued(contents, "yes,")) == "a"
+  expect issued(contents, "no,") fails policy.Withheld { .. }
+}
+
+test "the trail gives a definition's line only if the policy has that wording" {
+  unused = with_note(["| a", see_flood], "term note")
+  used = unused.replace("The end.", "A [note].")
+  replaced = "{used}endorsement E-4: Other\n  always\n  overrides E-3\n  replace term note\n    | b"
+  row = "a line of term 'note' E-3 (f:29), which refers to no clause in this policy"
+  expect struck_out(issued(used)).has(row)
+  expect not struck_out(issued(each(unused, replaced))).any(line => line.contains("note"))
+}

@@ -586,3 +586,210 @@ test "an unmarked sum in the old library stops the run" with scenarios {
     expect not has_output()
   })
 }
+
+const pointer_base = """
+  fact pump: yes or no
+  fact river: yes or no
+  fact worn: yes or no
+
+  base B-1: Home Policy
+    clause cover: What we cover
+      clause house: Your house
+        | We cover your house up to \{limit House: $200,000}.
+    clause exclusions: What we do not cover
+      clause flood: Flood
+        | The overflow of a river.
+      clause wear: Wear
+        | Wear, rust or rot.
+
+  endorsement E-1: Water Backup
+    when pump = yes
+    add clause backup after house: Water backup
+      | We pay up to \{limit Water backup: $10,000} for water from a drain.
+      ? Clause \{ref flood} still applies.
+      | Keep the pump working.
+
+  endorsement E-2: Flood Cover
+    when river = yes
+    strike clause flood
+
+  endorsement E-3: Wear Cover
+    when worn = yes
+    strike clause wear
+
+  """
+const flood_pointer = `? Clause {ref flood} still applies.`
+const no_flood = "clause 'backup' refers to clause 'flood', which isn't in this policy"
+
+fn run_pointers(contents: Str, rows: [Str], options: Str = "") -> CommandResult {
+  write_file("new/a.txt", contents)
+  write_file("homes.csv", "home,pump,river,worn\n{rows.join("\n")}\n")
+  run_command("new homes.csv out{options}")
+}
+
+fn document(path: Str) -> Text { read_file("out/{path}.txt") else panic("there's no {path}") }
+
+// The wording of the clause with this number, with each paragraph on one line.
+fn paragraphs(home: Str, number: Str) -> List<Text> {
+  text = document("{home}/policy")
+  rest = text.cut_text("\n{number} ").1 else panic("{home} has no clause {number}")
+  lines = rest.lines()
+  below = lines[1..]
+  end = below.find_where(line => line.get(0)?.is_digit() == true) else below.size
+  below[..end]
+    .split_where(line => line.is_empty())
+    .filter(rows => not rows.is_empty())
+    .map(rows => rows.map(row => row.trim_start()).join(" "))
+}
+
+fn backup_wording(ending: Str) -> List<Text> {
+  ["We pay up to $10,000 for water from a drain. {ending}"]
+}
+
+test "a pointer to a struck clause drops out, and the trail says so" with scenarios {
+  with_tool(() => {
+    expect run_pointers(pointer_base, ["pump,yes,no,no", "both,yes,yes,no"])
+      == CommandResult { stdout: "2 issued, 0 withheld\n" }
+    expect paragraphs("pump", "1.2")
+      == backup_wording("Clause 2.1 still applies. Keep the pump working.")
+    expect paragraphs("both", "1.2") == backup_wording("Keep the pump working.")
+    expect not document("pump/trail").contains("a.txt:19")
+    expect document("both/trail").cut_text("Struck out\n").1 == """
+        a line of clause 'backup'  E-1 (a.txt:19), which refers to no clause in this policy
+        clause 'flood'             E-2 (a.txt:24)
+                                     overrides the wording in B-1 (a.txt:10)
+
+      """
+    expect document("both/policy").contains(":\n  E-1  Water Backup\n  E-2  Flood Cover\n\n")
+  })
+}
+
+test "a pointer to several clauses needs all of them or none" with scenarios {
+  contents = pointer_base.replace(
+    flood_pointer,
+    "? Clauses \{ref flood} and \{ref wear} still apply.\n"
+      + "    ? Read clause \{ref exclusions} with care.",
+  )
+  with_tool(() => {
+    expect run_pointers(contents, ["neither,yes,no,no", "one,yes,yes,no", "both,yes,yes,yes"])
+      == CommandResult {
+        exit_code: 1,
+        stdout: "one is withheld: {no_flood}\n2 issued, 1 withheld\n",
+      }
+
+    expect paragraphs("neither", "1.2") == backup_wording(
+      "Clauses 2.1 and 2.2 still apply. Read clause 2 with care. Keep the pump working."
+    )
+    expect paragraphs("both", "1.2") == backup_wording("Keep the pump working.")
+  })
+}
+
+test "each pointer is decided by itself, even one to a clause that's never added" with scenarios {
+  contents = pointer_base
+    .replace(flood_pointer, "{flood_pointer}\n    ? Clause \{ref wear} applies to the pump.")
+    .replace("$200,000}.", "$200,000}.\n      ? See also clause \{ref backup}.")
+  with_tool(() => {
+    expect run_pointers(contents, ["h1,yes,yes,no", "h2,no,no,no"])
+      == CommandResult { stdout: "2 issued, 0 withheld\n" }
+    expect paragraphs("h1", "1.2")
+      == backup_wording("Clause 2.1 applies to the pump. Keep the pump working.")
+    expect paragraphs("h1", "1.1") == ["We cover your house up to $200,000. See also clause 1.2."]
+    expect paragraphs("h2", "1.1") == ["We cover your house up to $200,000."]
+  })
+}
+
+test "a new pointer only changes the policies that print it" with scenarios {
+  now = pointer_base
+    .replace("your house up", "your [house] up")
+    .replace(
+      "$200,000}.\n",
+      "$200,000}.\n      |\n      ? Clause \{ref flood} limits this cover.\n      |\n"
+        + "      | Tell us of a loss at once.\n",
+    )
+    .replace(
+      "or rot.\n",
+      "or rot.\n  term house\n    | The building that you live in.\n"
+        + "    ? Clause \{ref flood} applies to its cellar too.\n",
+    )
+  firm = now.replace(flood_pointer, flood_pointer.replace("?", "|"))
+  was = firm.lines()
+    .filter(line => not line.contains("?"))
+    .join("\n")
+    .replace("|\n      |\n", "|\n")
+  rows: [Str] = ["river,no,yes,no", "dry,no,no,no"]
+  with_tool(() => {
+    write_file("old/a.txt", was)
+    expect run_pointers(now, rows, " --old-library old") == CommandResult {
+      stdout: "river is unchanged\n"
+        + "dry differs: limits 0, removed 0, changed 2, added 0, renumbered 0\n"
+        + "2 issued, 0 withheld\n",
+    }
+
+    expect paragraphs("river", "1.1").size == 2 and paragraphs("dry", "1.1").size == 3
+    expect run_command("old homes.csv before").exit_code == 0
+    expect read_file("before/river/policy.txt") == document("river/policy")
+    expect notice_for("dry").lines().filter(line => line.starts_with("old "))
+      == ["old 1.1, new 1.1", "old 3.1, new 3.1"]
+  })
+}
+
+test "a notice compares the wording that's left" with scenarios {
+  rows: [Str] = ["h1,yes,no,no", "h2,yes,yes,no", "h3,yes,yes,no"]
+  with_tool(() => {
+    write_file("old/a.txt", pointer_base.replace("?", "|"))
+    write_file("old.csv", "home,pump,river,worn\nh1,yes,no,no\nh2,yes,no,no\nh3,yes,yes,no\n")
+    expect run_pointers(pointer_base, rows, " --old-library old --old-homes old.csv")
+      == CommandResult {
+        stdout: "h1 is unchanged\n"
+          + "h2 differs: limits 0, removed 1, changed 1, added 0, renumbered 1\n"
+          + "h3 has no old policy\n3 issued, 0 withheld\n",
+      }
+
+    expect notice_for("h2") == """
+      Removed
+      The numbers here are those of your old policy.
+      old 2.1 Flood
+      The overflow of a river.
+      Changed
+      old 1.2, new 1.2
+      Was (old numbers): Water backup
+      We pay up to $10,000 for water from a drain. Clause 2.1 (Flood) still
+      applies. Keep the pump working.
+      Now (new numbers): Water backup
+      We pay up to $10,000 for water from a drain. Keep the pump working.
+      Renumbered
+      old 2.2 new 2.1 Wear
+      """
+  })
+}
+
+test "a | line still withholds a policy, although the pointer beside it drops out" with scenarios {
+  contents = pointer_base.replace(
+    "Keep the pump working.",
+    `We do not pay for a loss that clause {ref flood} excludes.`,
+  )
+  with_tool(() => {
+    expect run_pointers(contents, ["h1,yes,yes,no"]) == CommandResult {
+      exit_code: 1,
+      stdout: "h1 is withheld: {no_flood}\n0 issued, 1 withheld\n",
+    }
+
+    expect document("h1/withheld").contains(no_flood)
+    for name in ["policy", "limits", "trail"] { expect read_file("out/h1/{name}.txt") is none }
+  })
+}
+
+test "a malformed pointer stops the run, even if no home would get it" with scenarios {
+  (line, message) = each(
+    ("? The flood exclusion still applies.", `a line that begins with ? needs a {ref NAME}`),
+    (
+      "? Clause \{ref flood} still applies, and so does clause \{ref\n    | wear}.",
+      `a { isn't closed`,
+    ),
+  )
+  with_tool(() => {
+    expect run_pointers(pointer_base.replace(flood_pointer, line), ["h1,no,no,no"])
+      == CommandResult { exit_code: 2, stderr: "policies: a.txt:19: {message}\n" }
+    expect not has_output()
+  })
+}

@@ -4,14 +4,14 @@ import ./amending { Decision, Dispute }
 import ./conditions { Alternative }
 import ./contract { Contract, Defect, Draft, StatedLimit }
 import ./facts { Details }
-import ./forms { Change, Endorsement, Form }
+import ./forms { Change, Endorsement, Form, Wording }
 import ./headings
 import ./homes { BadCell, Home }
 import ./library { Library }
 import ./listing { Listing }
 import ./money
 import ./provisions { Provision }
-import ./wording { Limit, Name }
+import ./wording { Limit, Name, Passage }
 
 pub data Policy {
   home: Text,
@@ -202,11 +202,21 @@ spec fn is_settled(decisions: Map<Name, Decision>, source: Library, attached: Se
   }
 }
 
+// The passages that the contract owes its reader: every | line, and just those ? lines that refer
+// to one of its clauses.
+spec fn due(text: Wording, whole: Contract) -> [Passage] {
+  text.passages.filter(
+    passage => passage.pointer is none or any piece in passage.pieces {
+      piece.target() is some(name) and name is :clause(_) and whole.clauses.has(name)
+    }
+  )
+}
+
 // Only a definition can be left out although it has wording. What's struck is never there.
 spec fn has_wording_of(whole: Contract, name: Name, winner: Change?, details: Details) -> Bool {
   match (winner?.action, whole.clauses.get(name)) {
     (some(:add(text, _) | :replace(text)), some(clause)) =>
-      clause.says(text.heading, wording.join(text.passages), details)
+      clause.says(text.heading, wording.join(due(text, whole)), details)
     (some(:add(text, _) | :replace(text)), none) => name is :term(_) or text.passages.is_empty()
     (some(:strike) | none, found) => found is none
   }
@@ -265,7 +275,7 @@ spec fn is_fair(
 
   attached.has(provision.origin) and not is_orphan and any chosen in changes {
     chosen.action is :add(text, _) | :replace(text)
-      and clause.says(text.heading, wording.join(text.passages), details)
+      and clause.says(text.heading, wording.join(due(text, whole)), details)
       and overrides_all(chosen, changes, source)
   }
 }
@@ -363,10 +373,11 @@ fn settle(source: Library, attached: Set<Text>) -> Map<Name, Decision> {
   decisions
 }
 
-spec fn is_drafted(draft: Draft, decisions: Map<Name, Decision>) -> Bool {
+spec fn is_drafted(draft: Draft, decisions: Map<Name, Decision>, emptied: Set<Name>) -> Bool {
   decisions.get(draft.name)?.winner.action is some(:add(text, _) | :replace(text))
     and draft.heading == text.heading
-    and draft.pieces == wording.join(text.passages)
+    and draft.pieces
+      == wording.join(text.passages.filter(passage => headings.stays(passage, decisions, emptied)))
 }
 
 fn drafts(all: [Provision], decisions: Map<Name, Decision>, emptied: Set<Name>) -> List<Draft> {
@@ -374,7 +385,7 @@ fn drafts(all: [Provision], decisions: Map<Name, Decision>, emptied: Set<Name>) 
   claim result.all_distinct(draft => draft.name)
   claim every draft in result {
     draft.name is :definitions
-      or is_drafted(draft, decisions)
+      or is_drafted(draft, decisions, emptied)
         and not emptied.has(draft.name)
         and any provision in all { provision.name == draft.name }
   }
@@ -404,20 +415,12 @@ fn drafts(all: [Provision], decisions: Map<Name, Decision>, emptied: Set<Name>) 
     decision = decisions.get(name) else continue
     text = decision.winner.wording() else continue
     if emptied.has(name) { continue }
+    kept = text.passages.filter(passage => headings.stays(passage, decisions, emptied))
+    pieces = wording.join(kept)
     if name is :term(_) {
-      terms.push(Draft {
-        name,
-        depth: 1,
-        heading: text.heading,
-        pieces: wording.join(text.passages),
-      })
+      terms.push(Draft { name, depth: 1, heading: text.heading, pieces })
     } else {
-      clauses.push(Draft {
-        name,
-        depth,
-        heading: text.heading,
-        pieces: wording.join(text.passages),
-      })
+      clauses.push(Draft { name, depth, heading: text.heading, pieces })
     }
   }
 
