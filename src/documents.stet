@@ -121,7 +121,10 @@ pub fn trail_text(issued: Policy) -> Text {
 
   for name, decision in issued.decisions {
     if decision.is_struck() { struck.append(history(name.show(), decision)) }
-    if issued.emptied.has(name) { struck.push([name.show(), "nothing is left in it"]) }
+    if name is :clause(_) and issued.emptied.has(name) {
+      struck.append(emptied_history(name, decision, issued))
+    }
+
     if issued.contract.clauses.has(name) { struck.append(lines_left_out(name, decision, issued)) }
   }
 
@@ -143,6 +146,17 @@ fn history(label: Str, decision: Decision) -> List<List<Text>> {
   }
 
   rows
+}
+
+// Wording that dropped out may have overridden other wording, which has to be accounted for.
+fn emptied_history(name: Name, decision: Decision, issued: Policy) -> List<List<Text>> {
+  var rows: List<List<Text>> = [[name.show(), "nothing is left in it"]]
+  lines = lines_left_out(name, decision, issued)
+  if not lines.is_empty() and not decision.overridden.is_empty() {
+    rows.append(history("", decision))
+  }
+
+  rows + lines
 }
 
 fn lines_left_out(name: Name, decision: Decision, issued: Policy) -> List<List<Text>> {

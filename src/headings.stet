@@ -16,29 +16,49 @@ pub fn stays(passage: Passage, decisions: Map<Name, Decision>, emptied: Set<Name
   })
 }
 
-spec fn is_heading_only(name: Name, decisions: Map<Name, Decision>) -> Bool {
+// The provision has no wording of its own, once the clauses in `gone` are left out.
+spec fn is_heading_only(name: Name, decisions: Map<Name, Decision>, gone: Set<Name>) -> Bool {
   decisions.get(name)?.winner.action is some(:add(text, _) | :replace(text))
-    and text.passages.is_empty()
+    and not any passage in text.passages { stays(passage, decisions, gone) }
 }
 
-spec fn is_empty_heading(
+spec fn has_subclause_left(
   all: [Provision],
   at: Int,
   decisions: Map<Name, Decision>,
   emptied: Set<Name>,
 ) -> Bool {
-  all.get(at) is some(provision)
-    and is_heading_only(provision.name, decisions)
-    and not any inner in all {
-      inner.parent == at and is_left(inner.name, decisions, emptied)
-    }
+  any inner in all {
+    inner.parent == at and is_left(inner.name, decisions, emptied)
+  }
 }
 
-// Returns the clauses that have no wording of their own, and no subclause left.
+// Returns the clauses and terms that have no wording of their own left, and no subclause.
 pub fn find_emptied(all: [Provision], decisions: Map<Name, Decision>) -> Set<Name> {
   proved require provisions.are_arranged(all)
   claim every at, provision in all {
-    result.has(provision.name) == is_empty_heading(all, at, decisions, result)
+    result.has(provision.name)
+      == (is_heading_only(provision.name, decisions, result)
+        and not has_subclause_left(all, at, decisions, result))
+  }
+
+  // An emptied clause takes the ? lines that point to it, which may be all that another one has.
+  // Each round finds all that the last one did, so this ends.
+  var gone = Set<Name>()
+  loop {
+    emptied = emptied_without(gone, all, decisions)
+    if emptied == gone { return emptied }
+    gone = emptied
+  }
+}
+
+// Returns what's empty, given that no ? line stays for the sake of a clause in `gone`.
+fn emptied_without(gone: Set<Name>, all: [Provision], decisions: Map<Name, Decision>) -> Set<Name> {
+  proved require provisions.are_arranged(all)
+  claim every at, provision in all {
+    result.has(provision.name)
+      == (is_heading_only(provision.name, decisions, gone)
+        and not has_subclause_left(all, at, decisions, result))
   }
 
   // Going backward settles each clause's subclauses before the clause itself.
@@ -47,7 +67,7 @@ pub fn find_emptied(all: [Provision], decisions: Map<Name, Decision>) -> Set<Nam
     invariant every later in 0..at { not emptied.has(all[later].name) }
     invariant every done in at..all.size {
       emptied.has(all[done].name)
-        == (is_heading_only(all[done].name, decisions) and not has_subclause[done])
+        == (is_heading_only(all[done].name, decisions, gone) and not has_subclause[done])
     }
 
     invariant every up in 0..all.size {
@@ -58,7 +78,8 @@ pub fn find_emptied(all: [Provision], decisions: Map<Name, Decision>) -> Set<Nam
 
     decision = decisions.get(provision.name) else continue
     text = decision.winner.wording() else continue
-    if text.passages.is_empty() and not has_subclause[at] {
+    has_wording = text.passages.any(passage => stays(passage, decisions, gone))
+    if not has_wording and not has_subclause[at] {
       emptied.add(provision.name)
     } else if provision.parent is some(up) {
       has_subclause[up] = true

@@ -211,3 +211,62 @@ test "the trail gives a definition's line only if the policy has that wording" {
   expect struck_out(issued(used)).has(row)
   expect not struck_out(issued(each(unused, replaced))).any(line => line.contains("note"))
 }
+
+test "a clause whose lines all drop out isn't left as a bare heading" {
+  result = issued(with_note(each([see_flood], ["| \u{200b}", "|", see_flood])))
+  expect outline_of(result) == "1 WHAT WE COVER, 2 ROOFS, 3 LAST"
+  expect listed_in(result) == ["E-1  Water Backup", "E-2  Flood", "E-3  Notes"]
+  rows = struck_out(result)
+  expect rows[rows.size - 2] == "clause 'note' nothing is left in it"
+  expect rows[rows.size - 1].starts_with("a line of clause 'note' E-3 (f:")
+}
+
+test "a subclause keeps a clause whose lines all drop out" {
+  result = issued(with_note([see_flood, "clause inner: Inner", "  | a"]))
+  expect outline_of(result) == "1 WHAT WE COVER, 2 ROOFS, 3 LAST, 4 NOTE, 4.1 Inner"
+}
+
+test "an emptied clause takes the ? lines that point to it, in whatever order they come" {
+  order = each("abc", "acb", "bac", "bca", "cab", "cba")
+  lines = order.char_list().map(id => match id {
+    'a' => "clause a: A\n      {see_flood}"
+    'b' => "clause b: B\n      ? See \{ref a}."
+    else => "clause c: C\n      ? See \{ref b}."
+  })
+
+  contents =
+    with_note(lines.map(line => line[..])).replace("The end.", "The end.\n    ? See \{ref note}.")
+  expect outline_of(issued(contents)) == "1 WHAT WE COVER, 2 ROOFS, 3 LAST"
+  expect last_wording(issued(contents)) == "The end."
+  expect why_withheld(contents.replace(`? See {ref note}`, `| See {ref note}`))
+    == ["clause 'last' refers to clause 'note', which isn't in this policy"]
+}
+
+test "clauses that only point to each other stay" {
+  contents = with_note([see_flood, `? See {ref last}.`]).replace("| The end.", `? See {ref note}.`)
+  expect outline_of(issued(contents)) == "1 WHAT WE COVER, 2 ROOFS, 3 LAST, 4 NOTE"
+  expect last_wording(issued(contents)) == "See 3."
+}
+
+test "a definition whose lines all drop out only withholds a policy that uses the term" {
+  unused = with_note([see_flood], "term note")
+  used = unused.replace("The end.", "A [note].")
+  expect not struck_out(issued(unused)).any(line => line.contains("note"))
+  expect last_wording(issued(used, "no,no")) == "See 2.1.2."
+  expect why_withheld(used)
+    == ["clause 'last' uses the term 'note', which has no definition in this policy"]
+}
+
+test "a replacement that empties a clause is listed, and the trail says what it overrode" {
+  contents = with_note(["| a"])
+    + "endorsement E-4: Other\n  always\n  overrides E-3\n  replace clause note: N\n    {see_flood}"
+  result = issued(contents)
+  expect outline_of(result) == "1 WHAT WE COVER, 2 ROOFS, 3 LAST"
+  expect listed_in(result)[2..] == ["E-3  Notes (in part)", "E-4  Other"]
+  expect struck_out(result).last_items(4) == [
+    "clause 'note' nothing is left in it",
+    "E-4 (f:32)",
+    "overrides the wording in E-3 (f:27)",
+    "a line of clause 'note' E-4 (f:33), which refers to no clause in this policy",
+  ]
+}

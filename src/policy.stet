@@ -217,7 +217,7 @@ spec fn has_wording_of(whole: Contract, name: Name, winner: Change?, details: De
   match (winner?.action, whole.clauses.get(name)) {
     (some(:add(text, _) | :replace(text)), some(clause)) =>
       clause.says(text.heading, wording.join(due(text, whole)), details)
-    (some(:add(text, _) | :replace(text)), none) => name is :term(_) or text.passages.is_empty()
+    (some(:add(text, _) | :replace(text)), none) => name is :term(_) or due(text, whole).is_empty()
     (some(:strike) | none, found) => found is none
   }
 }
@@ -249,7 +249,7 @@ spec fn has_no_bare_heading(whole: Contract, source: Library) -> Bool {
 
 // A clause is only there in the words of an attached form that overrides every other which changes
 // or strikes it. It's only missing if it was never added, was struck, went with a parent that was,
-// or is a mere heading with no subclause left.
+// or has neither a line that's due nor a subclause left.
 spec fn is_fair(
   whole: Contract,
   at: Int,
@@ -269,7 +269,7 @@ spec fn is_fair(
       or changes.any(change => change.action is :strike)
       or not has_subclause(whole, source, at) and any chosen in changes {
         chosen.action is :add(text, _) | :replace(text)
-          and text.passages.is_empty()
+          and due(text, whole).is_empty()
           and overrides_all(chosen, changes, source)
       }
 

@@ -15,7 +15,7 @@ spec fn Fates.account_for(self, decided: [MapEntry<Name, Decision>], whole: Cont
 }
 
 spec fn favors(decision: Decision, is_kept: Bool, code: Text) -> Bool {
-  decision.winner.form == code and (is_kept or decision.is_struck())
+  decision.winner.form == code and (is_kept or decision.winner.action is not :add(_, _))
     or any change in decision.overridden { change.form == code and is_carried_out(change, is_kept) }
 }
 
