@@ -5,7 +5,13 @@ import ./facts { Details }
 import ./numbering { Number }
 import ./wording { Gap, Limit, Name, Piece, Span }
 
-pub data Draft { name: Name, depth: Size, heading: Text, pieces: List<Piece> }
+pub data Draft {
+  name: Name,
+  depth: Size,
+  heading: Text,
+  pieces: List<Piece>,
+  mistake: Text? = none,  // What's wrong with the wording, now that a ? line is left out of it.
+}
 
 // Definitions are numbered clauses too.
 pub data Clause { number: Number, heading: Text, spans: List<Span> }
@@ -56,7 +62,12 @@ spec fn are_filled_as(pieces: [Piece], spans: [Span], details: Details) -> Bool 
     and every at in 0..pieces.size { pieces[at].is_filled_as(spans[at], details) }
 }
 
-pub type Defect = no_clause | dangling(from: Name, to: Name) | unfilled(Name, Gap)
+pub type Defect =
+  | no_clause
+  | dangling(from: Name, to: Name)
+  | unfilled(Name, Gap)
+  | badly_cut(Name, mistake: Text)
+
 pub data Defective { defects: List<Defect> }
 
 // The drafts are in reading order. Those of terms that nothing uses are left out.
@@ -207,7 +218,10 @@ fn Draft.fill(self, details: Details, edit defects: Set<Defect>) -> List<Span> {
     spans.push(span)
   }
 
-  if wording.find_unmarked_sum(@pieces, details) is some(fact) {
+  // A detail isn't blamed for a sum that the library's own words make.
+  if @mistake is some(mistake) {
+    defects.add(:badly_cut(@name, mistake))
+  } else if wording.find_unmarked_sum(@pieces, details) is some(fact) {
     defects.add(:unfilled(@name, :unmarked_sum(fact)))
   }
 

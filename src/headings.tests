@@ -270,3 +270,25 @@ test "a replacement that empties a clause is listed, and the trail says what it 
     "a line of clause 'note' E-4 (f:33), which refers to no clause in this policy",
   ]
 }
+
+test "leaving out a line can't change a limit, or leave a sum or a clause's number unmarked" {
+  (before, pointer, after, advice) = each(
+    (`{limit A: $1}`, `under {ref flood}, in a`, "million", "what follows a limit"),
+    (`{limit A: $1}`, `under {ref flood}, in a`, `{cite million}`, "what follows a limit"),
+    (`{limit A: $1} 30`, `days after {ref flood}`, "", "what follows a limit"),
+    ("500", `under {ref flood}, in`, `dollars {fact sump_pump}`, "write a sum of money"),
+    ("See clause", `{ref flood} for the`, "2 locks", "write a clause's number"),
+    (`See {ref roof} and`, `{ref flood} for the`, "2 locks", "write a clause's number"),
+  )
+  lines = ["| {before}", "? {pointer}", "| {after}"]
+  contents = with_note(lines.map(line => line[..]))
+  reasons = why_withheld(contents)
+  expect reasons.size == 1
+  expect reasons[0].starts_with(
+    "leaving out a ? line would put a mistake in clause 'note': {advice}"
+  )
+
+  // No harm is done if the line stays, or if the wording isn't printed.
+  expect issued(contents, "no,no") succeeds
+  expect issued(with_note(lines.map(line => line[..]), "term note")) succeeds
+}

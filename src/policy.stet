@@ -3,7 +3,7 @@ import unicode
 import ./amending { Decision, Dispute }
 import ./conditions { Alternative }
 import ./contract { Contract, Defect, Draft, StatedLimit }
-import ./facts { Details }
+import ./facts { Details, Facts }
 import ./forms { Change, Endorsement, Form, Wording }
 import ./headings
 import ./homes { BadCell, Home }
@@ -11,7 +11,7 @@ import ./library { Library }
 import ./listing { Listing }
 import ./money
 import ./provisions { Provision }
-import ./wording { Limit, Name, Passage }
+import ./wording { Limit, Name, Passage, Piece }
 
 pub data Policy {
   home: Text,
@@ -88,7 +88,7 @@ pub fn issue(source: Library, home: Home) -> Policy {
   attached = codes(source.base, attachments)
   decisions = settle(source, attached)
   emptied = headings.find_emptied(source.provisions, decisions)
-  drafted = drafts(source.provisions, decisions, emptied)
+  drafted = drafts(source.provisions, decisions, emptied, source.facts)
   assembled = contract.assemble(drafted, home.details) catch e {
     fail Withheld { reasons: e.defects.map(defect => Reason.defective(defect)) }
   }
@@ -380,7 +380,12 @@ spec fn is_drafted(draft: Draft, decisions: Map<Name, Decision>, emptied: Set<Na
       == wording.join(text.passages.filter(passage => headings.stays(passage, decisions, emptied)))
 }
 
-fn drafts(all: [Provision], decisions: Map<Name, Decision>, emptied: Set<Name>) -> List<Draft> {
+fn drafts(
+  all: [Provision],
+  decisions: Map<Name, Decision>,
+  emptied: Set<Name>,
+  declared: Facts,
+) -> List<Draft> {
   proved require provisions.are_arranged(all)
   claim result.all_distinct(draft => draft.name)
   claim every draft in result {
@@ -417,14 +422,23 @@ fn drafts(all: [Provision], decisions: Map<Name, Decision>, emptied: Set<Name>) 
     if emptied.has(name) { continue }
     kept = text.passages.filter(passage => headings.stays(passage, decisions, emptied))
     pieces = wording.join(kept)
+    is_cut = kept.size < text.passages.size
+    mistake = if is_cut { find_mistake(pieces, declared, decision.winner) } else { none }
     if name is :term(_) {
-      terms.push(Draft { name, depth: 1, heading: text.heading, pieces })
+      terms.push(Draft { name, depth: 1, heading: text.heading, pieces, mistake })
     } else {
-      clauses.push(Draft { name, depth, heading: text.heading, pieces })
+      clauses.push(Draft { name, depth, heading: text.heading, pieces, mistake })
     }
   }
 
   clauses + [Draft { name: :definitions, depth: 0, heading: "Definitions", pieces: [] }] + terms
+}
+
+// The library was checked with all of its lines in place. Leaving one out brings other words
+// together, such as a limit and "million".
+fn find_mistake(pieces: [Piece], declared: Facts, change: Change) -> Text? {
+  wording.check_numbers(pieces, declared, change.place) catch e { return e.message }
+  none
 }
 
 pub spec fn has_one_amount_each(limits: [StatedLimit]) -> Bool {
@@ -487,6 +501,8 @@ pub fn Reason.explain(self) -> Text {
     :defective(:unfilled(name, :quoted(fact))) =>
       "{fact} has double quotation marks, which would pass for a defined term in {name.show()}"
         + ": use ' marks"
+    :defective(:badly_cut(name, mistake)) =>
+      "leaving out a ? line would put a mistake in {name.show()}: {mistake}"
     :two_amounts(first, second) =>
       "the limit '{first.label}' is both {money.show(first.amount)} and {money.show(second.amount)}"
   }

@@ -249,3 +249,9 @@ test "a detail is blank just when none of it can be seen" {
   expect fate(`{fact a}`, each(mark, " {mark} {mark}")) == "a is blank, and clause 'c' needs it"
   expect fate(`{fact a}`, "An{mark}n") == "issued"
 }
+
+test "a detail can't change a limit once the line between them is left out" {
+  text = "\{limit A: $2}\n    ? under \{ref d} for\n    | \{fact a}\n  clause d: D\n    | x"
+  expect fate(text, "million") == "issued"
+  expect fate("{text}\nendorsement E: E\n  always\n  strike clause d", "million") == sum_in("a")
+}

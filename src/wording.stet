@@ -160,7 +160,7 @@ fn read_pieces(lines: [Line], declared: Facts) -> List<Piece> {
 }
 
 // Refuses a sum or a clause's number that isn't marked, or that runs on from a mark.
-fn check_numbers(pieces: [Piece], declared: Facts, place: Place) {
+pub fn check_numbers(pieces: [Piece], declared: Facts, place: Place) {
   refuse_unmarked(pieces.flat_map(piece => piece.tokens(declared)), place)
   refuse_sums(printed_tokens(pieces, Map()), place)
 }
