@@ -139,9 +139,15 @@ fn Kept.label(self, kept: [Kept]) -> Text {
   "{number_of(@item.id, kept)} {heading}"
 }
 
+// What the clause's ? lines print, given what each of their references does.
+fn Kept.pointer_text<E>(self, show: fn(Text) -> Text fails E) -> Text {
+  @words.pointers.map(pointer => " See {pointer.ids.map(id => show(id)).join(" and ")}.").join("")
+}
+
+// This stops before any ? lines.
 fn Model.clause_text(self, clause: Kept, kept: [Kept]) -> Text {
   words = clause.words
-  if words.is_heading_only { return clause.label(kept) }
+  if not words.has_bar_line { return clause.label(kept) }
 
   var text = "{clause.label(kept)} By {clause.history[0].form}"
   for (_, sum) in words.limits { text += " pay {dollars(@cents(sum))}" }
@@ -168,7 +174,14 @@ fn Model.listing(self, form: Str, kept: [Kept]) -> Text? {
     if kept.first_where(each => each.item.id == item.id) is some(printed) {
       if printed.history[0].form == form { has_part = true } else { has_lost = true }
     } else if not item.is_term and @attached.has(item.origin) {
-      if change.words is none { has_part = true } else { has_lost = true }
+      // Lines that drop out aren't lost to another form. If they replaced others, those went too.
+      if change.words is none {
+        has_part = true
+      } else if @history(item)?.first() != change {
+        has_lost = true
+      } else if form != item.origin {
+        has_part = true
+      }
     }
   }
 
@@ -191,7 +204,7 @@ fn Model.wording(self, kept: [Kept]) -> Text {
 
   for at, clause in kept {
     if at == first_term { text += " {number} DEFINITIONS" }
-    text += " {@clause_text(clause, kept)}"
+    text += " {@clause_text(clause, kept)}{clause.pointer_text(id => number_of(id, kept))}"
   }
 
   text
@@ -215,12 +228,15 @@ fn Model.limits(self, kept: [Kept]) -> List<Text> {
   ["Home ({base})", "Summary of limits for home H1", copy top] + lines
 }
 
-// Whether the policy has wording for the item, or for a clause at any depth inside it.
-fn Model.has_wording_in(self, item: Item) -> Bool {
+// Whether the policy has wording for the item, or for a clause at any depth inside it. `path` has
+// the clauses that ? lines have led to so far, and a circle of them holds itself up.
+fn Model.has_wording_in(self, id: Text, path: [Text] = []) -> Bool {
+  if path.has(id) { return true }
   for other in @world.items {
-    if other != item and not @around(other).has(item) { continue }
-    if @history(other) is some([Edit { words: some(words), .. }, ..])
-        and not words.is_heading_only {
+    if other.id != id and not @around(other).any(outer => outer.id == id) { continue }
+    some([Edit { words: some(words), .. }, ..]) = @history(other) else continue
+    targets = words.pointers.flat_map(pointer => pointer.ids)
+    if words.has_bar_line or targets.any(target => @has_wording_in(target, path + [id])) {
       return true
     }
   }
@@ -230,19 +246,41 @@ fn Model.has_wording_in(self, item: Item) -> Bool {
 
 // Returns what the policy has, and the trail's lines on what it doesn't.
 fn Model.fold(self) -> (List<Kept>, List<Text>) {
-  var standing = List<Kept>(), struck = List<Text>()
+  var standing = List<Kept>()
   for item in @world.items {
     history = @history(item) else continue
-    label = "{item.kind()} '{item.id}'"
-    match history[0].words {
-      none => struck += trail_lines(label, history)
-      some(words) if @has_wording_in(item) => standing.push(Kept { item, words, history })
-      some(_) => struck.push("{label} nothing is left in it")
+    words = history[0].words else continue
+    pointers = words.pointers.filter(pointer => pointer.ids.any(id => @has_wording_in(id)))
+    if @has_wording_in(item.id) {
+      standing.push(Kept { item, words: Words { ..words, pointers }, history })
     }
   }
 
   if standing.all(each => each.item.is_term) { fail Refusal.no_clause }
-  (in_use(standing), struck)
+  kept = in_use(standing)
+  (kept, @world.items.flat_map(item => @struck_lines(item, kept)))
+}
+
+fn Model.struck_lines(self, item: Item, kept: [Kept]) -> List<Text> {
+  history = @history(item) else return []
+  label = "{item.kind()} '{item.id}'"
+  words = history[0].words else return trail_lines(label, history)
+  var lines = List<Text>()
+  if not kept.any(each => each.item == item) {
+    if item.is_term { return [] }
+    lines.push("{label} nothing is left in it")
+    if history.size > 1 and not words.pointers.is_empty() {
+      lines += trail_lines("", history).map(line => copy line.trim())
+    }
+  }
+
+  for pointer in words.pointers {
+    if kept.any(each => pointer.ids.has(each.item.id)) { continue }
+    origin = "{history[0].form} ({pointer.place})"
+    lines.push("a line of {label} {origin}, which refers to no clause in this policy")
+  }
+
+  lines
 }
 
 fn Model.papers(self) -> Papers {
@@ -284,9 +322,9 @@ fn actual(source: Library, table_of_homes: Str) -> Answer {
 test "random libraries give the model's documents, or are withheld by both" {
   set_time_limit(120s)
   var rng = random.new(1), issued = 0, withheld = Map<Refusal, Int>()
-  var in_part = 0, left_off = 0, emptied = 0
-  for _ in 0..5_000 {
-    world = worlds.random_world(edit rng)
+  var in_part = 0, left_off = 0, emptied = 0, pointed = 0, cut_clause = 0, cut_term = 0
+  for round in 0..10_000 {
+    world = worlds.random_world(edit rng, has_pointers: round >= 5_000)
     source = library.read(world.files)
     for _ in 0..3 {
       home = worlds.random_home(edit rng)
@@ -302,6 +340,12 @@ test "random libraries give the model's documents, or are withheld by both" {
       if answer is :issued(papers) and papers.trail.any(line => line.ends_with("left in it")) {
         emptied += 1
       }
+
+      if answer is :issued(papers) {
+        if papers.wording.contains(" See ") { pointed += 1 }
+        if papers.trail.any(line => line.starts_with("a line of clause")) { cut_clause += 1 }
+        if papers.trail.any(line => line.starts_with("a line of term")) { cut_term += 1 }
+      }
     }
   }
 
@@ -312,6 +356,7 @@ test "random libraries give the model's documents, or are withheld by both" {
   }
 
   expect in_part > 50 and left_off > 50 and emptied > 300
+  expect pointed > 1_000 and cut_clause > 300 and cut_term > 50
 }
 
 // A clause or a definition, as a notice sees it.
@@ -338,11 +383,17 @@ fn Model.entry(self, clause: Kept, kept: [Kept]) -> Entry {
     quoted = "{quoted.trim_suffix(term)} ({target.item.heading(target.history[0].form)}){term}"
   }
 
-  var compared = "{heading} {words.is_heading_only} {form}"
+  quoted += clause.pointer_text(id => {
+    target = kept.first_where(each => each.item.id == id) else fail Refusal.defect
+    "{number_of(id, kept)} ({target.item.heading(target.history[0].form)})"
+  })
+
+  var compared = "{heading} {if words.has_bar_line { form[..] } else { "-" }}"
   for (label, _) in words.limits { compared += " limit {label.lower_ascii()}" }
   if words.deductible is some(sum) { compared += " less {@cents(sum)}" }
   if words.gives_age { compared += " aged {@detail(:age)}" }
   compared += " see {words.reference else "-"} and {words.term else "-"}"
+  compared += clause.pointer_text(id => id)
 
   var limits = List<(Text, Int)>()
   for (label, sum) in words.limits { limits.push((label, @cents(sum))) }
@@ -458,8 +509,8 @@ test "random renewals give the model's notice" {
     "Renumbered", "It was inside", "It was at the top", "by clause ", "by clauses ",
   ]
 
-  for _ in 0..5_000 {
-    world = worlds.random_world(edit rng)
+  for round in 0..10_000 {
+    world = worlds.random_world(edit rng, has_pointers: round >= 5_000)
     source = library.read(world.files)
     for _ in 0..3 {
       home = worlds.random_home(edit rng)

@@ -8,8 +8,13 @@ pub data Item { id: Text, is_term: Bool, path: List<Text>, parent: Text?, origin
 // A share is of the home's worth, in hundredths of a percent.
 pub type Sum = cents(Int) | share(Int)
 
+// A ? line, with the clauses that it refers to.
+pub data Pointer { ids: List<Text>, place: Text }
+
+// The ? lines follow the | line, which has all the other marks.
 pub data Words {
-  is_heading_only: Bool = false,
+  has_bar_line: Bool = true,
+  pointers: List<Pointer> = [],
   limits: List<(Text, Sum)> = [],
   deductible: Sum? = none,
   gives_age: Bool = false,
@@ -38,6 +43,7 @@ pub data World {
   overrides: List<(Text, Text)> = [],
   conditions: Map<Text, List<List<Test>>> = Map(),  // Each form's alternatives.
   calm: Int,  // The larger this is, the fewer clauses each endorsement changes.
+  has_pointers: Bool,
 }
 
 pub const base = "F0"
@@ -194,21 +200,35 @@ fn World.write(edit self, edit rng: Rng, form: Str, item: Item, front: Str, posi
   place = @add_line("{front}{item.kind()} {item.id}{position}{heading}")
 
   // A clause that comes with subclauses needs no wording of its own.
-  if form == item.origin and @items.any(inner => inner.parent == item.id) and rng.below(3) > 0 {
-    @edits.push(Edit { form, id: item.id, words: Words { is_heading_only: true }, place })
-    return
+  is_heading =
+    form == item.origin and @items.any(inner => inner.parent == item.id) and rng.below(3) > 0
+  pointer_count = if @has_pointers and rng.below(4) == 0 { 1 + rng.below(2) } else { 0 }
+  margin = " ".repeat(front.size - front.trim_start().size + 2)
+  var words = Words { has_bar_line: false }
+  if not is_heading and (pointer_count == 0 or rng.below(2) == 0) {
+    words = @random_words(edit rng, item.id)
+    _ = @add_line("{margin}{words.bar_line(form)}")
   }
 
-  words = @random_words(edit rng, item.id)
+  for _ in 0..pointer_count { words.pointers.push(@write_pointer(edit rng, margin)) }
   @edits.push(Edit { form, id: item.id, words, place })
+}
 
-  var line = "{" ".repeat(front.size - front.trim_start().size + 2)}| By {form}"
-  for (label, sum) in words.limits { line += " pay \{limit {label}: {sum.text()}}" }
-  if words.deductible is some(sum) { line += " less \{amount {sum.text()}}" }
-  if words.gives_age { line += ` aged {fact age}` }
-  if words.reference is some(id) { line += " \{ref {id}}" }
-  if words.term is some(id) { line += " [{id}]" }
-  _ = @add_line(line)
+fn Words.bar_line(self, form: Str) -> Text {
+  var line = "| By {form}"
+  for (label, sum) in @limits { line += " pay \{limit {label}: {sum.text()}}" }
+  if @deductible is some(sum) { line += " less \{amount {sum.text()}}" }
+  if @gives_age { line += ` aged {fact age}` }
+  if @reference is some(id) { line += " \{ref {id}}" }
+  if @term is some(id) { line += " [{id}]" }
+  line
+}
+
+fn World.write_pointer(edit self, edit rng: Rng, margin: Str) -> Pointer {
+  clauses = @items.filter(item => not item.is_term).map(item => item.id)
+  ids = List.filled_by(if rng.below(5) == 0 { 2 } else { 1 }, _ => pick(edit rng, clauses))
+  marks = ids.map(id => "\{ref {id}}")
+  Pointer { ids, place: @add_line("{margin}? See {marks.join(" and ")}.") }
 }
 
 fn World.write_base(edit self, edit rng: Rng) {
@@ -281,8 +301,8 @@ fn World.add_clause(edit self, edit rng: Rng, form: Str) {
   if has_inner { @write(edit rng, form, inner, "    ") }
 }
 
-pub fn random_world(edit rng: Rng) -> World {
-  var world = World { calm: pick(edit rng, [5, 16, 30]) }
+pub fn random_world(edit rng: Rng, has_pointers: Bool) -> World {
+  var world = World { calm: pick(edit rng, [5, 16, 30]), has_pointers }
   world.files.push(File { name: "facts", contents: "" })
   for fact in Fact.all { _ = world.add_line("fact {fact.name}: {fact.kind}") }
   world.write_base(edit rng)
