@@ -56,3 +56,12 @@ H-1004 is withheld: HE-220 and HE-410 both change clause 'jewelry', and neither 
 END
 grep -qx ' *Dwelling *$300,000 *$320,000 *raised' renewed/H-1001/changes.txt
 grep -qF 'Clause 3.1 (Flood) still applies' renewed/H-1001/changes.txt
+
+# Once the flood exclusion is struck, Water Backup's pointer to it drops out.
+mkdir flooded
+cp "$example"/library/* flooded
+printf 'endorsement HE-230: Flood\n  always\n  strike clause flood\n' > flooded/flood.txt
+grep -v '^H-1004' "$example/homes.csv" > three.csv
+[ "$("$PROGRAM" flooded three.csv covered)" = '3 issued, 0 withheld' ]
+[ "$(grep -c 'still applies' covered/H-1002/policy.txt)" = 0 ]
+grep -q "^  a line of clause 'backup-cover' *HE-210 (endorsements.txt:7)" covered/H-1002/trail.txt

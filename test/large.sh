@@ -46,3 +46,19 @@ END
 cmp out/H200/policy.txt renewed/H200/policy.txt
 [ "$(grep -c '$6,172.50 *$12,345 *raised' renewed/H200/changes.txt)" = 1800 ]
 [ "$(grep -cF ' 200.9.' renewed/H200/changes.txt)" = 1000 ]
+
+# Every subclause has a ? line, which only H200 loses. It also loses a chain of 200 clauses, each of
+# which only points to the one before.
+mkdir pointers
+sed 's/| See clause {ref s199c9}/? See clause {ref s199c0}/' library/all.txt > pointers/all.txt
+awk 'BEGIN {
+  print "endorsement P: Pointers\n  always"
+  for (p = 0; p < 200; p++) {
+    print "  add clause p" p " after s199: Pointer"
+    print "    ? See clause {ref " (p ? "p" (p - 1) : "s199c0") "}."
+  }
+}' > pointers/chain.txt
+[ "$("$PROGRAM" pointers new.csv pointed)" = '2 issued, 0 withheld' ]
+[ "$(grep -cF 'See clause' pointed/H0/policy.txt)" = 2200 ]
+[ "$(grep -cF 'a line of clause' pointed/H200/trail.txt)" = 2000 ]
+sed 's/ See clause 200.9.//' out/H200/policy.txt | cmp - pointed/H200/policy.txt

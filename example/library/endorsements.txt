@@ -3,7 +3,8 @@ endorsement HE-210: Water Backup
   strike clause backup
   add clause backup-cover after structures: Water backup
     | We pay up to {limit Water backup: $10,000} for water that backs up through a sewer, a
-    | drain or a [sump]. Clause {ref flood} still applies.
+    | drain or a [sump].
+    ? Clause {ref flood} still applies.
   add term sump
     | A pit in the [dwelling] that collects water to be pumped away.
 
