@@ -421,8 +421,8 @@ fn drafts(
     text = decision.winner.wording() else continue
     if emptied.has(name) { continue }
     kept = text.passages.filter(passage => headings.stays(passage, decisions, emptied))
-    pieces = wording.join(kept)
     is_cut = kept.size < text.passages.size
+    pieces = wording.join(kept)
     mistake = if is_cut { find_mistake(pieces, declared, decision.winner) } else { none }
     if name is :term(_) {
       terms.push(Draft { name, depth: 1, heading: text.heading, pieces, mistake })

@@ -89,15 +89,17 @@ fn check_pointer(line: Line, declared: Facts) {
 }
 
 // Runs the passages together, with a space or a paragraph break between each and the next.
-pub fn join(passages: [Passage]) -> List<Piece> {
-  var pieces = List<Piece>()
-  for at, passage in passages {
-    if at > 0 {
-      is_new_paragraph = passages[at - 1].paragraph != passage.paragraph
-      pieces.push(:fixed(if is_new_paragraph { :paragraph_break } else { :words(" ") }))
+pub fn join(take passages: List<Passage>) -> List<Piece> {
+  var pieces = List<Piece>(), paragraph: Int? = none
+  for passage in take passages {
+    if paragraph is some(previous) {
+      pieces.push(
+        :fixed(if previous == passage.paragraph { :words(" ") } else { :paragraph_break })
+      )
     }
 
-    pieces.extend(passage.pieces)
+    paragraph = passage.paragraph
+    pieces.append(passage.pieces)
   }
 
   pieces
