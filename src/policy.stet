@@ -57,6 +57,16 @@ pub fn issue(source: Library, home: Home) -> Policy {
     }
   }
 
+  // Nobody loses a | line, whatever becomes of the ? lines around it.
+  claim if succeeds {
+    has_every_bar_line(
+      result.contract,
+      source,
+      codes(source.base, result.attachments),
+      home.details,
+    )
+  }
+
   claim if succeeds { has_no_bare_heading(result.contract, source) }
   claim if succeeds { has_one_amount_each(result.contract.limits()) }
 
@@ -93,8 +103,26 @@ pub fn issue(source: Library, home: Home) -> Policy {
     fail Withheld { reasons: e.defects.map(defect => Reason.defective(defect)) }
   }
 
+  prove has_what_is_left(assembled, decisions, emptied)
+  prove every text: Wording { due(text, assembled) == staying(text, decisions, emptied) } by {
+    what_stays_is_due(text, assembled, decisions, emptied)
+  }
+
   prove every at, provision in source.provisions {
     has_wording_of(
+      assembled,
+      provision.name,
+      amending.prevailing(source, attached, at),
+      home.details,
+    )
+  }
+
+  prove every at, provision in source.provisions {
+    if amending.prevailing(source, attached, at)?.action is some(:add(text, _) | :replace(text)) {
+      has_bar_lines(assembled, provision.name, text, home.details)
+    }
+  } by {
+    bar_lines_are_due(
       assembled,
       provision.name,
       amending.prevailing(source, attached, at),
@@ -212,11 +240,71 @@ spec fn due(text: Wording, whole: Contract) -> [Passage] {
   )
 }
 
+spec fn staying(text: Wording, decisions: Map<Name, Decision>, emptied: Set<Name>) -> [Passage] {
+  text.passages.filter(passage => headings.stays(passage, decisions, emptied))
+}
+
+spec fn has_what_is_left(
+  whole: Contract,
+  decisions: Map<Name, Decision>,
+  emptied: Set<Name>,
+) -> Bool {
+  every name: Name {
+    if name is :clause(_) {
+      whole.clauses.has(name) == headings.is_left(name, decisions, emptied)
+    }
+  }
+}
+
+// The lines are chosen before there's a contract, but they're the ones that it turns out to need.
+proof fn what_stays_is_due(
+  text: Wording,
+  whole: Contract,
+  decisions: Map<Name, Decision>,
+  emptied: Set<Name>,
+) {
+  require has_what_is_left(whole, decisions, emptied)
+  claim due(text, whole) == staying(text, decisions, emptied)
+}
+
+// Each word and mark of the prevailing | lines is in its clause, unless that's an unused
+// definition.
+spec fn has_every_bar_line(
+  whole: Contract,
+  source: Library,
+  attached: Set<Text>,
+  details: Details,
+) -> Bool {
+  every at, provision in source.provisions {
+    if amending.prevailing(source, attached, at)?.action is some(:add(text, _) | :replace(text)) {
+      has_bar_lines(whole, provision.name, text, details)
+    }
+  }
+}
+
+spec fn has_bar_lines(whole: Contract, name: Name, text: Wording, details: Details) -> Bool {
+  every passage in text.passages {
+    passage.pointer is not none or match whole.clauses.get(name) {
+      some(clause) => every piece in passage.pieces {
+        any span in clause.spans { piece.is_filled_as(span, details) }
+      }
+      none => name is :term(_)
+    }
+  }
+}
+
+proof fn bar_lines_are_due(whole: Contract, name: Name, winner: Change?, details: Details) {
+  require has_wording_of(whole, name, winner, details)
+  claim if winner?.action is some(:add(text, _) | :replace(text)) {
+    has_bar_lines(whole, name, text, details)
+  }
+}
+
 // Only a definition can be left out although it has wording. What's struck is never there.
 spec fn has_wording_of(whole: Contract, name: Name, winner: Change?, details: Details) -> Bool {
   match (winner?.action, whole.clauses.get(name)) {
     (some(:add(text, _) | :replace(text)), some(clause)) =>
-      clause.says(text.heading, wording.join(due(text, whole)), details)
+      clause.says(text.heading, wording.run_together(due(text, whole)), details)
     (some(:add(text, _) | :replace(text)), none) => name is :term(_) or due(text, whole).is_empty()
     (some(:strike) | none, found) => found is none
   }
@@ -275,7 +363,7 @@ spec fn is_fair(
 
   attached.has(provision.origin) and not is_orphan and any chosen in changes {
     chosen.action is :add(text, _) | :replace(text)
-      and clause.says(text.heading, wording.join(due(text, whole)), details)
+      and clause.says(text.heading, wording.run_together(due(text, whole)), details)
       and overrides_all(chosen, changes, source)
   }
 }
@@ -376,8 +464,7 @@ fn settle(source: Library, attached: Set<Text>) -> Map<Name, Decision> {
 spec fn is_drafted(draft: Draft, decisions: Map<Name, Decision>, emptied: Set<Name>) -> Bool {
   decisions.get(draft.name)?.winner.action is some(:add(text, _) | :replace(text))
     and draft.heading == text.heading
-    and draft.pieces
-      == wording.join(text.passages.filter(passage => headings.stays(passage, decisions, emptied)))
+    and draft.pieces == wording.run_together(staying(text, decisions, emptied))
 }
 
 fn drafts(

@@ -88,10 +88,28 @@ fn check_pointer(line: Line, declared: Facts) {
   }
 }
 
-// Runs the passages together, with a space or a paragraph break between each and the next.
+// The passages in order, with one space or one paragraph break between each and the next.
+pub spec fn run_together(passages: [Passage]) -> [Piece] {
+  claim result.is_empty() == passages.is_empty()
+  claim every passage in passages {
+    every piece in passage.pieces { result.has(piece) }
+  }
+
+  last = passages.last() else return []
+  earlier = passages[..passages.size - 1]
+  previous = earlier.last() else return last.pieces
+  gap: Span = if previous.paragraph != last.paragraph { :paragraph_break } else { :words(" ") }
+  run_together(earlier) + [:fixed(gap)] + last.pieces
+}
+
 pub fn join(take passages: List<Passage>) -> List<Piece> {
+  claim result == run_together(old passages)
+
   var pieces = List<Piece>(), paragraph: Int? = none
-  for passage in take passages {
+  for at, passage in take passages {
+    invariant pieces == run_together((old passages)[..at])
+    invariant paragraph == (old passages)[..at].last()?.paragraph
+
     if paragraph is some(previous) {
       pieces.push(
         :fixed(if previous == passage.paragraph { :words(" ") } else { :paragraph_break })
