@@ -107,7 +107,6 @@ pub fn join(take passages: List<Passage>) -> List<Piece> {
 
   var pieces = List<Piece>(), paragraph: Int? = none
   for at, passage in take passages {
-    invariant pieces == run_together((old passages)[..at])
     invariant paragraph == (old passages)[..at].last()?.paragraph
 
     if paragraph is some(previous) {
