@@ -21,6 +21,7 @@ arguments or the inputs, and 3 if the output couldn't be written.
 
 `policy.txt` begins by listing the endorsements that have a part in it: it prints a clause or a
 definition of theirs, or a clause that they strike is struck out, whichever strike had priority.
+Replacing a clause by `?` lines counts as striking it, if they drop out and the clause goes too.
 One is marked `(in part)` if another overrode any of its wording, or kept something that it strikes.
 Striking a clause that the policy never had, or changing a term that it doesn't use, counts neither
 way. If none has a part, there's no list and no sentence above it. The trail gives every attached
@@ -52,6 +53,7 @@ with `#` is a comment.
       strike clause backup
       add clause backup-cover after cover: Water backup
         | We pay up to {limit Water backup: 5% of rebuild_cost}.
+        ? Clause {ref wear} still applies.
 
 A **fact** is `text`, a `whole number`, `money`, `yes or no`, or `one of A, B, C`. A whole number
 has no minus sign, in a condition or in a home's details.
@@ -74,6 +76,18 @@ library is refused if it has any of these, since each would get past the checks:
 - a typed clause number, as in "clause 4", "Section II", "paragraph (2.1)" or `{ref a} and 3`;
 - double quotation marks.
 
+A line of wording, in a clause or a definition, may begin with **`?`** in place of `|`. It needs a
+`{ref …}`, and no mark may run into or out of it. Each such line is decided by itself:
+
+| Of the clauses that it refers to, the policy has | Then |
+|-|-|
+| all | it reads as a `\|` line would |
+| none, for whatever reason | it's left out, with no extra space or blank paragraph |
+| only some | the policy is withheld |
+
+Leaving out a line needs no priority, and doesn't make an endorsement `(in part)`. The trail gives it
+under "Struck out", with its clause or term, form, file and line. Notices compare what's left.
+
 An **endorsement** has a title that doesn't end in "(in part)", in any case. It has a condition and
 at least one change:
 
@@ -90,6 +104,8 @@ at least one change:
 A clause with no wording of its own is left out once none of its subclauses is left, which may empty
 the clause above it too. That needs no priority. It counts as struck out for numbers, references and
 the list of endorsements, and the trail gives it under "Struck out" with `nothing is left in it`.
+That includes a clause whose only wording is `?` lines that are all left out. A definition like that
+no longer defines its term.
 
 ## The homes
 
@@ -104,6 +120,8 @@ A policy is withheld if:
 - it refers to a clause, or uses a term, that it doesn't have;
 - an endorsement's wording has nowhere to go, because the clause that it replaces or belongs inside
   isn't there;
+- leaving out a `?` line leaves words that the library would be refused for, such as "million"
+  right after a limit;
 - it gives one limit two different amounts;
 - a detail that isn't declared as `money` would print a sum, such as `$500`, or change a limit, as
   "million" would after one;
@@ -163,10 +181,13 @@ Proved of every issued policy:
   that the library declares, and each endorsement's over the base.
 - Each clause and definition has the heading and the words of the change that overrides the rest,
   filled in with this home's details. The trail is given that same change as its source.
+- Of those words, a `?` line is left out just when the policy has none of the clauses that it refers
+  to, and no `|` line ever is. What's left is in order, with one space or one paragraph break where a
+  line went from between two others.
 - A clause whose strike wins isn't there, and nor is anything inside it. Every clause that is there
   has wording or a subclause. The only other clauses of the base or of an attached endorsement that
-  are missing are headings with neither, and none is added but the section for the definitions.
-  That this section is never empty is only tested.
+  are missing have neither left, and none is added but the section for the definitions. It's only
+  tested that this section is never empty, and that clauses which only point to each other stay.
 - Each definition is used by a clause, or by a chain of definitions that starts at one.
 - Its numbers start at 1, and have no gap or repeat. That the clauses are in the right order, and
   that each is numbered under the right parent, is only tested.
@@ -200,20 +221,20 @@ form changes one twice, no term is inside a clause, and each clause comes before
 
 Only tested:
 - reading the inputs, which includes filing each change under its clause, placing added clauses,
-  and refusing two forms with one code;
-- finding the sums, clause numbers and quotation marks that weren't marked, in the library and in a
-  home's details;
+  telling `?` lines and paragraphs apart, and refusing a malformed `?` line or two forms with one code;
+- finding the sums, clause numbers and quotation marks that weren't marked, in the library, in a
+  home's details and where a line is left out;
 - printing the three documents, which includes the list of endorsements and its "(in part)", the
   number that a reference prints, how an amount or a detail is written, and the trail's lists of
-  what was overridden, struck or emptied;
+  what was overridden, struck, emptied or left out;
 - matching each home with its old policy, and that asking for notices alters no policy;
 - printing the notice and the home's line, which includes where a clause moved and which clauses use a
   definition;
 - that the output folder appears whole or not at all, despite a kill, a power cut or a second run.
 
 A separate, slow model gives the three documents, or the kind of reason for withholding them, for
-three homes on each of 5,000 random libraries. The program has to agree on all but the layout.
-The model also gives the notice for thousands of pairs of such policies.
+three homes on each of 10,000 random libraries, half of which may have `?` lines. The program has to
+agree on all but the layout. The model also gives the notice for thousands of pairs of such policies.
 
 Unmarked numbers are found by the words around them, so these get through:
 - a limit that names no currency ("up to 500", "10% of the dwelling limit"), or names it in a way
