@@ -85,7 +85,7 @@
   only the first is reported. Ids that differ only in case count as repeated.
 - In the table of homes, extra columns and blank rows are ignored, and a choice may be in any case.
 - A cell that holds only characters that can't be seen, such as a zero-width space, is blank. They're
-  left out of a limit's label too, and a clause or a term whose wording is only those has none.
+  left out of a limit's label too, and a clause or a term whose `|` lines hold only those has no `|` line.
 - A run that's killed leaves its unfinished work beside the output, in `.partial-tree-of-NAME`, until
   the next run with that output.
 - Mending the reasons that a policy was withheld for may bring others to light.
