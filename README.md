@@ -172,22 +172,22 @@ lists of endorsements, limits and differences that the documents are printed fro
 out a crash.
 
 Proved of every issued policy:
-- Just the endorsements whose conditions the home meets are attached, and none was decided by
-  guessing a blank. Working out a single comparison is only tested.
+- Just the endorsements whose conditions the home meets are attached, and a comparison with no answer
+  is never guessed. Working out each comparison, and that a blank gives it no answer, are only tested.
 - Its list of endorsements has every attached one that has a part in it, and no other. One is marked
   as in part just when the policy lost some of it to another.
-- Every two of its endorsements that change one of its clauses or terms have a declared priority.
-  That counts each strike of a clause above it that ends up struck. The only priorities are those
-  that the library declares, and each endorsement's over the base.
+- Any two of its endorsements that change the same clause or term have a priority that the library
+  declares. If a clause is struck out, each strike of it counts as a change to its subclauses too.
 - Each clause and definition has the heading and the words of the change that overrides the rest,
   filled in with this home's details. The trail is given that same change as its source.
-- Of those words, a `?` line is left out just when the policy has none of the clauses that it refers
-  to, and no `|` line ever is. What's left is in order, with one space or one paragraph break where a
-  line went from between two others.
-- A clause whose strike wins isn't there, and nor is anything inside it. Every clause that is there
-  has wording or a subclause. The only other clauses of the base or of an attached endorsement that
-  are missing have neither left, and none is added but the section for the definitions. It's only
-  tested that this section is never empty, and that clauses which only point to each other stay.
+- In each of its clauses and definitions, a `?` line is left out just when the policy has none of the
+  clauses that it refers to, and every `|` line stays. What's left is in order, joined by one space or
+  one paragraph break. The line takes with it any limit that it states, and any definition that
+  nothing else needs.
+- A clause whose strike wins isn't there, and nor is anything inside it. Any other clause of the base
+  or of an attached endorsement is there just when it has wording or a subclause left. That clauses
+  which only point to each other stay is only tested.
+- No clause is added but the section for the definitions. That it's never empty is only tested.
 - Each definition is used by a clause, or by a chain of definitions that starts at one.
 - Its numbers start at 1, and have no gap or repeat. That the clauses are in the right order, and
   that each is numbered under the right parent, is only tested.
@@ -195,26 +195,24 @@ Proved of every issued policy:
   nearest cent. The list behind the summary has every one, with its clause's number, and no other.
 
 Proved of a withheld policy: it has a reason, and if that's a conflict or wording with nowhere to go,
-the home's endorsements really have that fault. That the other reasons are only given when they
-apply is tested.
+the home's endorsements really have that fault. That the other reasons are given only when they apply
+is only tested, so it isn't proved that a sound policy is issued.
 
 Proved of the lists behind a notice, given the old contract and the new one:
 - Each limit that's new, gone or has another amount is there once, with the amounts of the two
   summaries, and no other is. Their order, and the word for what happened, are only tested.
-- Removed and Added have just what's in one policy and not the other. Changed has just what has moved
-  to another parent or reads differently, and Renumbered just the rest that has another number. Each
-  is in its policy's order.
-- New numbers and new amounts for limits never by themselves make a clause read differently. It
-  always does if it refers to a clause, or states a limit, in only one of the policies. That any other
-  difference in its heading, words or paragraphs is found is only tested.
+- Removed and Added have just what's in one policy and not the other.
+- Changed has every clause that moved to another parent, and every clause or definition that starts
+  or stops referring to a clause or stating a limit. Nothing is there just because numbers or limits'
+  amounts changed. That it has every other change of heading, words or paragraphs, such as a new
+  deductible, and nothing that reads the same, is only tested.
+- Renumbered has just what has another number and isn't under Changed.
+- Those four lists are each in their policy's order.
 
-Checked on every policy, by checks that are proved to be exact:
-- Each reference and marked term has its clause or definition in that policy. No contract can be
-  made without passing this.
-- No limit has two amounts.
-
-Every policy is also checked to have at least one clause, and it's proved that no contract can be
-made without one.
+Checked on every policy, with a proof that none is issued without passing:
+- Each `{ref …}` and marked term has its clause or definition in that policy.
+- No marked limit has two amounts.
+- It has at least one clause.
 
 Checked on every library, since the proofs rely on it: no two clauses or terms have one name, no
 form changes one twice, no term is inside a clause, and each clause comes before its subclauses.
