@@ -78,3 +78,99 @@ I saw each of these. They're deliberate or arguable, but could hurt someone.
 
 The gaps that the owner has already accepted are as README.md gives them: "up to 500", "CHF 500",
 "see 3.1", and a misused `{amount …}`, `{cite …}` or `[mold|flood]` are all issued.
+
+## 2027-01-08, a second review of the same code
+
+I read the code, and tried the built program where the review above didn't:
+- 1,000 random libraries, each also rewrapped, indented differently and shuffled among CR LF files,
+  with the table's rows and columns reversed. No policy, summary, notice or reason changed;
+- the parents and the places of added clauses in those 4,555 policies, the `Was` and `Now` wording of
+  3,016 notices against the printed policies, and their counts with old and new swapped;
+- strikes, replacements, additions and emptied headings that meet, and terms that look alike;
+- slips in conditions and choices, cells as spreadsheets export them, and other encodings;
+- odd and repeated arguments, a private output folder, and a write that fails partway;
+- the time that other shapes of library take, such as a chain of 100,000 added clauses, 2,000 levels
+  of subclauses, 500 endorsements on one clause, and the two below.
+
+I found no wrong amount, clause number, priority or notice.
+
+### Bugs
+1. **A clause that prints many details takes minutes where seconds would do.** A declarations page
+   is such a clause. This one has 40 details, for 20,000 homes:
+
+       mkdir lib
+       { seq -f 'fact f%g: text' 40; printf 'base B: Home\n  clause d: Declarations\n'
+         seq -f '    | In your application, you gave this detail of your home as {fact f%g}.' 40
+       } > lib/a.txt
+       { echo "home,$(seq -s, -f f%g 40)"
+         seq -f "h%g$(printf ',Brick veneer%.0s' $(seq 40))" 20000
+       } > homes.csv
+
+   It should take about 9 s, as the same sentences do when each has a subclause of its own. It took
+   138 s. Twice as many details take four times as long: for 1,000 homes, a like clause with 20, 40
+   and 80 took 2 s, 7.5 s and 29 s.
+
+2. **Leaving out `?` lines takes minutes where keeping them takes seconds.** This is a wording of
+   10,000 words, whose 50 clauses each end in a pointer. Use the same homes.csv.
+
+       mkdir pointers
+       { printf 'base B: Home\n  clause z: Flood\n    | No floods.\n'
+         for c in $(seq 50); do
+           echo "  clause c$c: Cover"
+           yes '    | We cover direct physical loss to the property described here.' | head -20
+           echo '    ? Clause {ref z} still applies.'
+         done
+       } > pointers/a.txt
+       printf 'endorsement E: Flood\n  always\n  strike clause z\n' > pointers/b.txt
+
+   It should take about 12 s, as it does without b.txt, since the policies only get shorter. It took
+   162 s, though every home has the same wording.
+
+3. **A character that can't be seen gives one term two definitions.** Add this to the example, with
+   a soft hyphen (U+00AD) for each `~`, as text pasted from a typeset form may have:
+
+       endorsement HE-500: Sheds
+         always
+         replace clause repairs: Repairs
+           | We repair the [dwel~ling].
+         add term dwel~ling
+           | The house and its sheds.
+
+   The library should be refused, as it is without the soft hyphens, since NOTES.md says that each
+   term is added by just one form. H-1002 is issued with 5.3 "dwelling" and 5.4 "dwelling", which
+   disagree, and a reader can't tell which a clause means. Likewise, "ant" with a zero-width space
+   before it is defined after "zoo", though NOTES.md says that the order is alphabetical.
+
+The first review's bugs are still there. Its first also lets through "The following clauses still
+apply: 3.1 and 3.2", "Clauses {ref a} above and 3.1 below" and "Clause {ref a}, but not 3.1".
+
+### For the owner to decide
+I saw each of these. They're deliberate or arguable, but could hurt someone.
+
+1. **A declared priority can leave a policy that contradicts itself.** NOTES.md says that an
+   endorsement which loses one clause keeps its other changes. Add this to the example:
+
+       endorsement HE-500: No Backup
+         always
+         overrides HE-210
+         replace clause backup: Water backup
+           | We never pay for water that backs up.
+
+   H-1002's 2.3 pays $10,000 for water backup, as its summary says, and its 3.1 never pays for it.
+   The only sign is "(in part)" after HE-210. Should a form be able to apply whole or not at all?
+2. **A choice with a comma is split, and isn't refused.** `one of $500, $1,000, $2,500` declares five
+   choices, among them `000` and `500`. A home with `$1,000` is withheld. Worse, one with `500` is
+   issued without warning, and without an endorsement that has `when c = $500`.
+3. **A second `--old-homes` drops the first without warning.** A home that's only in the first table
+   "is new" and gets no notice, and the exit code is 0.
+4. **A spreadsheet's mark for a missing value counts as text.** With `#N/A` for H-1002's `insured`,
+   its policy is issued, and says `We insure #N/A ("you")`. `NULL` is printed too.
+5. **Replacing a term withholds homes that never use it.** Give the example an `always` endorsement
+   that overrides HE-210 and only replaces the term `sump`. H-1001 and H-1003 have no sump, and are
+   withheld. README.md gives that reason only for a clause.
+6. **The trail can hide why an endorsement is "(in part)".** E1 adds a heading with one subclause,
+   which E3 strikes. E2 gives the heading a limit, but E1 overrides E2. If E2 has another change, it's
+   listed as in part, yet the trail says only `nothing is left in it`. NOTES.md allows this.
+7. **A reference code or an address can pass for a sum.** A printed detail of `5e1cad42-0000`, or of
+   `100 Dollars Corner Rd`, withholds its home, and neither can be reworded.
+8. **A base with its own clause headed "Definitions" gets two sections of that name.**
