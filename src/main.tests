@@ -793,3 +793,74 @@ test "a malformed pointer stops the run, even if no home would get it" with scen
     expect not has_output()
   })
 }
+
+const sheds_base = """
+  fact river: yes or no
+  fact worn: yes or no
+
+  base B-1: Home Policy
+    clause cover: What we cover
+      clause house: Your house
+        | We cover your [dwelling] up to \{limit House: $200,000}.
+      clause sheds: Sheds
+        | We cover sheds up to \{limit Sheds: $20,000}.
+    clause exclusions: What we do not cover
+      clause flood: Flood
+        | The overflow of a river.
+      clause wear: Wear
+        | Wear, rust or rot.
+    term dwelling
+      | The house that you live in.
+
+  endorsement E-1: Flood Cover
+    when river = yes
+    strike clause flood
+
+
+  """
+const dry_and_river: [Str] = ["dry,no,no,no", "river,no,yes,no"]
+
+// The clause's wording begins on line 25.
+fn with_mold(lines: [Str]) -> Text {
+  "{sheds_base}endorsement E-2: Mold\n  always\n  add clause mold after sheds: Mold\n"
+    + lines.map(line => "    {line}\n").join("")
+}
+
+fn expect_refused(contents: Str, message: Str) {
+  expect run_pointers(contents, dry_and_river)
+    == CommandResult { exit_code: 2, stderr: "policies: {message}\n" }
+  expect not has_output()
+}
+
+test "a ? line that is half a sentence stops the run" with scenarios {
+  with_tool(() => {
+    expect_refused(
+      with_mold(["| We pay for mold only where", `? clause {ref flood} allows it.`]),
+      "a.txt:26: a ? line may be left out, so the line before it has to end a sentence",
+    )
+    expect_refused(
+      with_mold(["| We pay for mold.", `? Clauses {ref flood} and`, `? {ref wear} still apply.`]),
+      "a.txt:26: a ? line may be left out, so it has to end a sentence or its paragraph",
+    )
+  })
+}
+
+test "a ? line may be a whole sentence, or a paragraph of its own" with scenarios {
+  contents = with_mold([
+    "| We pay for mold. (That includes",
+    "| mildew.)",
+    `? Clause {ref flood} calls it 'overflow.'`,
+    "| Read these too:",
+    "|",
+    `? clause {ref flood};`,
+    "|",
+    "| your summary.",
+  ])
+  with_tool(() => {
+    expect run_pointers(contents, dry_and_river)
+      == CommandResult { stdout: "2 issued, 0 withheld\n" }
+    expect paragraphs("river", "1.3")
+      == ["We pay for mold. (That includes mildew.) Read these too:", "your summary."]
+    expect paragraphs("dry", "1.3").size == 3
+  })
+}
