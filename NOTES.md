@@ -5,9 +5,6 @@
   The ticket says that it keeps its heading and number, but rule 10 forbids a bare heading. Today it's
   left out like any emptied heading. Such a definition goes too, so by rule 2 a policy that uses the
   term is withheld.
-- What if leaving out a line brings together words that the library would be refused for, such as
-  `{limit A: $1}` and "million"? Today that policy is withheld, to keep rules 1 and 4. The library is
-  accepted, and homes that keep the line are issued.
 
 ## Rules that must always hold
 1. My policy never refers to a clause that isn't in it, and each reference gives the number that
@@ -30,12 +27,16 @@
 14. Asking for notices never alters my policy, or whether it's issued.
 15. A `?` line is left out of my policy just when none of the clauses that it points to is there.
 16. No `|` line is ever left out along with it.
+17. Leaving out a line never cuts a sentence in half.
 
 ## Other rules
 - A `|` line's reference to a struck clause withholds the policy, until an endorsement amends the
   referring clause too. So does a `?` line's, if the policy has another clause that the line refers to.
 - A `?` line needs a `{ref …}`, and each of its marks has to open and close on it. A reference to a
   clause that's nowhere in the library is a mistake there too.
+- Whether a line ends a sentence goes by what's typed, so one that ends in a mark, even
+  `{cite the Act.}`, doesn't. Characters that can't be seen are passed over, and so is a line of them.
+- A sentence may run over several paragraphs, as a list does, and a `?` line may be one of them.
 - A line that's left out states no limit, uses no term and needs no detail.
 - The trail doesn't give the `?` lines of wording that's overridden, or of an unused definition.
 - Clauses that have only `?` lines, and point to each other in a circle, all stay.

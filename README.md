@@ -85,6 +85,11 @@ A line of wording, in a clause or a definition, may begin with **`?`** in place 
 | none, for whatever reason | it's left out, with no extra space or blank paragraph |
 | only some | the policy is withheld |
 
+Wherever a `?` line is next to another line of its paragraph, the earlier of the two has to end a
+sentence: with `.`, `!` or `?`, followed by nothing but `)`, `'` or `’`. Otherwise the library is
+refused at the `?` line, or at the earlier if both are `?` lines. An abbreviation's full stop passes,
+so take care that a line which ends in "U.S." does end its sentence.
+
 Leaving out a line needs no priority, and doesn't make an endorsement `(in part)`. The trail gives it
 under "Struck out", with its clause or term, form, file and line. Notices compare what's left.
 
@@ -120,8 +125,8 @@ A policy is withheld if:
 - it refers to a clause, or uses a term, that it doesn't have;
 - an endorsement's wording has nowhere to go, because the clause that it replaces or belongs inside
   isn't there;
-- leaving out a `?` line leaves words that the library would be refused for, such as "million"
-  right after a limit;
+- leaving out a `?` line leaves words that the library would be refused for, such as "dollars"
+  right after "500 U.S.";
 - it gives one limit two different amounts;
 - a detail that isn't declared as `money` would print a sum, such as `$500`, or change a limit, as
   "million" would after one;
@@ -219,7 +224,8 @@ form changes one twice, no term is inside a clause, and each clause comes before
 
 Only tested:
 - reading the inputs, which includes filing each change under its clause, placing added clauses,
-  telling `?` lines and paragraphs apart, and refusing a malformed `?` line or two forms with one code;
+  telling `?` lines and paragraphs apart, and refusing two forms with one code, or a `?` line that's
+  malformed or only part of a sentence;
 - finding the sums, clause numbers and quotation marks that weren't marked, in the library, in a
   home's details and where a line is left out;
 - printing the three documents, which includes the list of endorsements and its "(in part)", the

@@ -2,6 +2,7 @@
 import ./documents
 import ./homes
 import ./library { File }
+import ./outline
 import ./policy { Policy }
 
 const base_text = """
@@ -178,11 +179,11 @@ const see_flood = `? See {ref flood}.`
 test "a line that's left out leaves no space and no blank paragraph" {
   (lines, printed) = each(
     ("?,| a,| b", "a b"),
-    ("| a,?,?,| b", "a b"),
-    ("| a,| b,?", "a b"),
+    ("| a.,?,?,| b", "a. b"),
+    ("| a,| b.,?", "a b."),
     ("?,|,| a,|,?", "a"),
     ("| a,|,?,|,?,|,| b", "a\n\nb"),
-    ("| a,?,|,| b", "a\n\nb"),
+    ("| a.,?,|,| b", "a.\n\nb"),
     ("| a,|,?,| b", "a\n\nb"),
   )
   contents = with_note(lines.replace("?", see_flood).split(',').list())
@@ -190,21 +191,21 @@ test "a line that's left out leaves no space and no blank paragraph" {
 }
 
 test "a line that's left out takes its limits and terms with it" {
-  contents = with_note(["| a", `? {ref flood}: {limit Pump: $5} for a [sump].`])
+  contents = with_note(["| a.", `? {ref flood}: {limit Pump: $5} for a [sump].`])
   (kept, cut) = (issued(contents, "no,no"), issued(contents))
   expect kept.contract.limits().size == 2 and kept.contract.clauses.has(:term("sump"))
   expect cut.contract.limits().size == 1 and not cut.contract.clauses.has(:definitions)
 }
 
 test "a line that's left out needs no detail" {
-  contents = with_note(["| a", `? {ref flood}: {fact flood_cover}`])
+  contents = with_note(["| a.", `? {ref flood}: {fact flood_cover}`])
     .replace("when flood_cover = yes", "when sump_pump = yes")
-  expect last_wording(issued(contents, "yes,")) == "a"
+  expect last_wording(issued(contents, "yes,")) == "a."
   expect issued(contents, "no,") fails policy.Withheld { .. }
 }
 
 test "the trail gives a definition's line only if the policy has that wording" {
-  unused = with_note(["| a", see_flood], "term note")
+  unused = with_note(["| a.", see_flood], "term note")
   used = unused.replace("The end.", "A [note].")
   replaced = "{used}endorsement E-4: Other\n  always\n  overrides E-3\n  replace term note\n    | b"
   row = "a line of term 'note' E-3 (f:29), which refers to no clause in this policy"
@@ -271,14 +272,26 @@ test "a replacement that empties a clause is listed, and the trail says what it 
   ]
 }
 
-test "leaving out a line can't change a limit, or leave a sum or a clause's number unmarked" {
+test "a ? line can't stand inside a sentence, between a number and what would change it" {
+  (before, pointer, after) = each(
+    (`{limit A: $1}`, `under {ref flood}, in a`, "million"),
+    (`{limit A: $1}`, `under {ref flood}, in a`, `{cite million}`),
+    (`{limit A: $1} 30`, `days after {ref flood}`, ""),
+    ("500", `under {ref flood}, in`, `dollars {fact sump_pump}`),
+    ("See clause", `{ref flood} for the`, "2 locks"),
+    (`See {ref roof} and`, `{ref flood} for the`, "2 locks"),
+  )
+  lines = ["| {before}", "? {pointer}", "| {after}"]
+  contents = with_note(lines.map(line => line[..]))
+  expect issued(contents) fails outline.Mistake { place: outline.Place { line: 29, .. }, .. }
+}
+
+test "leaving out a line after an abbreviation can't leave a sum or a clause's number unmarked" {
   (before, pointer, after, advice) = each(
-    (`{limit A: $1}`, `under {ref flood}, in a`, "million", "what follows a limit"),
-    (`{limit A: $1}`, `under {ref flood}, in a`, `{cite million}`, "what follows a limit"),
-    (`{limit A: $1} 30`, `days after {ref flood}`, "", "what follows a limit"),
-    ("500", `under {ref flood}, in`, `dollars {fact sump_pump}`, "write a sum of money"),
-    ("See clause", `{ref flood} for the`, "2 locks", "write a clause's number"),
-    (`See {ref roof} and`, `{ref flood} for the`, "2 locks", "write a clause's number"),
+    ("500 U.S.", `(See {ref flood}.)`, `dollars {fact sump_pump}`, "write a sum of money"),
+    ("500 U.S.", `(See {ref flood}.)`, `{cite dollars}`, "write a sum of money"),
+    ("See para.", `{ref flood}.`, "2 locks", "write a clause's number"),
+    ("See clause no.", `{ref flood}.`, "2 locks", "write a clause's number"),
   )
   lines = ["| {before}", "? {pointer}", "| {after}"]
   contents = with_note(lines.map(line => line[..]))

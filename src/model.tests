@@ -159,7 +159,7 @@ fn Model.clause_text(self, clause: Kept, kept: [Kept]) -> Text {
     text += " \"{id}\""
   }
 
-  text
+  "{text}."
 }
 
 fn Model.endorsements(self) -> List<Text> { @attached.keys().filter(form => form != base) }
@@ -379,8 +379,8 @@ fn Model.entry(self, clause: Kept, kept: [Kept]) -> Entry {
   var quoted = copy @clause_text(clause, kept).trim_prefix("{number_of(item.id, kept)} ")
   if words.reference is some(id) {
     target = kept.first_where(each => each.item.id == id) else fail Refusal.defect
-    term = words.term.map(used => " \"{used}\"") else ""
-    quoted = "{quoted.trim_suffix(term)} ({target.item.heading(target.history[0].form)}){term}"
+    end = words.term.map(used => " \"{used}\".") else "."
+    quoted = "{quoted.trim_suffix(end)} ({target.item.heading(target.history[0].form)}){end}"
   }
 
   quoted += clause.pointer_text(id => {

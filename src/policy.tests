@@ -250,8 +250,11 @@ test "a detail is blank just when none of it can be seen" {
   expect fate(`{fact a}`, "An{mark}n") == "issued"
 }
 
-test "a detail can't change a limit once the line between them is left out" {
-  text = "\{limit A: $2}\n    ? under \{ref d} for\n    | \{fact a}\n  clause d: D\n    | x"
-  expect fate(text, "million") == "issued"
-  expect fate("{text}\nendorsement E: E\n  always\n  strike clause d", "million") == sum_in("a")
+test "a detail can't make a sum or change a limit once the line between them is left out" {
+  rest = "\n    | \{fact a}\n  clause d: D\n    | x"
+  strike = "\nendorsement E: E\n  always\n  strike clause d"
+  text = "500 U.S.\n    ? (See \{ref d}.){rest}"
+  expect fate(text, "dollars") == "issued"
+  expect fate(text + strike, "dollars") == sum_in("a")
+  expect fate("\{limit A: $2}\n    ? under \{ref d} for{rest}{strike}", "million") == "refused"
 }

@@ -217,13 +217,14 @@ test "a measure may follow a currency, in figures or in words" {
 }
 
 test "each ? line is a passage of its own, and runs on like any other line" {
-  text = "| a\n| b\n? \{ref x}\n?\{ref y}\n|\n| c"
+  text = "| a\n| b.\n? \{ref x}.\n?\{ref y}\n|\n| c"
   expect read(outline.read("f", text), Map()).map(passage => passage.pointer?.line)
     == [none, 3, 4, none]
   expect filled(text) == [
-    :words("a b"),
+    :words("a b."),
     :words(" "),
     :reference(:clause("x")),
+    :words("."),
     :words(" "),
     :reference(:clause("y")),
     :paragraph_break,
@@ -253,7 +254,12 @@ test "no mark runs out of a ? line, into it or across it" {
 test "a ? line's numbers are read with the lines around it" {
   expect placed_mistake([`| {limit A: $1}`, `? million under clause {ref a}`])
     == "1: what follows a limit could be read as part of its number"
-  expect placed_mistake([`? Under clause {ref a}, 30`, "| days must pass."]) == "none"
+  expect placed_mistake(["| 500 U.S.", `? dollars under clause {ref a}`])
+    .starts_with("1: write a sum of money")
+
+  // This has no clause 30, so its only fault is the half sentence.
+  expect placed_mistake([`? Under clause {ref a}, 30`, "| days must pass."])
+    == "1: a ? line may be left out, so it has to end a sentence or its paragraph"
 }
 
 table Sample   | text: Text            | has_words: Bool | ends_sentence: Bool {

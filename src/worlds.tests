@@ -221,7 +221,7 @@ fn Words.bar_line(self, form: Str) -> Text {
   if @gives_age { line += ` aged {fact age}` }
   if @reference is some(id) { line += " \{ref {id}}" }
   if @term is some(id) { line += " [{id}]" }
-  line
+  "{line}."
 }
 
 fn World.write_pointer(edit self, edit rng: Rng, margin: Str) -> Pointer {
