@@ -864,3 +864,41 @@ test "a ? line may be a whole sentence, or a paragraph of its own" with scenario
     expect paragraphs("dry", "1.3").size == 3
   })
 }
+
+test "a clause's replacement that has only ? lines stops the run" with scenarios {
+  contents = sheds_base + """
+    endorsement E-2: Wider Sheds
+      when worn = yes
+      replace clause sheds: Sheds
+        ? We pay up to \{limit Sheds: $40,000}, unless clause \{ref flood} applies.
+        |
+        ? Clause \{ref wear} applies too.
+    """
+  unseen = each("", "\n    | \u{200b}", "\n    |\n    | \u{ad} \{cite \u{2060}}")
+  with_tool(
+    () => expect_refused(
+      contents + unseen,
+      "a.txt:24: a clause's replacement needs a | line, since its ? lines may all be left out",
+    )
+  )
+}
+
+test "a replacement outlasts its ? lines, though an added clause may not" with scenarios {
+  contents = sheds_base + """
+    endorsement E-2: Wider Sheds
+      always
+      replace clause sheds: Sheds
+        | We pay up to \{limit Sheds: $40,000}.
+        ? Clause \{ref flood} still applies.
+      add clause note after sheds: Rivers
+        ? See clause \{ref flood}.
+    """
+  with_tool(() => {
+    expect run_pointers(contents, dry_and_river)
+      == CommandResult { stdout: "2 issued, 0 withheld\n" }
+    for home in ["dry", "river"] {
+      expect document("{home}/limits").contains("Sheds   $40,000")
+      expect document("{home}/policy").contains("1.3  Rivers") == (home == "dry")
+    }
+  })
+}
