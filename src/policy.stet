@@ -67,6 +67,11 @@ pub fn issue(source: Library, home: Home) -> Policy {
     )
   }
 
+  // Nobody loses a clause because their endorsement replaced it.
+  claim if succeeds {
+    has_every_replaced_clause(result.contract, source, codes(source.base, result.attachments))
+  }
+
   claim if succeeds { has_no_bare_heading(result.contract, source) }
   claim if succeeds { has_one_amount_each(result.contract.limits()) }
 
@@ -297,6 +302,14 @@ proof fn bar_lines_are_due(whole: Contract, name: Name, winner: Change?, details
   require has_wording_of(whole, name, winner, details)
   claim if winner?.action is some(:add(text, _) | :replace(text)) {
     has_bar_lines(whole, name, text, details)
+  }
+}
+
+spec fn has_every_replaced_clause(whole: Contract, source: Library, attached: Set<Text>) -> Bool {
+  every at, provision in source.provisions {
+    if amending.prevailing(source, attached, at)?.action is some(:replace(_)) {
+      provision.name is :term(_) or whole.clauses.has(provision.name)
+    }
   }
 }
 
