@@ -1,10 +1,7 @@
 # Notes
 
 ## Open questions about the spec
-- What should become of a clause that has only `?` lines and no subclause, once they're all left out?
-  The ticket says that it keeps its heading and number, but rule 10 forbids a bare heading. Today it's
-  left out like any emptied heading. Such a definition goes too, so by rule 2 a policy that uses the
-  term is withheld.
+None.
 
 ## Rules that must always hold
 1. My policy never refers to a clause that isn't in it, and each reference gives the number that
@@ -27,7 +24,8 @@
 14. Asking for notices never alters my policy, or whether it's issued.
 15. A `?` line is left out of my policy just when none of the clauses that it points to is there.
 16. No `|` line is ever left out along with it.
-17. Leaving out a line never cuts a sentence in half.
+17. Leaving out a line never cuts a sentence in half, or takes away a clause that my endorsement
+    replaced.
 
 ## Other rules
 - A `|` line's reference to a struck clause withholds the policy, until an endorsement amends the
@@ -40,8 +38,8 @@
 - A line that's left out states no limit, uses no term and needs no detail.
 - The trail doesn't give the `?` lines of wording that's overridden, or of an unused definition.
 - Clauses that have only `?` lines, and point to each other in a circle, all stay.
-- A replacement whose lines are all left out doesn't bring back the wording that it overrode. If the
-  clause goes as a result, the endorsement is listed as if it had struck it.
+- Wording whose lines are all left out doesn't bring back the wording that it overrode. That may be a
+  definition's replacement, or an added clause whose form overrides a replacement of it.
 - Priority doesn't pass along a chain. Every two endorsements that change a clause need their own
   declaration, even if they make the same change or a third overrides them both.
 - Changing a subclause doesn't change the clause above it. Striking a clause does change every

@@ -21,7 +21,6 @@ arguments or the inputs, and 3 if the output couldn't be written.
 
 `policy.txt` begins by listing the endorsements that have a part in it: it prints a clause or a
 definition of theirs, or a clause that they strike is struck out, whichever strike had priority.
-Replacing a clause by `?` lines counts as striking it, if they drop out and the clause goes too.
 One is marked `(in part)` if another overrode any of its wording, or kept something that it strikes.
 Striking a clause that the policy never had, or changing a term that it doesn't use, counts neither
 way. If none has a part, there's no list and no sentence above it. The trail gives every attached
@@ -102,7 +101,7 @@ at least one change:
 | `or when C` | another way to meet it |
 | `overrides CODE, CODE` | priority over those endorsements, wherever both change a clause or a term |
 | `add clause NAME after OTHER: HEADING` | a new clause, which may have subclauses. Also `before` and `inside` |
-| `replace clause NAME: HEADING` | a new heading and wording. Its subclauses stay |
+| `replace clause NAME: HEADING` | a new heading and wording, which needs a `\|` line with words that can be seen. Its subclauses stay |
 | `strike clause NAME` | removes it, with its subclauses |
 | `add term X`, `replace term X`, `strike term X` | the same for a definition |
 
@@ -192,6 +191,8 @@ Proved of every issued policy:
 - A clause whose strike wins isn't there, and nor is anything inside it. Any other clause of the base
   or of an attached endorsement is there just when it has wording or a subclause left. That clauses
   which only point to each other stay is only tested.
+- A clause whose replacement wins is there, whichever `?` lines are left out. That its `|` line has
+  words that can be seen is only tested.
 - No clause is added but the section for the definitions. That it's never empty is only tested.
 - Each definition is used by a clause, or by a chain of definitions that starts at one.
 - Its numbers start at 1, and have no gap or repeat. That the clauses are in the right order, and
@@ -220,7 +221,8 @@ Checked on every policy, with a proof that none is issued without passing:
 - It has at least one clause.
 
 Checked on every library, since the proofs rely on it: no two clauses or terms have one name, no
-form changes one twice, no term is inside a clause, and each clause comes before its subclauses.
+form changes one twice, no change is filed under the wrong one, no term is inside a clause, each
+clause comes before its subclauses, and each replacement of a clause has a `|` line.
 
 Only tested:
 - reading the inputs, which includes filing each change under its clause, placing added clauses,

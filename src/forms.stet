@@ -16,6 +16,9 @@ pub type Action = add(Wording, Position) | replace(Wording) | strike
 
 // What one form does to one clause or term. The base only adds.
 pub data Change { form: Text, target: Name, action: Action, place: Place }
+  where target is :term(_) or action is not :replace(text) or text.has_bar_line()
+
+fn Wording.has_bar_line(self) -> Bool { @passages.any(passage => passage.pointer is none) }
 
 pub type Position =
   | top
@@ -129,10 +132,7 @@ fn ChangeReader.read_change(edit self, verb: Str, rest: Str, line: Line) {
   match (verb, rest.cut(' ')) {
     ("add", ("clause", some(header))) => @read_placed_clause(header, line)
     ("add", ("term", some(term))) => @add_term(term, line)
-    ("replace", ("clause", some(header))) => {
-      (id, heading) = cut_heading(header, line.place)
-      @record(:clause(id), :replace(@read_wording(heading, line)), line)
-    }
+    ("replace", ("clause", some(header))) => @replace_clause(header, line)
     ("replace", ("term", some(term))) => {
       @record(wording.term_name(term), :replace(@read_wording(term, line)), line)
     }
@@ -142,6 +142,18 @@ fn ChangeReader.read_change(edit self, verb: Str, rest: Str, line: Line) {
       "expected a condition, 'overrides', or 'add', 'replace' or 'strike' with 'clause' or 'term'"
     )
   }
+}
+
+fn ChangeReader.replace_clause(edit self, header: Str, line: Line) {
+  (id, heading) = cut_heading(header, line.place)
+  text = @read_wording(heading, line)
+  if not text.has_bar_line() {
+    fail line.place.mistake(
+      "a clause's replacement needs a | line, since its ? lines may all be left out"
+    )
+  }
+
+  @record(:clause(id), :replace(text), line)
 }
 
 fn ChangeReader.strike(edit self, target: Name, line: Line) {

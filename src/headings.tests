@@ -258,17 +258,17 @@ test "a definition whose lines all drop out only withholds a policy that uses th
     == ["clause 'last' uses the term 'note', which has no definition in this policy"]
 }
 
-test "a replacement that empties a clause is listed, and the trail says what it overrode" {
-  contents = with_note(["| a"])
-    + "endorsement E-4: Other\n  always\n  overrides E-3\n  replace clause note: N\n    {see_flood}"
+test "the trail says what an emptied clause's ? lines overrode" {
+  contents = with_note([see_flood])
+    + "  overrides E-4\nendorsement E-4: Other\n  always\n  replace clause note: N\n    | a"
   result = issued(contents)
   expect outline_of(result) == "1 WHAT WE COVER, 2 ROOFS, 3 LAST"
-  expect listed_in(result)[2..] == ["E-3  Notes (in part)", "E-4  Other"]
+  expect listed_in(result)[2..] == ["E-3  Notes"]
   expect struck_out(result).last_items(4) == [
     "clause 'note' nothing is left in it",
-    "E-4 (f:32)",
-    "overrides the wording in E-3 (f:27)",
-    "a line of clause 'note' E-4 (f:33), which refers to no clause in this policy",
+    "E-3 (f:27)",
+    "overrides the wording in E-4 (f:32)",
+    "a line of clause 'note' E-3 (f:28), which refers to no clause in this policy",
   ]
 }
 

@@ -10,7 +10,7 @@ import ./wording { Name }
 pub data Listing { form: Form, is_partial: Bool }
 
 // The contract has a clause or a definition in this form's words, or is without a clause that the
-// form strikes or replaces by lines that all drop out, and that it would otherwise have had.
+// form strikes, and that it would otherwise have had.
 spec fn has_part(code: Text, whole: Contract, source: Library, attached: Set<Text>) -> Bool {
   any at, provision in source.provisions {
     if whole.clauses.has(provision.name) {
@@ -18,12 +18,7 @@ spec fn has_part(code: Text, whole: Contract, source: Library, attached: Set<Tex
     } else {
       provision.name is :clause(_)
         and attached.has(provision.origin)
-        and any change in provision.changes {
-          change.form == code
-            and (change.action is :strike
-              or change.action is :replace(_)
-                and amending.prevailing(source, attached, at) == change)
-        }
+        and any change in provision.changes { change.form == code and change.action is :strike }
     }
   }
 }
@@ -85,15 +80,14 @@ fn gather_fates(decisions: Map<Name, Decision>, whole: Contract) -> Fates {
 }
 
 // `is_kept` says whether the contract has the provision. An emptied heading counts as struck out,
-// and the form that added it has already lost any subclauses that it came with. A replacement that
-// leaves nothing in a clause has removed it, as a strike would.
+// and the form that added it has already lost any subclauses that it came with.
 fn Fates.record(edit self, decision: Decision, is_kept: Bool) {
   claim every code: Text {
     @applied.has(code) == ((old @applied).has(code) or favors(decision, is_kept, code))
       and @lost.has(code) == ((old @lost).has(code) or defeats(decision, is_kept, code))
   }
 
-  if is_kept or decision.winner.action is not :add(_, _) { @applied.add(decision.winner.form) }
+  if is_kept or decision.is_struck() { @applied.add(decision.winner.form) }
   for change in decision.overridden {
     if is_carried_out(change, is_kept) { @applied.add(change.form) } else { @lost.add(change.form) }
   }

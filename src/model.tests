@@ -174,13 +174,11 @@ fn Model.listing(self, form: Str, kept: [Kept]) -> Text? {
     if kept.first_where(each => each.item.id == item.id) is some(printed) {
       if printed.history[0].form == form { has_part = true } else { has_lost = true }
     } else if not item.is_term and @attached.has(item.origin) {
-      // Lines that drop out aren't lost to another form. If they replaced others, those went too.
+      // Lines that drop out aren't lost to another form.
       if change.words is none {
         has_part = true
       } else if @history(item)?.first() != change {
         has_lost = true
-      } else if form != item.origin {
-        has_part = true
       }
     }
   }

@@ -135,6 +135,7 @@ pub fn issue(source: Library, home: Home) -> Policy {
     )
   }
 
+  proof replacements_are_kept(assembled, source, attached, home.details)
   prove has_no_bare_heading(assembled, source)
   prove is_folded(assembled, source, attached, home.details)
   prove every at in 0..source.provisions.size {
@@ -311,6 +312,16 @@ spec fn has_every_replaced_clause(whole: Contract, source: Library, attached: Se
       provision.name is :term(_) or whole.clauses.has(provision.name)
     }
   }
+}
+
+proof fn replacements_are_kept(
+  whole: Contract,
+  source: Library,
+  attached: Set<Text>,
+  details: Details,
+) {
+  require has_every_bar_line(whole, source, attached, details)
+  claim has_every_replaced_clause(whole, source, attached)
 }
 
 // Only a definition can be left out although it has wording. What's struck is never there.

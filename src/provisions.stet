@@ -12,11 +12,12 @@ pub data Provision {
   parent: Size?,          // The index of the clause that it's inside, which comes earlier.
 }
 
-// Each provision is a clause or a term with a name of its own, which no form changes twice. Only a
-// clause has a parent, which is an earlier clause.
+// Each provision is a clause or a term with a name of its own. Its changes are all to that name,
+// and no form has two. Only a clause has a parent, which is an earlier clause.
 pub spec fn are_arranged(all: [Provision]) -> Bool {
   all.all_distinct(provision => provision.name) and every at, provision in all {
     provision.name is not :definitions
+      and provision.changes.all(change => change.target == provision.name)
       and provision.changes.all(a => provision.changes.all(b => a.form != b.form or a == b))
       and if provision.parent is some(up) {
         provision.name is :clause(_) and up < at and all[up].name is :clause(_)
@@ -63,6 +64,10 @@ fn checked_names(arranged: [Provision]) -> Set<Name> {
     }
 
     changes = provision.changes
+    if changes.any(change => change.target != provision.name) {
+      panic("each change is filed under its own clause or term")
+    }
+
     if changes.any(a => changes.any(b => a.form == b.form and a != b)) {
       panic("a form changes each clause and term at most once")
     }

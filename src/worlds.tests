@@ -205,7 +205,8 @@ fn World.write(edit self, edit rng: Rng, form: Str, item: Item, front: Str, posi
   pointer_count = if @has_pointers and rng.below(4) == 0 { 1 + rng.below(2) } else { 0 }
   margin = " ".repeat(front.size - front.trim_start().size + 2)
   var words = Words { has_bar_line: false }
-  if not is_heading and (pointer_count == 0 or rng.below(2) == 0) {
+  needs_bar_line = pointer_count == 0 or form != item.origin and not item.is_term
+  if not is_heading and (needs_bar_line or rng.below(2) == 0) {
     words = @random_words(edit rng, item.id)
     _ = @add_line("{margin}{words.bar_line(form)}")
   }

@@ -15,7 +15,7 @@ spec fn Fates.account_for(self, decided: [MapEntry<Name, Decision>], whole: Cont
 }
 
 spec fn favors(decision: Decision, is_kept: Bool, code: Text) -> Bool {
-  decision.winner.form == code and (is_kept or decision.winner.action is not :add(_, _))
+  decision.winner.form == code and (is_kept or decision.is_struck())
     or any change in decision.overridden { change.form == code and is_carried_out(change, is_kept) }
 }
 
@@ -87,6 +87,19 @@ proof fn applied_is_exact(
     }
   } by {
     amending.strike_has_a_target(source, attached, at, change)
+  }
+
+  prove every at, provision in source.provisions {
+    if decisions.get(provision.name) is some(decision)
+        and not is_unused_term(provision.name, whole)
+        and favors(decision, whole.clauses.has(provision.name), code) {
+      has_part(code, whole, source, attached)
+    }
+  } by {
+    if decisions.get(provision.name) is some(decision) {
+      prove amending.follows_priority(:decided(decision), source, attached, at)
+      prove amending.rivals(source, attached, at).has(decision.winner)
+    }
   }
 }
 
