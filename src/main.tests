@@ -902,3 +902,43 @@ test "a replacement outlasts its ? lines, though an added clause may not" with s
     }
   })
 }
+
+test "a soft hyphen doesn't let a term be added twice" with scenarios {
+  contents = with_mold(["| We pay for mold in the [dwel\u{ad}ling]."])
+    + "  add term dwel\u{ad}ling\n    | The house and its sheds.\n"
+  with_tool(() => expect_refused(contents, "a.txt:26: term 'dwelling' is already at a.txt:15"))
+}
+
+test "terms are used, replaced and ordered by what can be seen of them" with scenarios {
+  contents = with_mold(["| We pay for mold in the [dwel\u{ad}ling] or its [attic]."]) + """
+      add term \u{200b}attic
+        | The space under the roof.
+
+    endorsement E-3: Sheds Too
+      when river = yes
+      replace term dwelling
+        | The house and its sheds.
+
+    endorsement E-4: Walls Only
+      when worn = yes
+      replace term dwel\u{ad}ling
+        | The walls of the house.
+    """
+  with_tool(() => {
+    expect run_pointers(contents, ["dry,no,no,no", "worn,no,no,yes", "both,no,yes,yes"])
+      == CommandResult {
+        exit_code: 1,
+        stdout: "both is withheld: E-3 and E-4 both change term 'dwelling', "
+          + "and neither overrides the other\n2 issued, 1 withheld\n",
+      }
+
+    for (home, typed) in [("dry", "dwelling"), ("worn", "dwel\u{ad}ling")] {
+      expect document("{home}/policy").lines().filter(line => line.starts_with("3.")).join(", ")
+        == "3.1  \"\u{200b}attic\", 3.2  \"{typed}\""
+    }
+
+    expect paragraphs("worn", "3.2") == ["The walls of the house."]
+    expect paragraphs("dry", "1.3")
+      == ["We pay for mold in the \"dwel\u{ad}ling\" or its \"attic\"."]
+  })
+}
