@@ -206,3 +206,9 @@ test "a limit in a definition counts if the policy has that definition" {
   expect find(contract_of(was), contract_of(was.replace("$5}", "$6}"))).limits.size == 1
   expect find(contract_of(base_text), contract_of(was.replace("[home]", "home"))).limits.is_empty()
 }
+
+test "a definition is matched with its old self, whatever can't be seen in its term" {
+  typed = edited("term home", "term " + each("ho\u{ad}me", "\u{200b}home", "home \u{2060}"))
+  expect between(base_text, typed) == "changed home" and between(typed, base_text) == "changed home"
+  expect after_edit("[home]", "[home|ho\u{ad}me]") == ""
+}

@@ -128,3 +128,25 @@ test "an accent doesn't move a term, wherever it is" {
 test "terms that differ only by an accent have one order, whichever is added first" {
   expect filed(each(["rosé", "rose"], ["rose", "rosé"])) == ["rose", "rosé"]
 }
+
+test "a term is the same term, whatever can't be seen in it and wherever that is" {
+  letters = "Cafe\u{301} bar".char_list().map(letter => "{letter}")
+  at = each(0..=letters.size)
+  mark = each("\u{ad}", "\u{34f}", "\u{200b}", "\u{200d}", "\u{2060}", "\u{fe0f}", "\u{feff}")
+
+  // Beside a space or at either end, a mark can hide another space.
+  is_gap = at == 0 or at == letters.size or letters[at] == " "
+  unseen = each("{mark}", if is_gap { " {mark} " } else { "{mark}{mark}" })
+  typed = letters[..at].join("") + unseen + letters[at..].join("")
+  expect filed(["café bars", typed, "café ba"]) == ["café ba", "café bar", "café bars"]
+
+  plain = endorsement("E1", ["add term café bar", "  | x"])
+  expect mistake(plain + endorsement("E2", ["add term {typed}", "  | x"]))
+    == "more:7: term 'café bar' is already at more:3"
+  use = each(
+    "strike term {typed}",
+    "replace term {typed}\n    | x",
+    "replace clause a: A\n    | [{typed}] [bars|{typed}]",
+  )
+  expect mistake(plain + endorsement("E2", [use])) == "none"
+}

@@ -134,10 +134,12 @@ fn in_use(standing: [Kept]) -> List<Kept> {
   kept
 }
 
-fn Kept.label(self, kept: [Kept]) -> Text {
-  heading = if @item.is_term { "\"{@item.id}\"" } else { @item.heading(@history[0].form) }
-  "{number_of(@item.id, kept)} {heading}"
+fn Kept.heading(self) -> Text {
+  typed = @item.heading(@history[0].form)
+  if @item.is_term { "\"{typed}\"" } else { typed }
 }
+
+fn Kept.label(self, kept: [Kept]) -> Text { "{number_of(@item.id, kept)} {@heading()}" }
 
 // What the clause's ? lines print, given what each of their references does.
 fn Kept.pointer_text<E>(self, show: fn(Text) -> Text fails E) -> Text {
@@ -373,7 +375,7 @@ data Entry {
 
 fn Model.entry(self, clause: Kept, kept: [Kept]) -> Entry {
   (item, words, form) = (clause.item, clause.words, clause.history[0].form)
-  heading = if item.is_term { "\"{item.id}\"" } else { item.heading(form) }
+  heading = clause.heading()
   var quoted = copy @clause_text(clause, kept).trim_prefix("{number_of(item.id, kept)} ")
   if words.reference is some(id) {
     target = kept.first_where(each => each.item.id == id) else fail Refusal.defect

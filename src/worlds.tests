@@ -55,9 +55,14 @@ pub fn Item.kind(self) -> Str {
   if @is_term { "term" } else { "clause" }
 }
 
-// Each form has a heading of its own for a clause.
+// Each form has a heading of its own for a clause, and some have unseen characters in their terms.
 pub fn Item.heading(self, form: Str) -> Text {
-  if @is_term { @id } else { "{@id.upper_ascii()}-{form}" }
+  if not @is_term { return "{@id.upper_ascii()}-{form}" }
+  match form {
+    "F2" => @id.replace("t", "t\u{ad}")
+    "F3" => "\u{200b}{@id}"
+    else => @id
+  }
 }
 
 // What belongs to a clause, in reading order.
@@ -196,8 +201,8 @@ fn World.random_words(self, edit rng: Rng, label: Str) -> Words {
 }
 
 fn World.write(edit self, edit rng: Rng, form: Str, item: Item, front: Str, position: Str = "") {
-  heading = if item.is_term { "" } else { ": {item.heading(form)}" }
-  place = @add_line("{front}{item.kind()} {item.id}{position}{heading}")
+  name = if item.is_term { "" } else { "{item.id}{position}: " }
+  place = @add_line("{front}{item.kind()} {name}{item.heading(form)}")
 
   // A clause that comes with subclauses needs no wording of its own.
   is_heading =
