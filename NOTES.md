@@ -1,7 +1,9 @@
 # Notes
 
 ## Open questions about the spec
-None.
+- Should a notice give a definition whose term has only gained or lost a character that can't be
+  seen? It's matched with the old one, but prints as typed. So today it's under Changed, as it is
+  for a change of case, though `Was` and `Now` look alike.
 
 ## Rules that must always hold
 1. My policy never refers to a clause that isn't in it, and each reference gives the number that
@@ -26,6 +28,7 @@ None.
 16. No `|` line is ever left out along with it.
 17. Leaving out a line never cuts a sentence in half, or takes away a clause that my endorsement
     replaced.
+18. My policy never defines two terms that differ only in what can't be seen.
 
 ## Other rules
 - A `|` line's reference to a struck clause withholds the policy, until an endorsement amends the
@@ -63,6 +66,7 @@ None.
   One that's added before or after a clause keeps that position in a policy which lacks the clause.
 - Definitions are the last section, in alphabetical order. An accent only settles a tie, but ø, æ and
   other letters of their own come after z. A policy that uses no terms has no such section.
+- Messages and the trail's "Struck out" give a term in lower case, without what can't be seen.
 - A limit that's stated in several places is listed for each. Labels are compared whatever their case,
   but any other difference that can be seen, even a curly apostrophe, makes them two limits.
 - Half a cent rounds up.

@@ -68,6 +68,9 @@ has no minus sign, in a condition or in a home's details.
 | `{amount AMOUNT}` | a sum that isn't a limit, such as a deductible |
 | `{fact NAME}` | one of the home's details, other than money |
 
+Characters that can't be seen, such as a soft hyphen, don't count in matching or ordering terms. That
+holds wherever one is added, replaced, struck or used, and at renewal. Terms still print as typed.
+
 An AMOUNT is a sum such as `$1,500`, a money fact, or a share such as `7.5% of rebuild_cost`. The
 library is refused if it has any of these, since each would get past the checks:
 - an unmarked sum, as in `$500`, `€500`, "500 dollars", "five hundred dollars" or "USD 500";
@@ -228,6 +231,7 @@ Only tested:
 - reading the inputs, which includes filing each change under its clause, placing added clauses,
   telling `?` lines and paragraphs apart, and refusing two forms with one code, or a `?` line that's
   malformed or only part of a sentence;
+- that terms which differ only in case, or in what can't be seen, have one name;
 - finding the sums, clause numbers and quotation marks that weren't marked, in the library, in a
   home's details and where a line is left out;
 - printing the three documents, which includes the list of endorsements and its "(in part)", the

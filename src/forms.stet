@@ -1,5 +1,4 @@
 // Reads one form, which is the base wording or an endorsement, as a list of changes.
-import unicode
 import ./conditions { Alternative }
 import ./facts { Facts }
 import ./outline { Line, Place }
@@ -71,7 +70,7 @@ pub fn read_base(header: Str, line: Line, declared: Facts) -> Base {
 
 pub fn read_endorsement(header: Str, line: Line, declared: Facts) -> Endorsement {
   form = read_header(header, line.place)
-  if unicode.name_key(outline.single_spaced(outline.visible(form.title))).ends_with(partial_mark) {
+  if outline.visible_key(form.title).ends_with(partial_mark) {
     fail line.place.mistake(
       "an endorsement's title can't end in '{partial_mark}', "
         + "which marks one that is partly overridden"

@@ -34,6 +34,9 @@ pub fn visible(text: Str) -> Text {
   unicode.split_where(text, char => unicode.is_default_ignorable(char)).join("")
 }
 
+// Two phrases have the same key if they differ only in case, or in what can't be seen.
+pub fn visible_key(phrase: Str) -> Text { unicode.name_key(single_spaced(visible(phrase))) }
+
 pub fn has_control_character(text: Str) -> Bool {
   text.chars.any(char => char.is_unsafe_to_print())
 }

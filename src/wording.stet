@@ -11,7 +11,7 @@ pub type Name =
   | term(Text)
   | definitions  // The section that each policy's definitions are gathered in.
 
-pub fn term_name(term: Str) -> Name { :term(unicode.name_key(term)) }
+pub fn term_name(term: Str) -> Name { :term(outline.visible_key(term)) }
 
 pub fn Name.show(self) -> Text {
   match self {
