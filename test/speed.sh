@@ -1,0 +1,44 @@
+#!/bin/sh
+# Times $PROGRAM on pairs of libraries that should take about as long as each other. It compares
+# their own processor time, which depends little on the disk or on what else is running.
+set -eu
+homes=1000
+
+{
+  echo "home,$(seq -s, -f f%g 40)"
+  seq -f "h%g$(printf ',Brick veneer%.0s' $(seq 40))" $homes
+} > homes.csv
+
+# Prints the seconds that the library in the folder $1 takes.
+seconds() {
+  rm -rf out
+  ("$PROGRAM" "$1" homes.csv out | tail -n 1 > "$1.tally"; times) |
+    awk 'END { split($1, time, /[ms]/); print time[1] * 60 + time[2] }'
+}
+
+# Compares the library in hard/ with the one in easy/. $1 names the case, and $2 homes are issued.
+expect_about_as_long() {
+  hard=$(seconds hard) easy=$(seconds easy)
+  echo "$1: $hard s, against $easy s"
+  for library in hard easy; do
+    echo "$2 issued, $((homes - $2)) withheld" | diff - $library.tally
+  done
+  awk "BEGIN { exit !($hard <= 2.5 * $easy + 0.1) }"
+}
+
+mkdir hard easy
+
+# Prints a library with the sentence $2 for each of $1 details, where & is the detail's number.
+declarations() {
+  seq -f 'fact f%g: text' "$1"
+  printf 'base B: Home\n  clause d: Declarations\n'
+  seq "$1" | sed "s/.*/$2/"
+}
+
+compare_declarations() {
+  declarations "$1" "    | $2" > hard/a.txt
+  declarations "$1" "    clause d&: Detail\n      | $2" > easy/a.txt
+  expect_about_as_long "$1 times '$2' in one paragraph" "$3"
+}
+
+compare_declarations 40 'In your application, you gave this detail of your home as {fact f&}.' $homes
