@@ -942,3 +942,39 @@ test "terms are used, replaced and ordered by what can be seen of them" with sce
       == ["We pay for mold in the \"dwel\u{ad}ling\" or its \"attic\"."]
   })
 }
+
+test "a sum is found across a line that's left out, and across two details" with scenarios {
+  contents = with_mold([
+    "| We pay up to 500 U.S.",
+    `? (See clause {ref flood}.)`,
+    "| dollars for mold.",
+  ]) + """
+      add clause size after mold: Size
+        | Your house measures \{fact size} \{fact unit}.
+    fact size: text
+    fact unit: text
+    """
+  with_tool(() => {
+    write_file("new/a.txt", contents)
+    write_file(
+      "homes.csv",
+      """
+        home,river,worn,size,unit
+        dry,no,no,900,square feet
+        river,yes,no,900,square feet
+        sum,no,no,900,dollars
+        """,
+    )
+    expect run_command("new homes.csv out") == CommandResult {
+      exit_code: 1,
+      stdout: "river is withheld: leaving out a ? line would put a mistake in clause 'mold': "
+        + "write a sum of money as \{limit LABEL: $500} or \{amount $500}\n"
+        + "sum is withheld: unit has a sum of money, "
+        + "which clause 'size' would state without marking it\n1 issued, 2 withheld\n",
+    }
+
+    for home in ["dry", "river", "sum"] {
+      expect (read_file("out/{home}/policy.txt") is not none) == (home == "dry")
+    }
+  })
+}

@@ -1,3 +1,4 @@
+import random
 import ./homes
 
 // `cells` has the home's owner and worth.
@@ -298,4 +299,57 @@ test "only closing parentheses and single quotation marks may follow the end of 
   )
   expect (placed_mistake(["| We pay{ending}", `? See {ref a}`]) == "none") == is_end
   expect (placed_mistake(["? \{ref a} applies{ending}", "| We pay"]) == "none") == is_end
+}
+
+// Fills in one detail after another, and reads the whole wording again each time.
+fn slow_unmarked_sum(pieces: [Piece], details: Details) -> Text? {
+  var known: Details = Map()
+  for piece in pieces {
+    :fact(fact) = piece else continue
+    known[fact] = details.get(fact) else continue
+    text = pieces.flat_map(other => match other {
+      :citation(words) => unmarked.tokens(words)
+      :fact(name) => known.get(name).map(value => unmarked.tokens(value.show())) else [:boundary]
+      else => other.tokens(Map())
+    })
+
+    if unmarked.has_sum_once_filled(text) { return fact }
+  }
+
+  none
+}
+
+// `choices` has a | between each and the next.
+fn pick(edit rng: random.Rng, choices: Str) -> Text {
+  all = choices.split('|').list()
+  all[rng.below(all.size)]
+}
+
+test "the detail that's blamed is the first to make a sum, even if a later one would undo it" {
+  set_time_limit(120s)
+  words = "5|1,500|ten|k|million|USD|dollar|dollars|U.S.|days|square|feet|-|(|)|.|:|x"
+  marks = `{fact a}|{fact b}|{fact c}|{fact d}|{limit A: $1}|{cite 5}|{cite USD}`
+  declared: Facts = Map.of(["a", "b", "c", "d"], name => (copy name, facts.Kind.text))
+  var rng = random.new(1), blamed = 0, cleared = 0
+  for _ in 0..50_000 {
+    var text = "|", details: Details = Map()
+    for _ in 0..=rng.below(8) {
+      text += if rng.below(20) == 0 { "\n|\n|" } else { pick(edit rng, " | | |") }
+      choices = if rng.below(3) == 0 { words } else { marks }
+      text += pick(edit rng, choices)
+    }
+
+    for name, _ in declared {
+      if rng.below(10) > 0 {
+        details[name] = :text(pick(edit rng, "{words}|$|30 days|5 x 5"))
+      }
+    }
+
+    pieces = join(read(outline.read("f", text), declared)) catch _ { continue }
+    expected = slow_unmarked_sum(pieces, details)
+    expect (text, details, find_unmarked_sum(pieces, details)) == (text, details, expected)
+    if expected is none { cleared += 1 } else { blamed += 1 }
+  }
+
+  expect blamed > 3_000 and cleared > 3_000
 }

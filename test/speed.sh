@@ -4,9 +4,10 @@
 set -eu
 homes=1000
 
+# Only the last detail can make a sum.
 {
-  echo "home,$(seq -s, -f f%g 40)"
-  seq -f "h%g$(printf ',Brick veneer%.0s' $(seq 40))" $homes
+  echo "home,$(seq -s, -f f%g 160)"
+  seq -f "h%g$(printf ',Brick veneer%.0s' $(seq 159)),dollars" $homes
 } > homes.csv
 
 # Prints the seconds that the library in the folder $1 takes.
@@ -42,3 +43,6 @@ compare_declarations() {
 }
 
 compare_declarations 40 'In your application, you gave this detail of your home as {fact f&}.' $homes
+compare_declarations 160 '{fact f&}' $homes
+compare_declarations 80 '{fact f1} goes with {fact f&}.' $homes
+compare_declarations 160 'You have 5 {fact f&}.' 0
