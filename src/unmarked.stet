@@ -60,17 +60,7 @@ fn starts_with(text: [Token], choices: Str) -> Bool {
 const units = "% percent hour hours day days week weeks month months year years "
   + "inch inches foot feet mile miles meter meters metre metres"
 
-fn starts_with_unit(text: [Token]) -> Bool {
-  starts_with(skip(text, "- ) business calendar consecutive square"), units)
-}
-
-// Whether the text starts with a figure that isn't plainly a measure, as that of "30 days" is.
-fn starts_with_bare_figure(text: [Token]) -> Bool {
-  [:figure, ..] = text else return false
-  var rest = text[1..]
-  while rest is [:sign('.' | ','), :figure, ..] { rest = rest[2..] }
-  not starts_with_unit(rest)
-}
+const unit_qualifiers = "- ) business calendar consecutive square"
 
 const full_scales =
   "hundred thousand thousands million millions billion billions trillion trillions"
@@ -81,11 +71,39 @@ const number_words = "one two three four five six seven eight nine ten eleven tw
   + "fourteen fifteen sixteen seventeen eighteen nineteen twenty thirty forty fifty sixty seventy "
   + "eighty ninety hundred thousand million millions billion billions trillion k m bn"
 
-// Like `starts_with_bare_figure`, but the number may be in words, as in "ten" or "ten (10)".
-fn starts_with_bare_number(text: [Token]) -> Bool {
-  if not starts_with(text, number_words) { return starts_with_bare_figure(text) }
-  rest = skip(text, "- ( " + number_words)
-  if rest is [:figure, ..] { starts_with_bare_figure(rest) } else { not starts_with_unit(rest) }
+const number_parts = "- ( " + number_words
+
+fn starts_with_number(text: [Token]) -> Bool {
+  text is [:figure, ..] or starts_with(text, number_words)
+}
+
+// Returns the rest of the text from the unit, if the number that it starts with is plainly a
+// measure, as in "30 days", "ten days" or "ten (10) days".
+fn unit_of(number: [Token]) -> [Token]? {
+  var rest = skip(number, number_parts)
+  if rest is [:figure, ..] {
+    rest = rest[1..]
+    while rest is [:sign('.' | ','), :figure, ..] { rest = rest[2..] }
+  }
+
+  rest = skip(rest, unit_qualifiers)
+  if starts_with(rest, units) { rest } else { none }
+}
+
+// The tokens from `first` to `last` make a sum or change a limit, unless they end in a number that
+// has a unit. All three are positions in the text.
+data Finding { first: Int, last: Int, unit: Int? = none }
+
+// `ending` is the rest of the text from the last token.
+fn finding(text: [Token], first: Int, ending: [Token]) -> Finding {
+  Finding { first, last: text.size - ending.size }
+}
+
+fn number_finding(text: [Token], first: Int, number: [Token]) -> Finding {
+  Finding {
+    ..finding(text, first, number),
+    unit: unit_of(number).map(rest => text.size - rest.size),
+  }
 }
 
 const currency_codes = "usd cad aud nzd eur gbp"
@@ -102,41 +120,54 @@ fn Token.is_currency_sign(self) -> Bool {
 
 // Whether the text states a sum of money, which the summary of limits wouldn't have.
 pub fn has_sum(text: [Token]) -> Bool {
-  text.any(token => token.is_currency_sign()) or has_sum_of(text, currencies)
+  text.any(token => token.is_currency_sign())
+    or named_sums(text, currencies).any(found => found.unit is none)
 }
 
 // `names` has the currencies that count after a number.
-fn has_sum_of(text: [Token], names: Str) -> Bool {
+fn named_sums(text: [Token], names: Str) -> List<Finding> {
+  var found = List<Finding>()
   for at, token in text {
     rest = text[at + 1..]
     if token is :figure | :detail or token.is_one_of(number_words) {
-      if starts_with(skip(rest, currency_qualifiers), names) { return true }
+      next = skip(rest, currency_qualifiers)
+      if starts_with(next, names) { found.push(finding(text, at, next)) }
     }
 
     if token.is_one_of(currency_codes) {
       next = skip(rest, ": (")
-      if next is [:detail, ..] or starts_with_bare_number(next) { return true }
+      if next is [:detail, ..] { found.push(finding(text, at, next)) }
+      if starts_with_number(next) { found.push(number_finding(text, at, next)) }
     }
 
-    if token.is_one_of("dollars") and starts_with_bare_number(skip(rest, "")) { return true }
+    if token.is_one_of("dollars") {
+      next = skip(rest, "")
+      if starts_with_number(next) { found.push(number_finding(text, at, next)) }
+    }
   }
 
-  false
+  found
 }
 
 // Whether a limit would be read as a larger sum than the summary gives, as in "$1 million".
-pub fn has_scaled_limit(text: [Token]) -> Bool { has_limit_scaled_by(text, scales) }
+pub fn has_scaled_limit(text: [Token]) -> Bool {
+  scaled_limits(text, scales).any(found => found.unit is none)
+}
 
 // `set_off` has the scales that count even after a dash or a bracket.
-fn has_limit_scaled_by(text: [Token], set_off: Str) -> Bool {
+fn scaled_limits(text: [Token], set_off: Str) -> List<Finding> {
+  var found = List<Finding>()
   for at, token in text {
     if token is not :limit { continue }
     next = skip(text[at + 1..], "")
-    if starts_with(next, scales) or starts_with_bare_figure(next) { return true }
-    if starts_with(skip(next, "- ( )"), set_off) { return true }
+    if starts_with(next, scales) { found.push(finding(text, at, next)) }
+    if next is [:figure, ..] { found.push(number_finding(text, at, next)) }
+
+    beyond = skip(next, "- ( )")
+    if starts_with(beyond, set_off) { found.push(finding(text, at, beyond)) }
   }
 
-  false
+  found
 }
 
 // Whether a home's detail has a figure right beside a currency, whatever follows them.
@@ -151,20 +182,43 @@ pub fn has_sum_in_detail(detail: Str) -> Bool {
   false
 }
 
-// Whether wording has a sum or a scaled limit once a home's details are in it. This lets more
-// through than `has_sum` and `has_scaled_limit`, since a detail can't be reworded, and may be like
-// "Ke$ha", "12 Dollar Street" or "(Grand piano)". It must find nothing that they accept, or a home
-// would be withheld for the library's own words.
-pub fn has_sum_once_filled(text: [Token]) -> Bool {
+// Finds each figure that has a currency's sign, or is joined to its name, as in "500-dollar".
+fn signed_sums(text: [Token]) -> List<Finding> {
+  var found = List<Finding>()
   for at, token in text {
     rest = text[at + 1..]
-    if token.is_currency_sign() and skip(rest, ". (") is [:figure, ..] { return true }
-    if token is not :figure { continue }
-    if skip(rest, "") is [next, ..] and next.is_currency_sign() { return true }
-    if starts_with(rest, "-") and starts_with(rest[1..], currencies) { return true }
+    if token.is_currency_sign() {
+      next = skip(rest, ". (")
+      if next is [:figure, ..] { found.push(finding(text, at, next)) }
+    } else if token is :figure {
+      next = skip(rest, "")
+      if next is [sign, ..] and sign.is_currency_sign() { found.push(finding(text, at, next)) }
+      if starts_with(rest, "-") and starts_with(rest[1..], currencies) {
+        found.push(finding(text, at, rest[1..]))
+      }
+    }
   }
 
-  has_sum_of(text, plural_currencies) or has_limit_scaled_by(text, full_scales)
+  found
+}
+
+// A home's details are filled in by turns, and `turns` has the one at which each token appears.
+// Returns the first turn at which the wording has a sum or a scaled limit.
+//
+// This lets more through than `has_sum` and `has_scaled_limit`, since a detail can't be reworded,
+// and may be like "Ke$ha", "12 Dollar Street" or "(Grand piano)". It must find nothing that they
+// accept, or a home would be withheld for the library's own words.
+pub fn first_turn_with_sum(text: [Token], turns: [Size]) -> Size? {
+  require turns.size == text.size
+
+  all = signed_sums(text) + named_sums(text, plural_currencies) + scaled_limits(text, full_scales)
+  all.filter_map(found => found.turn(turns)).min()
+}
+
+// Returns the turn that completes the sum, unless its number has a unit by then.
+fn Finding.turn(self, turns: [Size]) -> Size? {
+  turn = turns[@first..=@last].max()
+  if @unit is some(unit) and turns[@first..=unit].max() == turn { none } else { turn }
 }
 
 const clause_words = "clause section paragraph article part exclusion condition"
@@ -204,7 +258,8 @@ fn follows_clause_word(text: [Token]) -> Bool {
 }
 
 fn starts_with_clause_number(text: [Token]) -> Bool {
-  starts_with_bare_figure(text) or text is [:word(word), ..] and is_roman_numeral(word)
+  text is [:figure, ..] and unit_of(text) is none
+    or text is [:word(word), ..] and is_roman_numeral(word)
 }
 
 fn is_roman_numeral(word: Str) -> Bool { word.bytes.all(byte => byte is 'i' | 'v' | 'x') }

@@ -209,7 +209,7 @@ fn read_pieces(lines: [Line], declared: Facts) -> List<Piece> {
 // Refuses a sum or a clause's number that isn't marked, or that runs on from a mark.
 pub fn check_numbers(pieces: [Piece], declared: Facts, place: Place) {
   refuse_unmarked(pieces.flat_map(piece => piece.tokens(declared)), place)
-  refuse_sums(printed_tokens(pieces, Map()), place)
+  refuse_sums(pieces.flat_map(piece => piece.printed_tokens(Map())), place)
 }
 
 fn Piece.tokens(self, declared: Facts) -> List<Token> {
@@ -224,13 +224,13 @@ fn Piece.tokens(self, declared: Facts) -> List<Token> {
   }
 }
 
-// The wording with its citations and these details spelled out.
-fn printed_tokens(pieces: [Piece], details: Details) -> List<Token> {
-  pieces.flat_map(piece => match piece {
+// This spells out a citation, or one of these details.
+fn Piece.printed_tokens(self, details: Details) -> List<Token> {
+  match self {
     :citation(text) => unmarked.tokens(text)
     :fact(fact) => details.get(fact).map(value => unmarked.tokens(value.show())) else [:boundary]
-    else => piece.tokens(Map())
-  })
+    else => @tokens(Map())
+  }
 }
 
 fn refuse_unmarked(text: [Token], place: Place) {
@@ -418,15 +418,21 @@ pub fn Piece.fill(self, details: Details) -> Span {
 
 // Returns the first fact whose detail, with the words around it, makes a sum or changes a limit.
 pub fn find_unmarked_sum(pieces: [Piece], details: Details) -> Text? {
-  var filled: Details = Map()
+  if not pieces.any(piece => piece is :fact(_)) { return none }
+
+  // The facts take turns in the order that they're first printed. Other words are there throughout.
+  var turn_of = Map<Text, Size>(), text = List<Token>(), turns = List<Size>()
   for piece in pieces {
-    :fact(fact) = piece else continue
-    if filled.has(fact) { continue }
-    filled[fact] = details.get(fact) else continue
-    if unmarked.has_sum_once_filled(printed_tokens(pieces, filled)) { return fact }
+    turn: Size = match piece {
+      :fact(fact) if details.has(fact) => turn_of.get_or_insert(fact, turn_of.size)
+      else => 0
+    }
+
+    text.append(piece.printed_tokens(details))
+    turns.grow_to(text.size, turn)
   }
 
-  none
+  turn_of.keys()[try unmarked.first_turn_with_sum(text, turns)]
 }
 
 fn Amount.work_out(self, details: Details) -> Money {

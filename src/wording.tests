@@ -313,7 +313,7 @@ fn slow_unmarked_sum(pieces: [Piece], details: Details) -> Text? {
       else => other.tokens(Map())
     })
 
-    if unmarked.has_sum_once_filled(text) { return fact }
+    if unmarked.first_turn_with_sum(text, List.filled(text.size, 0)) is not none { return fact }
   }
 
   none
