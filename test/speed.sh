@@ -46,3 +46,20 @@ compare_declarations 40 'In your application, you gave this detail of your home 
 compare_declarations 160 '{fact f&}' $homes
 compare_declarations 80 '{fact f1} goes with {fact f&}.' $homes
 compare_declarations 160 'You have 5 {fact f&}.' 0
+
+repeated() { for _ in $(seq "$1"); do echo "$2"; done; }
+
+# Each of $2 clauses has the wording $3, and only the library in hard/ strikes clause z.
+compare_pointers() {
+  {
+    printf 'fact f1: text\nbase B: Home\n  term loss\n    | Harm.\n'
+    printf '  clause z: Flood\n    | No floods.\n'
+    for clause in $(seq "$2"); do printf '  clause c%s: Cover\n%s\n' "$clause" "$3"; done
+  } | tee hard/a.txt > easy/a.txt
+  printf 'endorsement E: Flood\n  always\n  strike clause z\n' >> hard/a.txt
+  expect_about_as_long "leaving out $1" $homes
+}
+
+cover='    | We cover direct physical loss to the property described here.'
+pointer='    ? Clause {ref z} still applies.'
+compare_pointers 'the last line of each clause' 50 "$(repeated 20 "$cover"; echo "$pointer")"
