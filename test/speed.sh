@@ -52,7 +52,7 @@ repeated() { for _ in $(seq "$1"); do echo "$2"; done; }
 # Each of $2 clauses has the wording $3, and only the library in hard/ strikes clause z.
 compare_pointers() {
   {
-    printf 'fact f1: text\nbase B: Home\n  term loss\n    | Harm.\n'
+    printf 'base B: Home\n  term loss\n    | Harm.\n'
     printf '  clause z: Flood\n    | No floods.\n'
     for clause in $(seq "$2"); do printf '  clause c%s: Cover\n%s\n' "$clause" "$3"; done
   } | tee hard/a.txt > easy/a.txt
@@ -63,3 +63,11 @@ compare_pointers() {
 cover='    | We cover direct physical loss to the property described here.'
 pointer='    ? Clause {ref z} still applies.'
 compare_pointers 'the last line of each clause' 50 "$(repeated 20 "$cover"; echo "$pointer")"
+compare_pointers 'the last of many paragraphs' 25 \
+  "$(repeated 20 "$(echo "$cover"; echo '    |')"; echo "$pointer")"
+compare_pointers 'many lines of one paragraph' 1 \
+  "$(repeated 100 "$(repeated 5 "$cover"; echo "$pointer")")"
+
+marked='    | We cover a [loss] under clause {ref c1}, if the house dates from 1950.'
+compare_pointers 'a line between marks and figures' 10 \
+  "$(repeated 10 "$marked"; echo "$pointer"; repeated 10 "$marked")"
