@@ -3,6 +3,7 @@ import unicode
 import ./amending { Decision, Dispute }
 import ./conditions { Alternative }
 import ./contract { Contract, Defect, Draft, StatedLimit }
+import ./cuts
 import ./facts { Details, Facts }
 import ./forms { Change, Endorsement, Form, Wording }
 import ./headings
@@ -534,7 +535,17 @@ fn drafts(
     kept = text.passages.filter(passage => headings.stays(passage, decisions, emptied))
     is_cut = kept.size < text.passages.size
     pieces = wording.join(kept)
-    mistake = if is_cut { find_mistake(pieces, declared, decision.winner) } else { none }
+    mistake = if is_cut {
+      cuts.find_mistake(
+        text.passages,
+        passage => headings.stays(passage, decisions, emptied),
+        declared,
+        decision.winner.place,
+      )
+    } else {
+      none
+    }
+
     if name is :term(_) {
       terms.push(Draft { name, depth: 1, heading: text.heading, pieces, mistake })
     } else {
@@ -543,13 +554,6 @@ fn drafts(
   }
 
   clauses + [Draft { name: :definitions, depth: 0, heading: "Definitions", pieces: [] }] + terms
-}
-
-// The library was checked with all of its lines in place. Leaving one out brings other words
-// together, such as a limit and "million".
-fn find_mistake(pieces: [Piece], declared: Facts, change: Change) -> Text? {
-  wording.check_numbers(pieces, declared, change.place) catch e { return e.message }
-  none
 }
 
 pub spec fn has_one_amount_each(limits: [StatedLimit]) -> Bool {

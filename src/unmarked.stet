@@ -45,7 +45,7 @@ fn Token.is_one_of(self, choices: Str) -> Bool {
   }
 }
 
-// Returns what follows any leading spaces and `fillers`.
+// Returns what follows any leading spaces and `fillers`, whose words have to be in `all_fillers`.
 fn skip(text: [Token], fillers: Str) -> [Token] {
   text[
     (text.find_where(token => token is not :space and not token.is_one_of(fillers))
@@ -272,4 +272,18 @@ pub fn has_prefixed_reference(text: [Token]) -> Bool {
   }
 
   false
+}
+
+// These have every word that `skip` is asked to pass over.
+const all_fillers: Set<Text> = Set.of(
+  [unit_qualifiers[..], number_parts, currency_qualifiers, number_prefixes, list_joints].flat_map(
+    fillers => fillers.words().map(word => copy word)
+  )
+)
+
+// Whether the text ends, but for any signs, in a word that none of these searches reads past.
+pub fn is_barrier(text: Str) -> Bool {
+  found = tokens(text)
+  found.last_where(token => token is not :sign(_)) is some(:word(word))
+    and not all_fillers.has(word)
 }
