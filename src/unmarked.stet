@@ -39,10 +39,15 @@ fn plain_dash(char: Char) -> Char {
 // `choices` has words and signs, with spaces between them.
 fn Token.is_one_of(self, choices: Str) -> Bool {
   match self {
-    :word(word) => choices.words().has(word)
-    :sign(sign) => choices.words().has("{sign}")
+    :word(word) => has_choice(choices, word)
+    :sign(sign) => has_choice(choices, "{sign}")
     else => false
   }
+}
+
+// The first test is only for speed.
+fn has_choice(choices: Str, word: Str) -> Bool {
+  choices.contains(word) and choices.words().has(word)
 }
 
 // Returns what follows any leading spaces and `fillers`, whose words have to be in `all_fillers`.
@@ -245,7 +250,7 @@ fn names_a_clause(token: Token, choices: Str) -> Bool {
   :word(word) = token else return token.is_one_of(choices)
   var stem: Str = word.trim_suffix("s")
   while stem.starts_with("sub") { stem = stem[3..] }
-  choices.words().has(stem)
+  has_choice(choices, stem)
 }
 
 // A full stop ends the sentence, unless it's that of "no.".
