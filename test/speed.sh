@@ -10,11 +10,13 @@ homes=1000
   seq -f "h%g$(printf ',Brick veneer%.0s' $(seq 159)),dollars" $homes
 } > homes.csv
 
-# Prints the seconds that the library in the folder $1 takes.
+# Prints the seconds that the library in the folder $1 takes, in the quicker of two runs.
 seconds() {
-  rm -rf out
-  ("$PROGRAM" "$1" homes.csv out | tail -n 1 > "$1.tally"; times) |
-    awk 'END { split($1, time, /[ms]/); print time[1] * 60 + time[2] }'
+  for _ in 1 2; do
+    rm -rf out
+    ("$PROGRAM" "$1" homes.csv out | tail -n 1 > "$1.tally"; times) |
+      awk 'END { split($1, time, /[ms]/); print time[1] * 60 + time[2] }'
+  done | sort -n | head -n 1
 }
 
 # Compares the library in hard/ with the one in easy/. $1 names the case, and $2 homes are issued.
