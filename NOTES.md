@@ -79,6 +79,8 @@
   it: a number beside a currency's sign or code, or before "dollars", "cents" or "euros". So does one
   that runs on from a limit, as "million" would. "12 Dollar Street" doesn't count. A sum only
   withholds the policy if the detail is printed.
+- A clause's details are judged in the order that it first prints them, each without the later ones,
+  and the first to make a sum is blamed. So "30" after a limit counts, even if the next is "days".
 - A detail is never altered to get a policy issued, since 6" isn't 6'. So a printed name such as
   Robert "Bob" Smith withholds it.
 - A whole number may have a plus sign. -0 is refused like any other with a minus sign.

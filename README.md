@@ -246,7 +246,17 @@ A separate, slow model gives the three documents, or the kind of reason for with
 three homes on each of 10,000 random libraries, half of which may have `?` lines. The program has to
 agree on all but the layout. The model also gives the notice for thousands of pairs of such policies.
 
-Unmarked numbers are found by the words around them, so these get through:
+The searches of a home's details, and of the words around a line that's left out, are compared with
+slow searches of the whole clause, on thousands of random wordings. test/speed.sh times both.
+
+The search for unmarked sums, scales and clause numbers is a guess. It goes by the words around a
+number, so these get through, among others:
+- a clause number that's set apart from a word like "clause" or from a reference, as in
+  `Clauses {ref wear} (Wear) and 3.1` or "Clause '3.1'";
+- a sum that's taken for a measure ("a USD 5,000 calendar year maximum"), or that has an unusual
+  scale ("2MM USD", "1.5 mil dollars");
+- a scale after a limit that's worded another way, as in `{limit A: $250} (in thousands)`,
+  `{limit A: $1} mln` or `{limit A: $1} and a half million`;
 - a limit that names no currency ("up to 500", "10% of the dwelling limit"), or names it in a way
   that isn't known ("500 yen", "CHF 500", "500 pounds", "500 Singapore dollars", "500 in dollars");
 - a detail with a currency in the singular ("1 dollar"), since that may be a street;
