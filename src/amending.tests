@@ -1,4 +1,4 @@
-import ./library { File }
+import ./issuing { library_of }
 
 const base_text = """
   base B: Base
@@ -25,8 +25,7 @@ fn folded(bodies: [Str], unattached: Str = "") -> Text {
     }
   }
 
-  found = library.read([File { name: "f", contents }])
-  fold(found, attached).map(describe).join(" ")
+  fold(library_of(contents), attached).map(describe).join(" ")
 }
 
 fn describe(outcome: Outcome) -> Text {

@@ -1,6 +1,4 @@
-import ./homes
-import ./library { File }
-import ./policy
+import ./issuing { issued }
 
 const base_text = """
   fact owner: text
@@ -24,10 +22,9 @@ const base_text = """
       | What you own.
   """
 
-// `cells` has the home's owner and worth.
-fn contract_of(contents: Str, cells: Str = "Ada,1000") -> Contract {
-  source = library.read([File { name: "f", contents }])
-  policy.issue(source, homes.read("f", "home,owner,worth\nH1,{cells}", source.facts)[0]).contract
+// `new_details` are those of the home at renewal.
+fn compare(was: Str, now: Str, new_details: [Str] = []) -> Differences {
+  find(issued(was).contract, issued(now, new_details).contract)
 }
 
 fn edited(from: Str, to: Str) -> Text {
@@ -41,8 +38,8 @@ fn short_names(names: [Name]) -> Text {
   names.map(name => if name is :clause(id) | :term(id) { copy id } else { name.show() }).join(" ")
 }
 
-fn between(was: Str, now: Str, new_cells: Str = "Ada,1000") -> Text {
-  found = find(contract_of(was), contract_of(now, new_cells))
+fn between(was: Str, now: Str, new_details: [Str] = []) -> Text {
+  found = compare(was, now, new_details)
   sections = [
     ("removed", found.removed),
     ("changed", found.changed.map(each => each.name)),
@@ -72,24 +69,24 @@ test "a reference to another clause is a change, even if it prints the same numb
 }
 
 test "a limit is compared by its label in any case, and any other sum by what it prints" {
-  expect between(base_text, base_text, "Ada,2000") == ""
+  expect between(base_text, base_text, ["worth=2000"]) == ""
   expect after_edit("limit Cash: $200", "limit CASH: $300") == ""
   expect after_edit("limit Cash:", "limit Coins:") == "changed cash"
   expect after_edit("limit Cash:", "amount") == "changed cash"
   expect after_edit("amount $50", "amount $50.01") == "changed cash"
-  expect after_edit("amount $50", "amount 5% of worth") == ""
+  expect after_edit("amount $50", "amount 0.02% of worth") == ""
 }
 
 test "it doesn't matter where the words came from, or where their lines break" {
   expect after_edit("Rust or", "Rust\n      | or") == ""
   expect after_edit("Rust or", `Ru{cite st o}r`) == ""
   expect after_edit("Ada", `{fact owner}`) == ""
-  expect between(base_text, edited("Ada", `{fact owner}`), "Bo,1000") == "changed house"
+  expect between(base_text, edited("Ada", `{fact owner}`), ["owner=Bo"]) == "changed house"
   expect between(base_text, endorsed("replace clause wear: Wear\n    | Rust or rot.")) == ""
 }
 
 test "a detail can't pass for a reference" {
-  expect between(base_text, edited(`{ref flood}`, `{fact owner}`), "2.2,1000") == "changed house"
+  expect between(base_text, edited(`{ref flood}`, `{fact owner}`), ["owner=2.2"]) == "changed house"
 }
 
 test "any other difference in words or paragraphs is a change" {
@@ -132,16 +129,14 @@ test "a clause is changed if it moves, and what goes along with it is only renum
     .replace("      clause tide: Tides\n  ", "    clause tide: Tides\n")
   expect between(base_text, moved) == "changed flood; renumbered tide home land"
   expect between(moved, base_text) == "changed flood; renumbered tide home land"
-  expect revisions(base_text, moved)[0].moved == Move { from: :clause("exclusions"), to: none }
-  expect revisions(moved, base_text)[0].moved == Move { from: none, to: :clause("exclusions") }
-}
-
-fn revisions(was: Str, now: Str) -> List<Revision> {
-  find(contract_of(was), contract_of(now)).changed
+  expect compare(base_text, moved).changed[0].moved
+    == Move { from: :clause("exclusions"), to: none }
+  expect compare(moved, base_text).changed[0].moved
+    == Move { from: none, to: :clause("exclusions") }
 }
 
 test "a clause that's only reworded hasn't moved, and has no users" {
-  expect revisions(base_text, edited("A river", "A lake"))
+  expect compare(base_text, edited("A river", "A lake")).changed
     == [Revision { name: :clause("flood"), moved: none, used_by: [] }]
 }
 
@@ -164,21 +159,21 @@ test "a definition gives each new clause that uses it once, even through a circl
         | As in clause \{ref near}.
     """
   now = was.replace("Old", "New").replace("Base\n", "Base\n  clause first: First\n    | A [b].\n")
-  expect revisions(was, now)
+  expect compare(was, now).changed
     == [Revision { name: :term("a"), moved: none, used_by: [[1], [2], [4]] }]
 }
 
 // Each of `was` and `now` has a policy's limits in order, such as "A: $1".
 fn limits_between(was: [Str], now: [Str]) -> List<Text> {
-  find(stating(was), stating(now)).limits.map(each => {
+  compare(stating(was), stating(now)).limits.map(each => {
     amounts = [each.was, each.now].map(amount => amount.map(sum => money.show(sum)) else "-")
     "{each.label} {amounts.join(" ")} {each.direction()}"
   })
 }
 
-fn stating(limits: [Str]) -> Contract {
+fn stating(limits: [Str]) -> Text {
   words = limits.map(limit => " or \{limit {limit}}").join("")
-  contract_of("base B: Base\n  clause a: A\n    | Nothing{words}")
+  "base B: Base\n  clause a: A\n    | Nothing{words}"
 }
 
 test "a limit differs by a cent, or by being new or gone even at $0" {
@@ -203,8 +198,8 @@ test "limits follow the new summary, and then come those that are gone" {
 
 test "a limit in a definition counts if the policy has that definition" {
   was = edited("What you own", `Up to {limit Land: $5}`)
-  expect find(contract_of(was), contract_of(was.replace("$5}", "$6}"))).limits.size == 1
-  expect find(contract_of(base_text), contract_of(was.replace("[home]", "home"))).limits.is_empty()
+  expect compare(was, was.replace("$5}", "$6}")).limits.size == 1
+  expect compare(base_text, was.replace("[home]", "home")).limits.is_empty()
 }
 
 test "a definition is matched with its old self, whatever can't be seen in its term" {

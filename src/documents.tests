@@ -1,5 +1,4 @@
-import ./homes
-import ./library { File }
+import ./issuing { issued }
 
 const library_text = """
   fact pool: yes or no
@@ -30,13 +29,8 @@ const library_text = """
     strike clause flood
   """
 
-fn issued(contents: Str = library_text) -> Policy {
-  found = library.read([File { name: "f", contents }])
-  policy.issue(found, homes.read("f", "home,pool,worth\nH1,yes,250000", found.facts)[0])
-}
-
 test "the policy reads as one contract" {
-  expect policy_text(issued()) == """
+  expect policy_text(issued(library_text)) == """
     Home Policy (B)
     Policy wording for home H1
 
@@ -71,7 +65,7 @@ test "the policy reads as one contract" {
 }
 
 test "the summary gives each limit and its clause" {
-  expect limits_text(issued()) == """
+  expect limits_text(issued(library_text)) == """
     Home Policy (B)
     Summary of limits for home H1
 
@@ -83,7 +77,7 @@ test "the summary gives each limit and its clause" {
 }
 
 test "the trail gives each clause's source, and what was set aside" {
-  expect trail_text(issued()) == """
+  expect trail_text(issued(library_text)) == """
     Home Policy (B)
     Trail of sources for home H1
 

@@ -1,7 +1,6 @@
 // Reads back the documents of policies in which a heading has lost its subclauses.
 import ./documents
-import ./homes
-import ./library { File }
+import ./issuing { issued, why_withheld }
 import ./outline
 import ./policy { Policy }
 
@@ -52,17 +51,6 @@ fn referring_to_exclusions() -> Text {
   )
 }
 
-// `cells` says whether the home has a sump pump, and whether it has flood cover.
-fn issued(contents: Str, cells: Str = "yes,yes") -> Policy {
-  source = library.read([File { name: "f", contents }])
-  policy.issue(source, homes.read("f", "home,sump_pump,flood_cover\nH1,{cells}", source.facts)[0])
-}
-
-fn why_withheld(contents: Str) -> List<Text> {
-  _ = issued(contents) catch policy.Withheld(e) { return e.reasons.map(reason => reason.explain()) }
-  []
-}
-
 // The policy's numbered lines.
 fn outline_of(result: Policy) -> Text {
   lines = documents.policy_text(result).lines().filter(line => line.get(0)?.is_digit() == true)
@@ -91,7 +79,7 @@ test "a heading goes with the last of its subclauses, and so may the one above i
 
     """
 
-  expect outline_of(issued(base_text + strikes, "yes,no"))
+  expect outline_of(issued(base_text + strikes, ["flood_cover=no"]))
     == "1 WHAT WE COVER, 2 WHAT WE DO NOT COVER, 2.1 Water, 2.1.1 Flood, 3 ROOFS"
 }
 
@@ -106,7 +94,7 @@ test "a reference to an emptied heading withholds the policy, but an added subcl
     """
   expect why_withheld(contents)
     == ["clause 'cover' refers to clause 'exclusions', which isn't in this policy"]
-  expect outline_of(issued(contents, "no,yes"))
+  expect outline_of(issued(contents, ["sump_pump=no"]))
     == "1 WHAT WE COVER, 2 WHAT WE DO NOT COVER, 2.1 Water, 2.1.1 Wells, 3 ROOFS"
 }
 
@@ -125,7 +113,7 @@ test "an emptied heading doesn't get its endorsement listed" {
   both = issued(base_text + garden)
   expect outline_of(both) == "{kept}, 3 ROOFS" and listed_in(both) == ["E-2  No Trees"]
 
-  one = issued(base_text + garden, "yes,no")
+  one = issued(base_text + garden, ["flood_cover=no"])
   expect outline_of(one) == "{kept}, 3 YOUR GARDEN, 3.1 Trees, 4 ROOFS"
   expect listed_in(one) == ["E-1  Garden"]
 }
@@ -135,7 +123,7 @@ test "a strike that lost to a heading is carried out once the heading is emptied
     + garden.replace("  always\n", "  always\n  overrides E-3\n")
     + "endorsement E-3: No Garden\n  always\n  strike clause garden"
   expect listed_in(issued(contents)) == ["E-2  No Trees", "E-3  No Garden"]
-  expect listed_in(issued(contents, "yes,no")) == ["E-1  Garden"]
+  expect listed_in(issued(contents, ["flood_cover=no"])) == ["E-1  Garden"]
 }
 
 test "a policy with no clause left is withheld" {
@@ -146,7 +134,8 @@ test "a policy with no clause left is withheld" {
       strike clause roof
     """
   expect why_withheld(contents) == ["no clause is left in this policy"]
-  expect outline_of(issued(contents, "yes,no")) == "1 WHAT WE DO NOT COVER, 1.1 Water, 1.1.1 Flood"
+  expect outline_of(issued(contents, ["flood_cover=no"]))
+    == "1 WHAT WE DO NOT COVER, 1.1 Water, 1.1.1 Flood"
 }
 
 test "a zero-width space doesn't keep a heading that has nothing else under it" {
@@ -192,7 +181,7 @@ test "a line that's left out leaves no space and no blank paragraph" {
 
 test "a line that's left out takes its limits and terms with it" {
   contents = with_note(["| a.", `? {ref flood}: {limit Pump: $5} for a [sump].`])
-  (kept, cut) = (issued(contents, "no,no"), issued(contents))
+  (kept, cut) = (issued(contents, ["sump_pump=no", "flood_cover=no"]), issued(contents))
   expect kept.contract.limits().size == 2 and kept.contract.clauses.has(:term("sump"))
   expect cut.contract.limits().size == 1 and not cut.contract.clauses.has(:definitions)
 }
@@ -200,8 +189,8 @@ test "a line that's left out takes its limits and terms with it" {
 test "a line that's left out needs no detail" {
   contents = with_note(["| a.", `? {ref flood}: {fact flood_cover}`])
     .replace("when flood_cover = yes", "when sump_pump = yes")
-  expect last_wording(issued(contents, "yes,")) == "a."
-  expect issued(contents, "no,") fails policy.Withheld { .. }
+  expect last_wording(issued(contents, ["flood_cover="])) == "a."
+  expect issued(contents, ["sump_pump=no", "flood_cover="]) fails policy.Withheld { .. }
 }
 
 test "the trail gives a definition's line only if the policy has that wording" {
@@ -253,7 +242,7 @@ test "a definition whose lines all drop out only withholds a policy that uses th
   unused = with_note([see_flood], "term note")
   used = unused.replace("The end.", "A [note].")
   expect not struck_out(issued(unused)).any(line => line.contains("note"))
-  expect last_wording(issued(used, "no,no")) == "See 2.1.2."
+  expect last_wording(issued(used, ["sump_pump=no", "flood_cover=no"])) == "See 2.1.2."
   expect why_withheld(used)
     == ["clause 'last' uses the term 'note', which has no definition in this policy"]
 }
@@ -302,6 +291,6 @@ test "leaving out a line after an abbreviation can't leave a sum or a clause's n
   )
 
   // No harm is done if the line stays, or if the wording isn't printed.
-  expect issued(contents, "no,no") succeeds
+  expect issued(contents, ["sump_pump=no", "flood_cover=no"]) succeeds
   expect issued(with_note(lines.map(line => line[..]), "term note")) succeeds
 }

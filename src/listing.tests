@@ -1,9 +1,7 @@
 // Reads the list of endorsements back from the printed policy.
 import ./documents
-import ./homes
-import ./library { File }
+import ./issuing { issued, library_of }
 import ./outline
-import ./policy { Policy }
 
 const base_text = """
   fact old_roof: yes or no
@@ -20,6 +18,7 @@ const base_text = """
       | The house that you live in.
     term boat
       | A craft that floats.
+
   """
 
 const roofs = """
@@ -35,15 +34,9 @@ const roofs = """
 
   """
 
-// `cells` says whether the home has an old roof, and whether it's coastal.
-fn issued(endorsements: Str, cells: Str = "yes,yes") -> Policy {
-  source = library.read([File { name: "f", contents: "{base_text}\n{endorsements}" }])
-  policy.issue(source, homes.read("f", "home,old_roof,coastal\nH1,{cells}", source.facts)[0])
-}
-
 // Returns none if the sentence above the list is left out.
-fn printed_list(endorsements: Str, cells: Str = "yes,yes") -> List<Text>? {
-  text = documents.policy_text(issued(endorsements, cells))
+fn printed_list(endorsements: Str, details: [Str] = []) -> List<Text>? {
+  text = documents.policy_text(issued(base_text + endorsements, details))
   (_, below) = text.cut_text("These endorsements are already written into the wording below:\n")
   (rows, _) = (try below).cut_text("\n\n")
   rows.lines().map(row => copy row.trim_prefix("  "))
@@ -51,8 +44,8 @@ fn printed_list(endorsements: Str, cells: Str = "yes,yes") -> List<Text>? {
 
 test "an endorsement whose only wording is overridden isn't listed" {
   expect printed_list(roofs) == ["E-1  Older Roof"]
-  expect printed_list(roofs, "no,yes") == ["E-2  Coastal Wind"]
-  expect printed_list(roofs, "no,no") is none
+  expect printed_list(roofs, ["old_roof=no"]) == ["E-2  Coastal Wind"]
+  expect printed_list(roofs, ["old_roof=no", "coastal=no"]) is none
 }
 
 test "an endorsement that loses one clause and keeps another is listed in part" {
@@ -123,7 +116,7 @@ test "endorsements that change nothing in the policy are only in the trail" {
         | A craft that floats and has no motor.
     """
   expect printed_list(endorsements) is none
-  expect documents.trail_text(issued(endorsements))
+  expect documents.trail_text(issued(base_text + endorsements))
     .contains("attached\n  E-2  No Trees     always\n  E-3  Small Boats  always\n\n")
 }
 
@@ -199,7 +192,9 @@ test "no title can pass for the mark, whatever its case or spacing" {
     }
   }
 
-  expect issued(titled("{each("Cash ", "Cash", "")}{mark}")) fails outline.Mistake { .. }
+  expect library_of(base_text + titled("{each("Cash ", "Cash", "")}{mark}")) fails outline.Mistake {
+    ..,
+  }
 }
 
 test "no title can pass for the mark by a character that can't be seen" {
@@ -207,7 +202,9 @@ test "no title can pass for the mark by a character that can't be seen" {
   at = each(0..=title.size)
   hidden = each("\u{ad}", "\u{200b}", "\u{2060}")
   gap = if at == title.size or title[at] == ' ' { each("", " ") } else { "" }
-  expect issued(titled("{title[..at]}{gap}{hidden}{title[at..]}")) fails outline.Mistake { .. }
+  expect library_of(
+    base_text + titled("{title[..at]}{gap}{hidden}{title[at..]}")
+  ) fails outline.Mistake { .. }
 }
 
 test "any other title is listed as it's typed" {
@@ -217,5 +214,5 @@ test "any other title is listed as it's typed" {
 
 test "the base is never listed, so its title may end like the mark" {
   contents = base_text.replace("Home Policy", "Home Policy (in part)")
-  expect library.read([File { name: "f", contents }]) succeeds
+  expect library_of(contents) succeeds
 }

@@ -1,5 +1,5 @@
 import random
-import ./library { File }
+import ./issuing { home_of, issued, library_of, why_withheld }
 import ./outline
 
 const base_text = """
@@ -16,69 +16,53 @@ const base_text = """
       | x
   """
 
-// `lines` belong to E1, which is for homes with a pool. `cells` has the home's pool and worth.
-fn issued(lines: [Str], cells: Str = "yes,1000") -> Policy {
-  contents = "{base_text}\nendorsement E1: One\n  when pool = yes\n{lines.join("\n")}"
-  source = library.read([File { name: "f", contents }])
-  issue(source, homes.read("f", "home,pool,worth\nH1,{cells}", source.facts)[0])
-}
-
-fn why_withheld(lines: [Str], cells: Str = "yes,1000") -> Text {
-  _ = issued(lines, cells) catch Withheld(e) {
-    return e.reasons.map(reason => reason.explain()).join("; ")
-  }
-
-  "issued"
+// `lines` belong to E1, which is for homes with a pool.
+fn endorsed(lines: [Str]) -> Text {
+  "{base_text}\nendorsement E1: One\n  when pool = yes\n{lines.join("\n")}"
 }
 
 test "only a home that meets the condition is amended and renumbered" {
-  expect issued(["  strike clause b"], "yes,").contract.number_of(:clause("c")) == "2"
-  expect issued(["  strike clause b"], "no,").contract.number_of(:clause("c")) == "3"
+  contents = endorsed(["  strike clause b"])
+  expect issued(contents, ["worth="]).contract.number_of(:clause("c")) == "2"
+  expect issued(contents, ["pool=no", "worth="]).contract.number_of(:clause("c")) == "3"
 }
 
 test "a detail that is wrong, or is needed and blank, withholds the policy" {
-  expect why_withheld(["  strike clause b"], "maybe,lots")
-    == "pool isn't one of yes, no; worth isn't a sum of money"
-  expect why_withheld(["  strike clause b"], ",1")
-    == "pool is blank, and is needed to tell whether E1 applies"
-  expect why_withheld(["  replace clause c: C", `    | {amount worth}`], "yes,")
-    == "worth is blank, and clause 'c' needs it"
+  expect why_withheld(endorsed(["  strike clause b"]), ["pool=maybe", "worth=lots"])
+    == ["pool isn't one of yes, no", "worth isn't a sum of money"]
+  expect why_withheld(endorsed(["  strike clause b"]), ["pool="])
+    == ["pool is blank, and is needed to tell whether E1 applies"]
+  expect why_withheld(endorsed(["  replace clause c: C", `    | {amount worth}`]), ["worth="])
+    == ["worth is blank, and clause 'c' needs it"]
 }
 
 test "a reference to a struck clause withholds the policy, unless it's amended too" {
-  expect why_withheld(["  strike clause c"])
-    == "clause 'a' refers to clause 'c', which isn't in this policy"
-  expect why_withheld(["  strike clause c", "  replace clause a: A", "    | x"]) == "issued"
+  expect why_withheld(endorsed(["  strike clause c"]))
+    == ["clause 'a' refers to clause 'c', which isn't in this policy"]
+  expect issued(endorsed(["  strike clause c", "  replace clause a: A", "    | x"])) succeeds
 }
 
 test "a struck definition withholds a policy that uses the term" {
-  expect why_withheld(["  strike term home"])
-    == "clause 'a' uses the term 'home', which has no definition in this policy"
+  expect why_withheld(endorsed(["  strike term home"]))
+    == ["clause 'a' uses the term 'home', which has no definition in this policy"]
 }
 
 test "a conflict only withholds the homes that have both endorsements" {
-  lines = ["  strike clause b", "endorsement E2: Two", "  always", "  strike clause b"]
-  expect why_withheld(lines) == "E1 and E2 both change clause 'b', and neither overrides the other"
-  expect why_withheld(lines, "no,") == "issued"
+  contents = endorsed(["  strike clause b", "endorsement E2: Two", "  always", "  strike clause b"])
+  expect why_withheld(contents)
+    == ["E1 and E2 both change clause 'b', and neither overrides the other"]
+  expect issued(contents, ["pool=no", "worth="]) succeeds
 }
 
 test "a limit can't have two amounts" {
-  expect why_withheld(["  replace clause b: B", `    | {limit CASH: $500}`])
-    == "the limit 'Cash' is both $200 and $500"
+  expect why_withheld(endorsed(["  replace clause b: B", `    | {limit CASH: $500}`]))
+    == ["the limit 'Cash' is both $200 and $500"]
 }
 
 test "a sum that is given as a choice can't be printed past the summary" {
-  contents = "fact cap: one of $500, none\nbase B: Base\n  clause a: A\n    | Up to \{fact cap}."
-  source = library.read([File { name: "f", contents }])
-  all = homes.read("f", "home,cap\nH1,$500\nH2,none", source.facts)
-  expect issue(source, all[1]) succeeds
-  _ = issue(source, all[0]) catch e {
-    expect e.reasons.map(reason => reason.explain())
-      == ["cap has a sum of money, which clause 'a' would state without marking it"]
-    return
-  }
-
-  expect false
+  contents = "fact cap: one of $500, none\nbase B: Base\n  clause c: C\n    | Up to \{fact cap}."
+  expect issued(contents, ["cap=none"]) succeeds
+  expect why_withheld(contents, ["cap=$500"]) == [sum_in("cap")]
 }
 
 test "a circle of priorities names each endorsement once" {
@@ -87,32 +71,29 @@ test "a circle of priorities names each endorsement once" {
     "endorsement E2: Two\n  always\n  overrides E3\n  strike clause n",
     "endorsement E3: Three\n  always\n  overrides E1\n  strike clause n",
   ]
-  expect why_withheld(lines)
-    == "E1, E2, E3 all change clause 'n', and their priorities go round in a circle"
+  expect why_withheld(endorsed(lines))
+    == ["E1, E2, E3 all change clause 'n', and their priorities go round in a circle"]
 }
 
 test "wording that has nowhere to go withholds the policy" {
   added = "  add clause n after b: N\n    | x\nendorsement E2: Two\n  always\n  overrides E1"
-  expect why_withheld([added, "  replace clause n: N\n    | y"], "no,")
-    == "E2 replaces clause 'n', which isn't in this policy"
-  expect why_withheld([added, "  add clause m inside n: M\n    | y"], "no,")
-    == "E2 words clause 'm', but the clause that it belongs inside isn't in this policy"
+  expect why_withheld(endorsed([added, "  replace clause n: N\n    | y"]), ["pool=no"])
+    == ["E2 replaces clause 'n', which isn't in this policy"]
+  expect why_withheld(endorsed([added, "  add clause m inside n: M\n    | y"]), ["pool=no"])
+    == ["E2 words clause 'm', but the clause that it belongs inside isn't in this policy"]
 }
 
 test "a limit that is too large to hold withholds the policy" {
-  lines = ["  replace clause c: C", `    | {limit All: 200% of worth}`]
-  expect why_withheld(lines, "yes,90000000000000000") == "worth is too large for clause 'c'"
+  contents = endorsed(["  replace clause c: C", `    | {limit All: 200% of worth}`])
+  expect why_withheld(contents, ["worth=90000000000000000"])
+    == ["worth is too large for clause 'c'"]
 }
 
 // What becomes of a home whose text facts `a` and `b` have these details, given this wording.
 fn fate(text: Str, a: Str = "", b: Str = "") -> Text {
   contents = "fact a: text\nfact b: text\nbase B: Base\n  clause c: C\n    | {text}"
-  source = library.read([File { name: "f", contents }]) catch _ { return "refused" }
-  cells = [copy a, copy b].map(cell => "\"{cell.replace("\"", "\"\"")}\"").join(",")
-  home = homes.read("f", "home,a,b\nH1,{cells}", source.facts)[0]
-  _ = issue(source, home) catch e { return e.reasons.map(reason => reason.explain()).join("; ") }
-
-  "issued"
+  reasons = why_withheld(contents, ["a={a}", "b={b}"]) catch outline.Mistake(_) { return "refused" }
+  if reasons.is_empty() { "issued" } else { reasons.join("; ") }
 }
 
 fn sum_in(fact: Str) -> Text {
@@ -290,11 +271,11 @@ test "leaving out lines withholds a policy for just what a search of all that's 
   var rng = random.new(1), outcomes = Map<List<Text>, Int>()
   for _ in 0..20_000 {
     lines = List.filled_by(6, _ => "    {random_line(edit rng)}\n").join("")
-    source = library.read([File { name: "f", contents: top + lines }]) catch _ { continue }
+    source = library_of(top + lines) catch _ { continue }
     left = wording.read(outline.read("f", lines), source.facts)
       .filter(passage => not passage.pieces.has(:fixed(:reference(:clause("struck")))))
 
-    home = homes.read("f", "home,n\nH1,4", source.facts)[0]
+    home = home_of(source)
     var expected = List<Text>(), reasons = List<Text>()
     wording.check_numbers(wording.join(left), source.facts, source.base.place) catch e {
       expected.push("leaving out a ? line would put a mistake in clause 'c': {e.message}")
