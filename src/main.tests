@@ -1,8 +1,8 @@
 // These tests run the real main on a simulated machine.
 import server/scenarios {
-  CommandResult, check_all_or_nothing, check_concurrent, main_host, read_file, run_command,
-  write_file,
+  CommandResult, check_all_or_nothing, check_concurrent, read_file, run_command, write_file,
 }
+import ./running { document, expect_refused, has_folder, notice_for, paragraphs, run_on }
 
 const base_text = """
   fact pool: yes or no
@@ -14,7 +14,10 @@ const base_text = """
   """
 const pool_text = "endorsement E1: Pools\n  when pool = yes\n  strike term home\n"
 
-fn with_tool(scene: fn()) {
+// Tests of other modules import this, since only this file can name `main`.
+pub fn with_tool(scene: fn()) { scenarios.run(main, autostart: false, scene) }
+
+fn with_sample_files(scene: fn()) {
   files: [(Str, Str)] = [
     ("lib/base.txt", base_text),
     ("lib/pool", pool_text),
@@ -26,7 +29,7 @@ fn with_tool(scene: fn()) {
 }
 
 test "an issued home gets three documents" with scenarios {
-  with_tool(() => {
+  with_sample_files(() => {
     expect run_command("lib dry.csv out") == CommandResult { stdout: "1 issued, 0 withheld\n" }
     expect read_file("out/H1/policy.txt")?.contains(`Up to $200 at the "home".`) == true
     expect read_file("out/H1/limits.txt")?.contains("$200") == true
@@ -37,7 +40,7 @@ test "an issued home gets three documents" with scenarios {
 
 test "a withheld home gets only its reasons, and the others go ahead" with scenarios {
   reason = "clause 'a' uses the term 'home', which has no definition in this policy"
-  with_tool(() => {
+  with_sample_files(() => {
     expect run_command("lib mixed.csv out")
       == CommandResult { exit_code: 1, stdout: "H1 is withheld: {reason}\n1 issued, 1 withheld\n" }
     expect read_file("out/H1/withheld.txt") == "The policy for home H1 is withheld.\n\n- {reason}\n"
@@ -48,7 +51,7 @@ test "a withheld home gets only its reasons, and the others go ahead" with scena
 }
 
 test "neither an earlier run nor an input is written over" with scenarios {
-  with_tool(() => {
+  with_sample_files(() => {
     expect run_command("lib dry.csv out").exit_code == 0
     for out in ["out", "lib", "dry.csv"] {
       expect run_command("lib mixed.csv {out}") == CommandResult {
@@ -62,7 +65,7 @@ test "neither an earlier run nor an input is written over" with scenarios {
 }
 
 test "a mistake in an input stops the run before anything is written" with scenarios {
-  with_tool(() => {
+  with_sample_files(() => {
     expect run_command("lib none.csv out")
       == CommandResult { exit_code: 2, stderr: "policies: none.csv: no such file or folder\n" }
 
@@ -85,37 +88,25 @@ test "a mistake in an input stops the run before anything is written" with scena
   })
 }
 
-const roof_base = """
+const older_roof = """
   fact roof_age: whole number
   base B-1: Home Policy
     clause roof: Roofs
       | We pay for a new roof.
-  """
-const older_roof = """
   endorsement E-1: Older Roof
     when roof_age >= 20
     replace clause roof: Older roofs
       | We pay only what the roof was worth.
   """
 
-// `rows` has each home's id and the age of its roof.
-fn run_roofs(endorsement: Str, rows: Str) -> CommandResult {
-  write_file("roofs/base.txt", roof_base)
-  write_file("roofs/endorsements.txt", endorsement)
-  write_file("homes.csv", "home,roof_age\n{rows}\n")
-  run_command("roofs homes.csv out")
-}
-
-fn has_output() -> Bool { main_host().edit_disk(disk => disk.is_folder("out")) }
-
 test "a roof age of -1 isn't taken for a new roof" with scenarios {
   with_tool(() => {
-    expect run_roofs(older_roof, "new,0\nunknown,-1\nold,20") == CommandResult {
+    expect run_on(older_roof, ["home,roof_age", "new,0", "unknown,-1", "old,20"]) == CommandResult {
       exit_code: 1,
       stdout: "unknown is withheld: roof_age isn't a whole number\n2 issued, 1 withheld\n",
     }
 
-    expect has_output()
+    expect has_folder("out")
     expect read_file("out/new/policy.txt")?.contains("1  ROOFS") == true
     expect read_file("out/old/policy.txt")?.contains("1  OLDER ROOFS") == true
   })
@@ -123,34 +114,25 @@ test "a roof age of -1 isn't taken for a new roof" with scenarios {
 
 test "a negative number in a condition is a mistake in the library" with scenarios {
   with_tool(() => {
-    expect run_roofs(older_roof.replace("20", "-1"), "new,0") == CommandResult {
-      exit_code: 2,
-      stderr: "policies: endorsements.txt:2: '-1' isn't a whole number\n",
-    }
+    ran = run_on(older_roof.replace("20", "-1"), ["home,roof_age", "new,0"])
+    expect_refused(ran, "a.txt:6: '-1' isn't a whole number")
   })
 }
 
 test "a title that ends in (in part) is a mistake in the library" with scenarios {
   with_tool(() => {
-    expect run_roofs(older_roof.replace("Older Roof", "Older Roof (In Part)"), "new,0")
-      == CommandResult {
-        exit_code: 2,
-        stderr: "policies: endorsements.txt:1: an endorsement's title can't end in '(in part)', "
-          + "which marks one that is partly overridden\n",
-      }
-
-    expect not has_output()
+    expect_refused(
+      run_on(older_roof.replace("Older Roof", "Older Roof (In Part)"), ["home,roof_age", "new,0"]),
+      "a.txt:5: an endorsement's title can't end in '(in part)', "
+        + "which marks one that is partly overridden",
+    )
   })
 }
 
 test "an id that is too long for a folder is blamed, and not the output" with scenarios {
   with_tool(() => {
-    expect run_roofs(older_roof, "{"a".repeat(255)},3\n{"b".repeat(256)},3") == CommandResult {
-      exit_code: 2,
-      stderr: "policies: homes.csv:3: a home's id can't have more than 255 characters\n",
-    }
-
-    expect not has_output()
+    ran = run_on(older_roof, ["home,roof_age", "{"a".repeat(255)},3", "{"b".repeat(256)},3"])
+    expect_refused(ran, "homes.csv:3: a home's id can't have more than 255 characters")
   })
 }
 
@@ -159,7 +141,7 @@ test "an id either names its home's folder, or is refused with its line" with sc
   size = each(1, 2, 200, 254, 255, 256, 257, 4_097)
   id = part.repeat(size).first_bytes(max(size, part.size))
   with_tool(() => {
-    ran = run_roofs(older_roof, "{id},3")
+    ran = run_on(older_roof, ["home,roof_age", "{id},3"])
     if is_allowed and size <= 255 {
       expect ran.exit_code == 0 and read_file("out/{id}/policy.txt") is not none
     } else {
@@ -169,19 +151,19 @@ test "an id either names its home's folder, or is refused with its line" with sc
 }
 
 test "whatever fails, the output is whole or isn't there" with scenarios {
-  with_tool(() => check_all_or_nothing("lib dry.csv out"))
+  with_sample_files(() => check_all_or_nothing("lib dry.csv out"))
 }
 
 test "whatever fails, the output is whole or isn't there when a home is withheld" with scenarios {
-  with_tool(() => check_all_or_nothing("lib mixed.csv out"))
+  with_sample_files(() => check_all_or_nothing("lib mixed.csv out"))
 }
 
 test "two runs into one folder never mix their policies" with scenarios {
-  with_tool(() => check_concurrent("lib dry.csv out", "lib mixed.csv out", busy: ["busy"]))
+  with_sample_files(() => check_concurrent("lib dry.csv out", "lib mixed.csv out", busy: ["busy"]))
 }
 
 test "an endorsement whose lines end in CR isn't passed over as a comment" with scenarios {
-  with_tool(() => {
+  with_sample_files(() => {
     write_file("lib/pool", "# For homes with a pool\n{pool_text}".replace("\n", "\r"))
     expect run_command("lib mixed.csv out") == CommandResult {
       exit_code: 2,
@@ -191,7 +173,7 @@ test "an endorsement whose lines end in CR isn't passed over as a comment" with 
 }
 
 test "without the old inputs there is no notice" with scenarios {
-  with_tool(() => {
+  with_sample_files(() => {
     expect run_command("lib dry.csv out").exit_code == 0
     expect read_file("out/H1/changes.txt") is none
   })
@@ -200,7 +182,7 @@ test "without the old inputs there is no notice" with scenarios {
 test "asking for notices alters no policy, nor whether it's issued" with scenarios {
   old_inputs =
     each("--old-homes old.csv", "--old-library old", "--old-library old --old-homes old.csv")
-  with_tool(() => {
+  with_sample_files(() => {
     write_file("old/base.txt", base_text.replace("$200", "$100").replace("B: Base", "A: Old"))
     write_file("old.csv", "home,pool\nh2,no\nh1,no\nh3,maybe\n")
     write_file("homes.csv", "home,pool\nH1,yes\nH2,no\nH3,no\nH4,no\n")
@@ -218,7 +200,7 @@ test "asking for notices alters no policy, nor whether it's issued" with scenari
 }
 
 test "a home that the old inputs withhold doesn't affect the exit code" with scenarios {
-  with_tool(() => {
+  with_sample_files(() => {
     expect run_command("--old-homes mixed.csv lib dry.csv out")
       == CommandResult { stdout: "H1 has no old policy\nH2 is not renewed\n1 issued, 0 withheld\n" }
   })
@@ -232,13 +214,11 @@ test "a mistake in the old inputs stops the run, and is said to be in them" with
     ("--old-library bare", "bare: the library has no base wording"),
     ("--old-library roofs", "dry.csv:1: there is no column 'roof_age'"),
   )
-  with_tool(() => {
+  with_sample_files(() => {
     write_file("twice.csv", "home,pool\nH1,no\nh1,no\n")
     write_file("bare/facts", "fact pool: yes or no")
-    write_file("roofs/base.txt", roof_base)
-    expect run_command("lib dry.csv out {old_inputs}")
-      == CommandResult { exit_code: 2, stderr: "policies: old inputs: {message}\n" }
-    expect not has_output()
+    write_file("roofs/base.txt", older_roof)
+    expect_refused(run_command("lib dry.csv out {old_inputs}"), "old inputs: {message}")
 
     // The current inputs are read first.
     expect run_command("lib gone.csv out {old_inputs}")
@@ -247,7 +227,9 @@ test "a mistake in the old inputs stops the run, and is said to be in them" with
 }
 
 test "whatever fails, the output is whole or isn't there when it has a notice" with scenarios {
-  with_tool(() => check_all_or_nothing("lib dry.csv out --old-library lib --old-homes dry.csv"))
+  with_sample_files(
+    () => check_all_or_nothing("lib dry.csv out --old-library lib --old-homes dry.csv")
+  )
 }
 
 const renewal_base = """
@@ -284,50 +266,35 @@ const renewal_base = """
 
   """
 const renewal_columns = "home,cost,deductible,sump_pump"
-
-fn renew_homes(old_rows: [Str], new_rows: [Str]) -> CommandResult {
-  write_file("new/base.txt", renewal_base)
-  write_file("old.csv", "{renewal_columns}\n{old_rows.join("\n")}")
-  write_file("homes.csv", "{renewal_columns}\n{new_rows.join("\n")}")
-  run_command("new homes.csv out --old-homes old.csv")
-}
-
-fn renew_library(was: Str, now: Str) -> CommandResult {
-  write_file("old/base.txt", was)
-  write_file("new/base.txt", now)
-  write_file("homes.csv", "{renewal_columns}\nh1,200000,500,no")
-  run_command("new homes.csv out --old-library old")
-}
+const one_home: [Str] = [renewal_columns, "h1,200000,500,no"]
 
 fn h1_differs(counts: Str) -> CommandResult {
   CommandResult { stdout: "h1 differs: {counts}\n1 issued, 0 withheld\n" }
 }
 
-// The lines below the notice's title, without their layout.
-fn notice_for(home: Str) -> Text {
-  text = read_file("out/{home}/changes.txt") else panic("{home} has no notice")
-  body = text.strip_prefix("Home Policy (B-1)\nNotice of changes for home {home}\n")
-    else panic("the title is wrong in {text}")
-  lines = body.lines().filter(line => not line.is_blank())
-  lines.map(line => line.words().list().join(" ")).join("\n")
-}
-
 test "a home's new details change its limits, its wording or its endorsements" with scenarios {
+  was: [Str] = [
+    renewal_columns,
+    "same,200000,500,no",
+    "dearer,200000,500,no",
+    "excess,200000,500,no",
+    "pump,200000,500,no",
+  ]
+  now: [Str] = [
+    renewal_columns,
+    "same,200000,500,no",
+    "dearer,208000.50,500,no",
+    "excess,200000,1000,no",
+    "pump,200000,500,yes",
+  ]
   with_tool(() => {
-    expect renew_homes(
-      ["same,200000,500,no", "dearer,200000,500,no", "excess,200000,500,no", "pump,200000,500,no"],
-      [
-        "same,200000,500,no", "dearer,208000.50,500,no", "excess,200000,1000,no",
-        "pump,200000,500,yes",
-      ],
-    )
-      == CommandResult {
-        stdout: "same is unchanged\n"
-          + "dearer differs: limits 2, removed 0, changed 0, added 0, renumbered 0\n"
-          + "excess differs: limits 0, removed 0, changed 1, added 0, renumbered 0\n"
-          + "pump differs: limits 1, removed 1, changed 0, added 2, renumbered 3\n"
-          + "4 issued, 0 withheld\n",
-      }
+    expect run_on(renewal_base, now, old_homes: was) == CommandResult {
+      stdout: "same is unchanged\n"
+        + "dearer differs: limits 2, removed 0, changed 0, added 0, renumbered 0\n"
+        + "excess differs: limits 0, removed 0, changed 1, added 0, renumbered 0\n"
+        + "pump differs: limits 1, removed 1, changed 0, added 2, renumbered 3\n"
+        + "4 issued, 0 withheld\n",
+    }
 
     expect notice_for("same") == "Nothing has changed."
     expect notice_for("dearer") == """
@@ -374,7 +341,7 @@ test "of many edits to a library, only the one that's printed is a change" with 
       .replace("that collects water", "with a pump")
     + "endorsement E-2: Wear\n  always\n  replace clause wear: Wear\n    | Wear, rust or rot."
   with_tool(() => {
-    expect renew_library(renewal_base, now)
+    expect run_on(now, one_home, old_library: renewal_base)
       == h1_differs("limits 0, removed 0, changed 1, added 0, renumbered 0")
     expect notice_for("h1") == """
       Changed
@@ -392,7 +359,7 @@ test "a reference that keeps its number can still be seen to have changed" with 
   now = renewal_base.replace("ref flood", "ref wear")
     + "endorsement E-2: Flood\n  always\n  strike clause flood"
   with_tool(() => {
-    expect renew_library(renewal_base, now)
+    expect run_on(now, one_home, old_library: renewal_base)
       == h1_differs("limits 0, removed 1, changed 1, added 0, renumbered 1")
     expect notice_for("h1") == """
       Removed
@@ -420,7 +387,7 @@ test "a renamed clause is removed and added, and a moved one is changed" with sc
     .replace(wear, "")
     .replace("  clause exclusions", "{wear}  clause exclusions")
   with_tool(() => {
-    expect renew_library(renewal_base, now)
+    expect run_on(now, one_home, old_library: renewal_base)
       == h1_differs("limits 0, removed 1, changed 1, added 1, renumbered 0")
     expect notice_for("h1") == """
       Removed
@@ -444,34 +411,40 @@ test "a renamed clause is removed and added, and a moved one is changed" with sc
 }
 
 test "only a home with both policies gets a notice" with scenarios {
+  was: [Str] = [
+    renewal_columns,
+    "sold,100000,500,no",
+    "h-2,200000,500,no",
+    "H-3,200000,500,no",
+    "H-4,lots,500,no",
+    "burnt,100000,500,no",
+  ]
+  now: [Str] = [
+    renewal_columns,
+    "H-4,200000,500,no",
+    "H-3,200000,500,maybe",
+    "H-2,200000,500,no",
+    "H-1,200000,500,no",
+  ]
   with_tool(() => {
-    expect renew_homes(
-      [
-        "sold,100000,500,no", "h-2,200000,500,no", "H-3,200000,500,no", "H-4,lots,500,no",
-        "burnt,100000,500,no",
-      ],
-      ["H-4,200000,500,no", "H-3,200000,500,maybe", "H-2,200000,500,no", "H-1,200000,500,no"],
-    )
-      == CommandResult {
-        exit_code: 1,
-        stdout: """
-          H-4 has no old policy
-          H-3 is withheld: sump_pump isn't one of yes, no
-          H-2 is unchanged
-          H-1 is new
-          sold is not renewed
-          burnt is not renewed
-          3 issued, 1 withheld
+    expect run_on(renewal_base, now, old_homes: was) == CommandResult {
+      exit_code: 1,
+      stdout: """
+        H-4 has no old policy
+        H-3 is withheld: sump_pump isn't one of yes, no
+        H-2 is unchanged
+        H-1 is new
+        sold is not renewed
+        burnt is not renewed
+        3 issued, 1 withheld
 
-          """,
-      }
+        """,
+    }
 
     expect notice_for("H-2") == "Nothing has changed."
     for home in ["H-1", "H-3", "H-4"] { expect read_file("out/{home}/changes.txt") is none }
     expect read_file("out/H-3/withheld.txt") is not none and read_file("out/H-3/policy.txt") is none
-    for id in ["sold", "burnt", "h-2"] {
-      expect not main_host().edit_disk(disk => disk.is_folder("out/{id}"))
-    }
+    for id in ["sold", "burnt", "h-2"] { expect not has_folder("out/{id}") }
   })
 }
 
@@ -487,18 +460,14 @@ test "the library and the table can both be new, with a fact that the old ones l
       strike clause flood
       strike clause wear
     """
+  was: [Str] = [renewal_columns, "h1,200000,500,yes", "h2,200000,500,"]
+  now: [Str] = ["{renewal_columns},all_risks", "h1,190000,500,yes,yes", "h2,200000,500,no,no"]
   with_tool(() => {
-    write_file("old/base.txt", renewal_base)
-    write_file("new/base.txt", renewal_base + all_risks)
-    write_file("old.csv", "{renewal_columns}\nh1,200000,500,yes\nh2,200000,500,")
-    write_file(
-      "homes.csv",
-      "{renewal_columns},all_risks\nh1,190000,500,yes,yes\nh2,200000,500,no,no",
-    )
-    expect run_command("new homes.csv out --old-library old --old-homes old.csv") == CommandResult {
-      stdout: "h1 differs: limits 2, removed 4, changed 1, added 0, renumbered 3\n"
-        + "h2 has no old policy\n2 issued, 0 withheld\n",
-    }
+    expect run_on(renewal_base + all_risks, now, old_library: renewal_base, old_homes: was)
+      == CommandResult {
+        stdout: "h1 differs: limits 2, removed 4, changed 1, added 0, renumbered 3\n"
+          + "h2 has no old policy\n2 issued, 0 withheld\n",
+      }
 
     expect read_file("out/h2/changes.txt") is none
     expect notice_for("h1") == """
@@ -552,7 +521,7 @@ test "a new paragraph is a change, and so are two limits that trade places" with
         | We pay \{limit Jewelry: $1,500} for cash and \{limit Cash: $200} for jewelry.
     """
   with_tool(() => {
-    expect renew_library(was, now)
+    expect run_on(now, one_home, old_library: was)
       == h1_differs("limits 0, removed 0, changed 2, added 0, renumbered 1")
     expect notice_for("h1") == """
       Changed
@@ -574,16 +543,12 @@ test "a new paragraph is a change, and so are two limits that trade places" with
 }
 
 test "an unmarked sum in the old library stops the run" with scenarios {
+  was = renewal_base.replace("or rot.", "or rot, over $500.")
   with_tool(() => {
-    expect renew_library(renewal_base.replace("or rot.", "or rot, over $500."), renewal_base)
-      == CommandResult {
-        exit_code: 2,
-        stderr: "policies: old inputs: base.txt:18: "
-          + `write a sum of money as {limit LABEL: $500} or {amount $500}`
-          + "\n",
-      }
-
-    expect not has_output()
+    expect_refused(
+      run_on(renewal_base, one_home, old_library: was),
+      `old inputs: a.txt:18: write a sum of money as {limit LABEL: $500} or {amount $500}`,
+    )
   })
 }
 
@@ -618,29 +583,9 @@ const pointer_base = """
     strike clause wear
 
   """
+const pointer_columns = "home,pump,river,worn"
 const flood_pointer = `? Clause {ref flood} still applies.`
 const no_flood = "clause 'backup' refers to clause 'flood', which isn't in this policy"
-
-fn run_pointers(contents: Str, rows: [Str], options: Str = "") -> CommandResult {
-  write_file("new/a.txt", contents)
-  write_file("homes.csv", "home,pump,river,worn\n{rows.join("\n")}\n")
-  run_command("new homes.csv out{options}")
-}
-
-fn document(path: Str) -> Text { read_file("out/{path}.txt") else panic("there's no {path}") }
-
-// The wording of the clause with this number, with each paragraph on one line.
-fn paragraphs(home: Str, number: Str) -> List<Text> {
-  text = document("{home}/policy")
-  rest = text.cut_text("\n{number} ").1 else panic("{home} has no clause {number}")
-  lines = rest.lines()
-  below = lines[1..]
-  end = below.find_where(line => line.get(0)?.is_digit() == true) else below.size
-  below[..end]
-    .split_where(line => line.is_empty())
-    .filter(rows => not rows.is_empty())
-    .map(rows => rows.map(row => row.trim_start()).join(" "))
-}
 
 fn backup_wording(ending: Str) -> List<Text> {
   ["We pay up to $10,000 for water from a drain. {ending}"]
@@ -648,7 +593,7 @@ fn backup_wording(ending: Str) -> List<Text> {
 
 test "a pointer to a struck clause drops out, and the trail says so" with scenarios {
   with_tool(() => {
-    expect run_pointers(pointer_base, ["pump,yes,no,no", "both,yes,yes,no"])
+    expect run_on(pointer_base, [pointer_columns, "pump,yes,no,no", "both,yes,yes,no"])
       == CommandResult { stdout: "2 issued, 0 withheld\n" }
     expect paragraphs("pump", "1.2")
       == backup_wording("Clause 2.1 still applies. Keep the pump working.")
@@ -671,7 +616,12 @@ test "a pointer to several clauses needs all of them or none" with scenarios {
       + "    ? Read clause \{ref exclusions} with care.",
   )
   with_tool(() => {
-    expect run_pointers(contents, ["neither,yes,no,no", "one,yes,yes,no", "both,yes,yes,yes"])
+    expect run_on(contents, [
+      pointer_columns,
+      "neither,yes,no,no",
+      "one,yes,yes,no",
+      "both,yes,yes,yes",
+    ])
       == CommandResult {
         exit_code: 1,
         stdout: "one is withheld: {no_flood}\n2 issued, 1 withheld\n",
@@ -689,7 +639,7 @@ test "each pointer is decided by itself, even one to a clause that's never added
     .replace(flood_pointer, "{flood_pointer}\n    ? Clause \{ref wear} applies to the pump.")
     .replace("$200,000}.", "$200,000}.\n      ? See also clause \{ref backup}.")
   with_tool(() => {
-    expect run_pointers(contents, ["h1,yes,yes,no", "h2,no,no,no"])
+    expect run_on(contents, [pointer_columns, "h1,yes,yes,no", "h2,no,no,no"])
       == CommandResult { stdout: "2 issued, 0 withheld\n" }
     expect paragraphs("h1", "1.2")
       == backup_wording("Clause 2.1 applies to the pump. Keep the pump working.")
@@ -716,10 +666,9 @@ test "a new pointer only changes the policies that print it" with scenarios {
     .filter(line => not line.contains("?"))
     .join("\n")
     .replace("|\n      |\n", "|\n")
-  rows: [Str] = ["river,no,yes,no", "dry,no,no,no"]
+  rows: [Str] = [pointer_columns, "river,no,yes,no", "dry,no,no,no"]
   with_tool(() => {
-    write_file("old/a.txt", was)
-    expect run_pointers(now, rows, " --old-library old") == CommandResult {
+    expect run_on(now, rows, old_library: was) == CommandResult {
       stdout: "river is unchanged\n"
         + "dry differs: limits 0, removed 0, changed 2, added 0, renumbered 0\n"
         + "2 issued, 0 withheld\n",
@@ -734,16 +683,14 @@ test "a new pointer only changes the policies that print it" with scenarios {
 }
 
 test "a notice compares the wording that's left" with scenarios {
-  rows: [Str] = ["h1,yes,no,no", "h2,yes,yes,no", "h3,yes,yes,no"]
+  rows: [Str] = [pointer_columns, "h1,yes,no,no", "h2,yes,yes,no", "h3,yes,yes,no"]
+  old_homes: [Str] = [pointer_columns, "h1,yes,no,no", "h2,yes,no,no", "h3,yes,yes,no"]
   with_tool(() => {
-    write_file("old/a.txt", pointer_base.replace("?", "|"))
-    write_file("old.csv", "home,pump,river,worn\nh1,yes,no,no\nh2,yes,no,no\nh3,yes,yes,no\n")
-    expect run_pointers(pointer_base, rows, " --old-library old --old-homes old.csv")
-      == CommandResult {
-        stdout: "h1 is unchanged\n"
-          + "h2 differs: limits 0, removed 1, changed 1, added 0, renumbered 1\n"
-          + "h3 has no old policy\n3 issued, 0 withheld\n",
-      }
+    expect run_on(pointer_base, rows, pointer_base.replace("?", "|"), old_homes) == CommandResult {
+      stdout: "h1 is unchanged\n"
+        + "h2 differs: limits 0, removed 1, changed 1, added 0, renumbered 1\n"
+        + "h3 has no old policy\n3 issued, 0 withheld\n",
+    }
 
     expect notice_for("h2") == """
       Removed
@@ -769,7 +716,7 @@ test "a | line still withholds a policy, although the pointer beside it drops ou
     `We do not pay for a loss that clause {ref flood} excludes.`,
   )
   with_tool(() => {
-    expect run_pointers(contents, ["h1,yes,yes,no"]) == CommandResult {
+    expect run_on(contents, [pointer_columns, "h1,yes,yes,no"]) == CommandResult {
       exit_code: 1,
       stdout: "h1 is withheld: {no_flood}\n0 issued, 1 withheld\n",
     }
@@ -788,9 +735,8 @@ test "a malformed pointer stops the run, even if no home would get it" with scen
     ),
   )
   with_tool(() => {
-    expect run_pointers(pointer_base.replace(flood_pointer, line), ["h1,no,no,no"])
-      == CommandResult { exit_code: 2, stderr: "policies: a.txt:19: {message}\n" }
-    expect not has_output()
+    ran = run_on(pointer_base.replace(flood_pointer, line), [pointer_columns, "h1,no,no,no"])
+    expect_refused(ran, "a.txt:19: {message}")
   })
 }
 
@@ -818,7 +764,7 @@ const sheds_base = """
 
 
   """
-const dry_and_river: [Str] = ["dry,no,no,no", "river,no,yes,no"]
+const dry_and_river: [Str] = ["home,river,worn", "dry,no,no", "river,yes,no"]
 
 // The clause's wording begins on line 25.
 fn with_mold(lines: [Str]) -> Text {
@@ -826,20 +772,20 @@ fn with_mold(lines: [Str]) -> Text {
     + lines.map(line => "    {line}\n").join("")
 }
 
-fn expect_refused(contents: Str, message: Str) {
-  expect run_pointers(contents, dry_and_river)
-    == CommandResult { exit_code: 2, stderr: "policies: {message}\n" }
-  expect not has_output()
-}
-
 test "a ? line that is half a sentence stops the run" with scenarios {
   with_tool(() => {
     expect_refused(
-      with_mold(["| We pay for mold only where", `? clause {ref flood} allows it.`]),
+      run_on(
+        with_mold(["| We pay for mold only where", `? clause {ref flood} allows it.`]),
+        dry_and_river,
+      ),
       "a.txt:26: a ? line may be left out, so the line before it has to end a sentence",
     )
     expect_refused(
-      with_mold(["| We pay for mold.", `? Clauses {ref flood} and`, `? {ref wear} still apply.`]),
+      run_on(
+        with_mold(["| We pay for mold.", `? Clauses {ref flood} and`, `? {ref wear} still apply.`]),
+        dry_and_river,
+      ),
       "a.txt:26: a ? line may be left out, so it has to end a sentence or its paragraph",
     )
   })
@@ -857,8 +803,7 @@ test "a ? line may be a whole sentence, or a paragraph of its own" with scenario
     "| your summary.",
   ])
   with_tool(() => {
-    expect run_pointers(contents, dry_and_river)
-      == CommandResult { stdout: "2 issued, 0 withheld\n" }
+    expect run_on(contents, dry_and_river) == CommandResult { stdout: "2 issued, 0 withheld\n" }
     expect paragraphs("river", "1.3")
       == ["We pay for mold. (That includes mildew.) Read these too:", "your summary."]
     expect paragraphs("dry", "1.3").size == 3
@@ -877,7 +822,7 @@ test "a clause's replacement that has only ? lines stops the run" with scenarios
   unseen = each("", "\n    | \u{200b}", "\n    |\n    | \u{ad} \{cite \u{2060}}")
   with_tool(
     () => expect_refused(
-      contents + unseen,
+      run_on(contents + unseen, dry_and_river),
       "a.txt:24: a clause's replacement needs a | line, since its ? lines may all be left out",
     )
   )
@@ -894,8 +839,7 @@ test "a replacement outlasts its ? lines, though an added clause may not" with s
         ? See clause \{ref flood}.
     """
   with_tool(() => {
-    expect run_pointers(contents, dry_and_river)
-      == CommandResult { stdout: "2 issued, 0 withheld\n" }
+    expect run_on(contents, dry_and_river) == CommandResult { stdout: "2 issued, 0 withheld\n" }
     for home in ["dry", "river"] {
       expect document("{home}/limits").contains("Sheds   $40,000")
       expect document("{home}/policy").contains("1.3  Rivers") == (home == "dry")
@@ -906,7 +850,12 @@ test "a replacement outlasts its ? lines, though an added clause may not" with s
 test "a soft hyphen doesn't let a term be added twice" with scenarios {
   contents = with_mold(["| We pay for mold in the [dwel\u{ad}ling]."])
     + "  add term dwel\u{ad}ling\n    | The house and its sheds.\n"
-  with_tool(() => expect_refused(contents, "a.txt:26: term 'dwelling' is already at a.txt:15"))
+  with_tool(
+    () => expect_refused(
+      run_on(contents, dry_and_river),
+      "a.txt:26: term 'dwelling' is already at a.txt:15",
+    )
+  )
 }
 
 test "terms are used, replaced and ordered by what can be seen of them" with scenarios {
@@ -925,7 +874,7 @@ test "terms are used, replaced and ordered by what can be seen of them" with sce
         | The walls of the house.
     """
   with_tool(() => {
-    expect run_pointers(contents, ["dry,no,no,no", "worn,no,no,yes", "both,no,yes,yes"])
+    expect run_on(contents, ["home,river,worn", "dry,no,no", "worn,no,yes", "both,yes,yes"])
       == CommandResult {
         exit_code: 1,
         stdout: "both is withheld: E-3 and E-4 both change term 'dwelling', "
@@ -954,18 +903,14 @@ test "a sum is found across a line that's left out, and across two details" with
     fact size: text
     fact unit: text
     """
+  rows: [Str] = [
+    "home,river,worn,size,unit",
+    "dry,no,no,900,square feet",
+    "river,yes,no,900,square feet",
+    "sum,no,no,900,dollars",
+  ]
   with_tool(() => {
-    write_file("new/a.txt", contents)
-    write_file(
-      "homes.csv",
-      """
-        home,river,worn,size,unit
-        dry,no,no,900,square feet
-        river,yes,no,900,square feet
-        sum,no,no,900,dollars
-        """,
-    )
-    expect run_command("new homes.csv out") == CommandResult {
+    expect run_on(contents, rows) == CommandResult {
       exit_code: 1,
       stdout: "river is withheld: leaving out a ? line would put a mistake in clause 'mold': "
         + "write a sum of money as \{limit LABEL: $500} or \{amount $500}\n"
