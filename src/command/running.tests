@@ -1,5 +1,5 @@
-// Runs the command on a simulated machine and reads back what it wrote, for the tests of any
-// module. Call these inside `main.with_tool`.
+// Runs the command on a simulated machine, and reads back what it wrote. Call these inside
+// `main.with_tool`.
 import server/scenarios { CommandResult, main_host, read_file, run_command, write_file }
 
 // Each table of homes begins with its header. The library is lib/a.txt, and the old one old/a.txt.
