@@ -3,17 +3,18 @@
 import server/scenarios {
   CommandResult, check_all_or_nothing, check_concurrent, read_file, run_command, write_file,
 }
-import ./command/running { expect_refused, has_folder, run_on }
+import ./command/running { expect_refused, has_folder, home_base, run_on }
 
-const base_text = """
-  fact pool: yes or no
-  base B: Base
-    clause a: A
-      | Up to \{limit Cash: $200} at the [home].
-    term home
-      | See clause \{ref a}.
+const base_text = home_base + "fact pool: yes or no\n"
+const pool_text = "endorsement E1: Pools\n  when pool = yes\n  strike term dwelling\n"
+
+const older_roof = home_base + """
+  fact roof_age: whole number
+  endorsement E-1: Older Roof
+    when roof_age >= 20
+    replace clause roof: Older roofs
+      | We pay only what the roof was worth.
   """
-const pool_text = "endorsement E1: Pools\n  when pool = yes\n  strike term home\n"
 
 // Tests of other modules import this, since only this file can name `main`.
 pub fn with_tool(scene: fn()) { scenarios.run(main, autostart: false, scene) }
@@ -32,15 +33,16 @@ fn with_sample_files(scene: fn()) {
 test "an issued home gets three documents" with scenarios {
   with_sample_files(() => {
     expect run_command("lib dry.csv out") == CommandResult { stdout: "1 issued, 0 withheld\n" }
-    expect read_file("out/H1/policy.txt")?.contains(`Up to $200 at the "home".`) == true
-    expect read_file("out/H1/limits.txt")?.contains("$200") == true
-    expect read_file("out/H1/trail.txt")?.contains("B (base.txt:3)") == true
+    expect read_file("out/H1/policy.txt")?.contains(`We cover the "dwelling" up to $200,000.`)
+      == true
+    expect read_file("out/H1/limits.txt")?.contains("$200,000") == true
+    expect read_file("out/H1/trail.txt")?.contains("B-1 (base.txt:2)") == true
     expect read_file("out/H1/withheld.txt") is none
   })
 }
 
 test "a withheld home gets only its reasons, and the others go ahead" with scenarios {
-  reason = "clause 'a' uses the term 'home', which has no definition in this policy"
+  reason = "clause 'house' uses the term 'dwelling', which has no definition in this policy"
   with_sample_files(() => {
     expect run_command("lib mixed.csv out")
       == CommandResult { exit_code: 1, stdout: "H1 is withheld: {reason}\n1 issued, 1 withheld\n" }
@@ -48,20 +50,6 @@ test "a withheld home gets only its reasons, and the others go ahead" with scena
     for name in ["policy", "limits", "trail"] {
       expect read_file("out/H1/{name}.txt") is none and read_file("out/H2/{name}.txt") is not none
     }
-  })
-}
-
-test "neither an earlier run nor an input is written over" with scenarios {
-  with_sample_files(() => {
-    expect run_command("lib dry.csv out").exit_code == 0
-    for out in ["out", "lib", "dry.csv"] {
-      expect run_command("lib mixed.csv {out}") == CommandResult {
-        exit_code: 3,
-        stderr: "policies: {out} already exists: name a new or empty folder\n",
-      }
-    }
-
-    expect read_file("out/H1/policy.txt") is not none and read_file("out/H1/withheld.txt") is none
   })
 }
 
@@ -76,7 +64,7 @@ test "a mistake in an input stops the run before anything is written" with scena
       stderr: "policies: twice.csv:3: the home 'H1' is already on line 2\n",
     }
 
-    write_file("lib/pool", pool_text.replace("home", "house"))
+    write_file("lib/pool", pool_text.replace("dwelling", "house"))
     expect run_command("lib dry.csv out") == CommandResult {
       exit_code: 2,
       stderr: "policies: pool:3: the library has no term 'house'\n",
@@ -89,16 +77,15 @@ test "a mistake in an input stops the run before anything is written" with scena
   })
 }
 
-const older_roof = """
-  fact roof_age: whole number
-  base B-1: Home Policy
-    clause roof: Roofs
-      | We pay for a new roof.
-  endorsement E-1: Older Roof
-    when roof_age >= 20
-    replace clause roof: Older roofs
-      | We pay only what the roof was worth.
-  """
+test "an endorsement whose lines end in CR isn't passed over as a comment" with scenarios {
+  with_sample_files(() => {
+    write_file("lib/pool", "# For homes with a pool\n{pool_text}".replace("\n", "\r"))
+    expect run_command("lib mixed.csv out") == CommandResult {
+      exit_code: 2,
+      stderr: "policies: pool:1: end each line with LF or CR LF, and no other kind of line break\n",
+    }
+  })
+}
 
 test "a roof age of -1 isn't taken for a new roof" with scenarios {
   with_tool(() => {
@@ -108,15 +95,15 @@ test "a roof age of -1 isn't taken for a new roof" with scenarios {
     }
 
     expect has_folder("out")
-    expect read_file("out/new/policy.txt")?.contains("1  ROOFS") == true
-    expect read_file("out/old/policy.txt")?.contains("1  OLDER ROOFS") == true
+    expect read_file("out/new/policy.txt")?.contains("3    ROOFS") == true
+    expect read_file("out/old/policy.txt")?.contains("3    OLDER ROOFS") == true
   })
 }
 
 test "a negative number in a condition is a mistake in the library" with scenarios {
   with_tool(() => {
-    ran = run_on(older_roof.replace("20", "-1"), ["home,roof_age", "new,0"])
-    expect_refused(ran, "a.txt:6: '-1' isn't a whole number")
+    ran = run_on(older_roof.replace(">= 20", ">= -1"), ["home,roof_age", "new,0"])
+    expect_refused(ran, "a.txt:12: '-1' isn't a whole number")
   })
 }
 
@@ -124,7 +111,7 @@ test "a title that ends in (in part) is a mistake in the library" with scenarios
   with_tool(() => {
     expect_refused(
       run_on(older_roof.replace("Older Roof", "Older Roof (In Part)"), ["home,roof_age", "new,0"]),
-      "a.txt:5: an endorsement's title can't end in '(in part)', "
+      "a.txt:11: an endorsement's title can't end in '(in part)', "
         + "which marks one that is partly overridden",
     )
   })
@@ -151,28 +138,6 @@ test "an id either names its home's folder, or is refused with its line" with sc
   })
 }
 
-test "whatever fails, the output is whole or isn't there" with scenarios {
-  with_sample_files(() => check_all_or_nothing("lib dry.csv out"))
-}
-
-test "whatever fails, the output is whole or isn't there when a home is withheld" with scenarios {
-  with_sample_files(() => check_all_or_nothing("lib mixed.csv out"))
-}
-
-test "two runs into one folder never mix their policies" with scenarios {
-  with_sample_files(() => check_concurrent("lib dry.csv out", "lib mixed.csv out", busy: ["busy"]))
-}
-
-test "an endorsement whose lines end in CR isn't passed over as a comment" with scenarios {
-  with_sample_files(() => {
-    write_file("lib/pool", "# For homes with a pool\n{pool_text}".replace("\n", "\r"))
-    expect run_command("lib mixed.csv out") == CommandResult {
-      exit_code: 2,
-      stderr: "policies: pool:1: end each line with LF or CR LF, and no other kind of line break\n",
-    }
-  })
-}
-
 test "without the old inputs there is no notice" with scenarios {
   with_sample_files(() => {
     expect run_command("lib dry.csv out").exit_code == 0
@@ -184,7 +149,7 @@ test "asking for notices alters no policy, nor whether it's issued" with scenari
   old_inputs =
     each("--old-homes old.csv", "--old-library old", "--old-library old --old-homes old.csv")
   with_sample_files(() => {
-    write_file("old/base.txt", base_text.replace("$200", "$100").replace("B: Base", "A: Old"))
+    write_file("old/base.txt", base_text.replace("$200", "$100").replace("B-1: Home", "A: Old"))
     write_file("old.csv", "home,pool\nh2,no\nh1,no\nh3,maybe\n")
     write_file("homes.csv", "home,pool\nH1,yes\nH2,no\nH3,no\nH4,no\n")
     expect run_command("lib homes.csv plain").exit_code == 1
@@ -227,8 +192,34 @@ test "a mistake in the old inputs stops the run, and is said to be in them" with
   })
 }
 
+test "neither an earlier run nor an input is written over" with scenarios {
+  with_sample_files(() => {
+    expect run_command("lib dry.csv out").exit_code == 0
+    for out in ["out", "lib", "dry.csv"] {
+      expect run_command("lib mixed.csv {out}") == CommandResult {
+        exit_code: 3,
+        stderr: "policies: {out} already exists: name a new or empty folder\n",
+      }
+    }
+
+    expect read_file("out/H1/policy.txt") is not none and read_file("out/H1/withheld.txt") is none
+  })
+}
+
+test "whatever fails, the output is whole or isn't there" with scenarios {
+  with_sample_files(() => check_all_or_nothing("lib dry.csv out"))
+}
+
+test "whatever fails, the output is whole or isn't there when a home is withheld" with scenarios {
+  with_sample_files(() => check_all_or_nothing("lib mixed.csv out"))
+}
+
 test "whatever fails, the output is whole or isn't there when it has a notice" with scenarios {
   with_sample_files(
     () => check_all_or_nothing("lib dry.csv out --old-library lib --old-homes dry.csv")
   )
+}
+
+test "two runs into one folder never mix their policies" with scenarios {
+  with_sample_files(() => check_concurrent("lib dry.csv out", "lib mixed.csv out", busy: ["busy"]))
 }

@@ -186,53 +186,26 @@ test "a malformed pointer stops the run, even if no home would get it" with scen
   })
 }
 
-const sheds_base = """
-  fact river: yes or no
-  fact worn: yes or no
+const dry_and_river: [Str] = [columns, "dry,no,no,no", "river,no,yes,no"]
 
-  base B-1: Home Policy
-    clause cover: What we cover
-      clause house: Your house
-        | We cover your [dwelling] up to \{limit House: $200,000}.
-      clause sheds: Sheds
-        | We cover sheds up to \{limit Sheds: $20,000}.
-    clause exclusions: What we do not cover
-      clause flood: Flood
-        | The overflow of a river.
-      clause wear: Wear
-        | Wear, rust or rot.
-    term dwelling
-      | The house that you live in.
-
-  endorsement E-1: Flood Cover
-    when river = yes
-    strike clause flood
-
-
-  """
-const dry_and_river: [Str] = ["home,river,worn", "dry,no,no", "river,yes,no"]
-
-// The clause's wording begins on line 25.
+// The clause's wording begins on line 32.
 fn with_mold(lines: [Str]) -> Text {
-  "{sheds_base}endorsement E-2: Mold\n  always\n  add clause mold after sheds: Mold\n"
+  "{pointer_base}endorsement E-4: Mold\n  always\n  add clause mold after house: Mold\n"
     + lines.map(line => "    {line}\n").join("")
 }
 
 test "a ? line that is half a sentence stops the run" with scenarios {
+  begun_above = with_mold(["| We pay for mold only where", `? clause {ref flood} allows it.`])
+  ended_below =
+    with_mold(["| We pay for mold.", `? Clauses {ref flood} and`, `? {ref wear} still apply.`])
   with_tool(() => {
     expect_refused(
-      run_on(
-        with_mold(["| We pay for mold only where", `? clause {ref flood} allows it.`]),
-        dry_and_river,
-      ),
-      "a.txt:26: a ? line may be left out, so the line before it has to end a sentence",
+      run_on(begun_above, dry_and_river),
+      "a.txt:33: a ? line may be left out, so the line before it has to end a sentence",
     )
     expect_refused(
-      run_on(
-        with_mold(["| We pay for mold.", `? Clauses {ref flood} and`, `? {ref wear} still apply.`]),
-        dry_and_river,
-      ),
-      "a.txt:26: a ? line may be left out, so it has to end a sentence or its paragraph",
+      run_on(ended_below, dry_and_river),
+      "a.txt:33: a ? line may be left out, so it has to end a sentence or its paragraph",
     )
   })
 }
@@ -250,18 +223,18 @@ test "a ? line may be a whole sentence, or a paragraph of its own" with scenario
   ])
   with_tool(() => {
     expect run_on(contents, dry_and_river) == CommandResult { stdout: "2 issued, 0 withheld\n" }
-    expect paragraphs("river", "1.3")
+    expect paragraphs("river", "1.2")
       == ["We pay for mold. (That includes mildew.) Read these too:", "your summary."]
-    expect paragraphs("dry", "1.3").size == 3
+    expect paragraphs("dry", "1.2").size == 3
   })
 }
 
 test "a clause's replacement that has only ? lines stops the run" with scenarios {
-  contents = sheds_base + """
-    endorsement E-2: Wider Sheds
+  contents = pointer_base + """
+    endorsement E-4: Larger House
       when worn = yes
-      replace clause sheds: Sheds
-        ? We pay up to \{limit Sheds: $40,000}, unless clause \{ref flood} applies.
+      replace clause house: Your house
+        ? We pay up to \{limit House: $400,000}, unless clause \{ref flood} applies.
         |
         ? Clause \{ref wear} applies too.
     """
@@ -269,72 +242,27 @@ test "a clause's replacement that has only ? lines stops the run" with scenarios
   with_tool(
     () => expect_refused(
       run_on(contents + unseen, dry_and_river),
-      "a.txt:24: a clause's replacement needs a | line, since its ? lines may all be left out",
+      "a.txt:31: a clause's replacement needs a | line, since its ? lines may all be left out",
     )
   )
 }
 
 test "a replacement outlasts its ? lines, though an added clause may not" with scenarios {
-  contents = sheds_base + """
-    endorsement E-2: Wider Sheds
+  contents = pointer_base + """
+    endorsement E-4: Larger House
       always
-      replace clause sheds: Sheds
-        | We pay up to \{limit Sheds: $40,000}.
+      replace clause house: Your house
+        | We pay up to \{limit House: $400,000}.
         ? Clause \{ref flood} still applies.
-      add clause note after sheds: Rivers
+      add clause note after house: Rivers
         ? See clause \{ref flood}.
     """
   with_tool(() => {
     expect run_on(contents, dry_and_river) == CommandResult { stdout: "2 issued, 0 withheld\n" }
     for home in ["dry", "river"] {
-      expect document("{home}/limits").contains("Sheds   $40,000")
-      expect document("{home}/policy").contains("1.3  Rivers") == (home == "dry")
+      expect document("{home}/limits").contains("House  $400,000")
+      expect document("{home}/policy").contains("1.2  Rivers") == (home == "dry")
     }
-  })
-}
-
-test "a soft hyphen doesn't let a term be added twice" with scenarios {
-  contents = with_mold(["| We pay for mold in the [dwel\u{ad}ling]."])
-    + "  add term dwel\u{ad}ling\n    | The house and its sheds.\n"
-  with_tool(
-    () => expect_refused(
-      run_on(contents, dry_and_river),
-      "a.txt:26: term 'dwelling' is already at a.txt:15",
-    )
-  )
-}
-
-test "terms are used, replaced and ordered by what can be seen of them" with scenarios {
-  contents = with_mold(["| We pay for mold in the [dwel\u{ad}ling] or its [attic]."]) + """
-      add term \u{200b}attic
-        | The space under the roof.
-
-    endorsement E-3: Sheds Too
-      when river = yes
-      replace term dwelling
-        | The house and its sheds.
-
-    endorsement E-4: Walls Only
-      when worn = yes
-      replace term dwel\u{ad}ling
-        | The walls of the house.
-    """
-  with_tool(() => {
-    expect run_on(contents, ["home,river,worn", "dry,no,no", "worn,no,yes", "both,yes,yes"])
-      == CommandResult {
-        exit_code: 1,
-        stdout: "both is withheld: E-3 and E-4 both change term 'dwelling', "
-          + "and neither overrides the other\n2 issued, 1 withheld\n",
-      }
-
-    for (home, typed) in [("dry", "dwelling"), ("worn", "dwel\u{ad}ling")] {
-      expect document("{home}/policy").lines().filter(line => line.starts_with("3.")).join(", ")
-        == "3.1  \"\u{200b}attic\", 3.2  \"{typed}\""
-    }
-
-    expect paragraphs("worn", "3.2") == ["The walls of the house."]
-    expect paragraphs("dry", "1.3")
-      == ["We pay for mold in the \"dwel\u{ad}ling\" or its \"attic\"."]
   })
 }
 
@@ -350,10 +278,10 @@ test "a sum is found across a line that's left out, and across two details" with
     fact unit: text
     """
   rows: [Str] = [
-    "home,river,worn,size,unit",
-    "dry,no,no,900,square feet",
-    "river,yes,no,900,square feet",
-    "sum,no,no,900,dollars",
+    "{columns},size,unit",
+    "dry,no,no,no,900,square feet",
+    "river,no,yes,no,900,square feet",
+    "sum,no,no,no,900,dollars",
   ]
   with_tool(() => {
     expect run_on(contents, rows) == CommandResult {

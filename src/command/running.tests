@@ -2,6 +2,20 @@
 // `main.with_tool`.
 import server/scenarios { CommandResult, main_host, read_file, run_command, write_file }
 
+// This has nine lines, and no facts or endorsements.
+pub const home_base = """
+  base B-1: Home Policy
+    clause house: Your house
+      | We cover the [dwelling] up to \{limit House: $200,000}.
+    clause flood: Flood
+      | We do not cover the overflow of a river.
+    clause roof: Roofs
+      | We pay for a new roof.
+    term dwelling
+      | The house that you live in.
+
+  """
+
 // Each table of homes begins with its header. The library is lib/a.txt, and the old one old/a.txt.
 pub fn run_on(
   contents: Str,
