@@ -206,6 +206,18 @@ test "neither an earlier run nor an input is written over" with scenarios {
   })
 }
 
+test "a folder that holds any file is left as it was" with scenarios {
+  with_tool(() => {
+    write_file("out/kept.txt", "Last year.\n")
+    expect run_on(home_base, ["home", "h1"]) == CommandResult {
+      exit_code: 3,
+      stderr: "policies: out already exists: name a new or empty folder\n",
+    }
+
+    expect read_file("out/kept.txt") == "Last year.\n" and not has_folder("out/h1")
+  })
+}
+
 test "whatever fails, the output is whole or isn't there" with scenarios {
   with_sample_files(() => check_all_or_nothing("lib dry.csv out"))
 }

@@ -1,7 +1,7 @@
 // Runs the command on libraries that have ? lines.
 import server/scenarios { CommandResult, read_file, run_command }
 import ../main { with_tool }
-import ./running { document, expect_refused, notice_for, paragraphs, run_on }
+import ./running { document, expect_refused, home_base, notice_for, paragraphs, run_on }
 
 const pointer_base = """
   fact pump: yes or no
@@ -263,6 +263,42 @@ test "a replacement outlasts its ? lines, though an added clause may not" with s
       expect document("{home}/limits").contains("House  $400,000")
       expect document("{home}/policy").contains("1.2  Rivers") == (home == "dry")
     }
+  })
+}
+
+test "a strike empties a chain of notes, and a definition that only points to it" with scenarios {
+  contents = home_base + """
+    fact river: yes or no
+    fact wet: yes or no
+    endorsement E-1: Flood Cover
+      when river = yes
+      strike clause flood
+    endorsement E-2: Notes
+      always
+      add clause first after roof: First note
+        ? See clause \{ref second}.
+      add clause second after first: Second note
+        ? See clause \{ref flood}.
+      add term tide
+        ? Water that clause \{ref flood} excludes.
+    endorsement E-3: Tides
+      when wet = yes
+      add clause tides after house: Tides
+        | Tell us of any [tide].
+    """
+  rows: [Str] = ["home,river,wet", "dry,no,yes", "river,yes,no", "both,yes,yes"]
+  with_tool(() => {
+    expect run_on(contents, rows) == CommandResult {
+      exit_code: 1,
+      stdout: "both is withheld: clause 'tides' uses the term 'tide', "
+        + "which has no definition in this policy\n"
+        + "2 issued, 1 withheld\n",
+    }
+
+    expect paragraphs("dry", "5") == ["See clause 6."]
+      and paragraphs("dry", "6") == ["See clause 3."]
+    expect not document("river/policy").contains("NOTE")
+    expect document("river/policy").contains(":\n  E-1  Flood Cover\n\n")
   })
 }
 

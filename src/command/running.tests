@@ -62,11 +62,21 @@ pub fn paragraphs(home: Str, number: Str) -> List<Text> {
     .map(rows => rows.map(row => row.trim_start()).join(" "))
 }
 
+// The rows of the summary, without their layout.
+pub fn limits_of(home: Str) -> List<Text> {
+  text = document("{home}/limits")
+  rows = text.cut_text("Clause\n").1 else panic("{home} has no limits")
+  plain_lines(rows)
+}
+
 // The lines below the notice's title, without their layout.
 pub fn notice_for(home: Str) -> Text {
   text = document("{home}/changes")
   body = text.strip_prefix("Home Policy (B-1)\nNotice of changes for home {home}\n")
     else panic("the title is wrong in {text}")
-  lines = body.lines().filter(line => not line.is_blank())
-  lines.map(line => line.words().list().join(" ")).join("\n")
+  plain_lines(body).join("\n")
+}
+
+fn plain_lines(text: Str) -> List<Text> {
+  text.lines().filter(line => not line.is_blank()).map(line => line.words().list().join(" "))
 }

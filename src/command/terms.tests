@@ -1,7 +1,7 @@
 // Runs the command on libraries whose terms have characters that can't be seen.
-import server/scenarios { CommandResult }
+import server/scenarios { CommandResult, run_command, write_file }
 import ../main { with_tool }
-import ./running { document, expect_refused, home_base, paragraphs, run_on }
+import ./running { document, expect_refused, home_base, notice_for, paragraphs, run_on }
 
 const mold = "endorsement E-1: Mold\n  always\n  add clause mold after house: Mold\n"
 
@@ -51,5 +51,29 @@ test "terms are used, replaced and ordered by what can be seen of them" with sce
     expect paragraphs("worn", "5.2") == ["The walls of the house."]
     expect paragraphs("plain", "2")
       == ["We pay for mold in the \"dwel\u{ad}ling\" or its \"attic\"."]
+  })
+}
+
+test "a definition whose term has only lost a soft hyphen is under Changed" with scenarios {
+  with_tool(() => {
+    write_file("lib/a.txt", home_base)
+    write_file("old/a.txt", home_base.replace("term dwelling", "term dwel\u{ad}ling"))
+    write_file("homes.csv", "home\nh1\n")
+
+    // The last of a repeated option counts.
+    expect run_command("lib homes.csv out --old-library lib --old-library old") == CommandResult {
+      stdout: "h1 differs: limits 0, removed 0, changed 1, added 0, renumbered 0\n"
+        + "1 issued, 0 withheld\n",
+    }
+
+    expect notice_for("h1") == """
+      Changed
+      old 4.1, new 4.1
+      In your new policy, it is used by clause 1.
+      Was (old numbers): "dwel\u{ad}ling"
+      The house that you live in.
+      Now (new numbers): "dwelling"
+      The house that you live in.
+      """
   })
 }
