@@ -11,7 +11,8 @@ import ./headings
 import ./listing { Listing }
 import ./money
 import ./numbering
-import ./policy { Policy, Withheld }
+import ./policy { Policy }
+import ./withholding { Withheld }
 import ./wording { Name, Span }
 
 const wording_columns = 70.0

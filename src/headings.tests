@@ -3,6 +3,7 @@ import ./documents
 import ./issuing { issued, why_withheld }
 import ./outline
 import ./policy { Policy }
+import ./withholding { Withheld }
 
 const base_text = """
   fact sump_pump: yes or no
@@ -190,7 +191,7 @@ test "a line that's left out needs no detail" {
   contents = with_note(["| a.", `? {ref flood}: {fact flood_cover}`])
     .replace("when flood_cover = yes", "when sump_pump = yes")
   expect last_wording(issued(contents, ["flood_cover="])) == "a."
-  expect issued(contents, ["sump_pump=no", "flood_cover="]) fails policy.Withheld { .. }
+  expect issued(contents, ["sump_pump=no", "flood_cover="]) fails Withheld { .. }
 }
 
 test "the trail gives a definition's line only if the policy has that wording" {

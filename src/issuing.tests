@@ -2,6 +2,7 @@
 import ./homes { Home }
 import ./library { File, Library }
 import ./policy { Policy }
+import ./withholding { Withheld }
 
 pub fn library_of(contents: Str) -> Library { library.read([File { name: "f", contents }]) }
 
@@ -36,7 +37,7 @@ pub fn issued(contents: Str, details: [Str] = []) -> Policy {
 
 // Returns no reasons if the policy is issued.
 pub fn why_withheld(contents: Str, details: [Str] = []) -> List<Text> {
-  _ = issued(contents, details) catch policy.Withheld(e) {
+  _ = issued(contents, details) catch Withheld(e) {
     return e.reasons.map(reason => reason.explain())
   }
 

@@ -1,17 +1,17 @@
 // Issues one home's policy, or says why it has to be withheld.
 import unicode
-import ./amending { Decision, Dispute }
+import ./amending { Decision }
 import ./conditions { Alternative }
-import ./contract { Contract, Defect, Draft, StatedLimit }
-import ./cuts
-import ./facts { Details, Facts }
+import ./contract { Contract, StatedLimit }
+import ./drafting
+import ./facts { Details }
 import ./forms { Change, Endorsement, Form, Wording }
 import ./headings
-import ./homes { BadCell, Home }
+import ./homes { Home }
 import ./library { Library }
 import ./listing { Listing }
-import ./money
 import ./provisions { Provision }
+import ./withholding { Reason, Withheld }
 import ./wording { Limit, Name, Passage, Piece }
 
 pub data Policy {
@@ -25,15 +25,6 @@ pub data Policy {
 }
 
 pub data Attachment { form: Form, reason: Alternative }
-
-pub data Withheld { reasons: List<Reason> }
-
-pub type Reason =
-  | bad_cell(BadCell)
-  | undecided(form: Text, fact: Text)
-  | disputed(Name, Dispute)
-  | defective(Defect)
-  | two_amounts(Limit, Limit)
 
 // Each stage gives all of its reasons, and the first stage that has any ends the work.
 pub fn issue(source: Library, home: Home) -> Policy {
@@ -104,13 +95,15 @@ pub fn issue(source: Library, home: Home) -> Policy {
   attached = codes(source.base, attachments)
   decisions = settle(source, attached)
   emptied = headings.find_emptied(source.provisions, decisions)
-  drafted = drafts(source.provisions, decisions, emptied, source.facts)
+  drafted = drafting.drafts(source.provisions, decisions, emptied, source.facts)
   assembled = contract.assemble(drafted, home.details) catch e {
     fail Withheld { reasons: e.defects.map(defect => Reason.defective(defect)) }
   }
 
   prove has_what_is_left(assembled, decisions, emptied)
-  prove every text: Wording { due(text, assembled) == staying(text, decisions, emptied) } by {
+  prove every text: Wording {
+    due(text, assembled) == drafting.staying(text, decisions, emptied)
+  } by {
     what_stays_is_due(text, assembled, decisions, emptied)
   }
 
@@ -247,10 +240,6 @@ spec fn due(text: Wording, whole: Contract) -> [Passage] {
   )
 }
 
-spec fn staying(text: Wording, decisions: Map<Name, Decision>, emptied: Set<Name>) -> [Passage] {
-  text.passages.filter(passage => headings.stays(passage, decisions, emptied))
-}
-
 spec fn has_what_is_left(
   whole: Contract,
   decisions: Map<Name, Decision>,
@@ -271,7 +260,7 @@ proof fn what_stays_is_due(
   emptied: Set<Name>,
 ) {
   require has_what_is_left(whole, decisions, emptied)
-  claim due(text, whole) == staying(text, decisions, emptied)
+  claim due(text, whole) == drafting.staying(text, decisions, emptied)
 }
 
 // Each word and mark of the prevailing | lines is in its clause, unless that's an unused
@@ -486,76 +475,6 @@ fn settle(source: Library, attached: Set<Text>) -> Map<Name, Decision> {
   decisions
 }
 
-spec fn is_drafted(draft: Draft, decisions: Map<Name, Decision>, emptied: Set<Name>) -> Bool {
-  decisions.get(draft.name)?.winner.action is some(:add(text, _) | :replace(text))
-    and draft.heading == text.heading
-    and draft.pieces == wording.run_together(staying(text, decisions, emptied))
-}
-
-fn drafts(
-  all: [Provision],
-  decisions: Map<Name, Decision>,
-  emptied: Set<Name>,
-  declared: Facts,
-) -> List<Draft> {
-  proved require provisions.are_arranged(all)
-  claim result.all_distinct(draft => draft.name)
-  claim every draft in result {
-    draft.name is :definitions
-      or is_drafted(draft, decisions, emptied)
-        and not emptied.has(draft.name)
-        and any provision in all { provision.name == draft.name }
-  }
-
-  claim every provision in all {
-    if headings.is_left(provision.name, decisions, emptied) {
-      any draft in result { draft.name == provision.name }
-    }
-  }
-
-  var clauses = List<Draft>(), terms = List<Draft>(), depths = List<Size>()
-  for at, provision in all {
-    // These make the proof that the names are distinct quick and steady.
-    invariant clauses.all_distinct(draft => draft.name) and terms.all_distinct(draft => draft.name)
-    invariant every draft in clauses {
-      draft.name is :clause(_) and all[..at].any(done => done.name == draft.name)
-    }
-
-    invariant every draft in terms {
-      draft.name is :term(_) and all[..at].any(done => done.name == draft.name)
-    }
-
-    depth: Size = if provision.parent is some(up) { depths[up] + 1 } else { 0 }
-    depths.push(depth)
-
-    name = provision.name
-    decision = decisions.get(name) else continue
-    text = decision.winner.wording() else continue
-    if emptied.has(name) { continue }
-    kept = text.passages.filter(passage => headings.stays(passage, decisions, emptied))
-    is_cut = kept.size < text.passages.size
-    pieces = wording.join(kept)
-    mistake = if is_cut {
-      cuts.find_mistake(
-        text.passages,
-        passage => headings.stays(passage, decisions, emptied),
-        declared,
-        decision.winner.place,
-      )
-    } else {
-      none
-    }
-
-    if name is :term(_) {
-      terms.push(Draft { name, depth: 1, heading: text.heading, pieces, mistake })
-    } else {
-      clauses.push(Draft { name, depth, heading: text.heading, pieces, mistake })
-    }
-  }
-
-  clauses + [Draft { name: :definitions, depth: 0, heading: "Definitions", pieces: [] }] + terms
-}
-
 pub spec fn has_one_amount_each(limits: [StatedLimit]) -> Bool {
   every a in limits {
     every b in limits {
@@ -590,35 +509,4 @@ fn contradictions(limits: [StatedLimit]) -> List<Reason> {
   }
 
   reasons
-}
-
-pub fn Reason.explain(self) -> Text {
-  match self {
-    :bad_cell(cell) => "{cell.fact} isn't {cell.expected}"
-    :undecided(form, fact) => "{fact} is blank, and is needed to tell whether {form} applies"
-    :disputed(name, :unranked(first, second)) =>
-      "{first} and {second} both change {name.show()}, and neither overrides the other"
-    :disputed(name, :circular(rivals)) =>
-      "{rivals.join(", ")} all change {name.show()}, and their priorities go round in a circle"
-    :disputed(name, :nothing_to_replace(form)) =>
-      "{form} replaces {name.show()}, which isn't in this policy"
-    :disputed(name, :stranded(form)) =>
-      "{form} words {name.show()}, but the clause that it belongs inside isn't in this policy"
-    :defective(:no_clause) => "no clause is left in this policy"
-    :defective(:dangling(from, :term(term))) =>
-      "{from.show()} uses the term '{term}', which has no definition in this policy"
-    :defective(:dangling(from, to)) =>
-      "{from.show()} refers to {to.show()}, which isn't in this policy"
-    :defective(:unfilled(name, :blank(fact))) => "{fact} is blank, and {name.show()} needs it"
-    :defective(:unfilled(name, :too_large(fact))) => "{fact} is too large for {name.show()}"
-    :defective(:unfilled(name, :unmarked_sum(fact))) =>
-      "{fact} has a sum of money, which {name.show()} would state without marking it"
-    :defective(:unfilled(name, :quoted(fact))) =>
-      "{fact} has double quotation marks, which would pass for a defined term in {name.show()}"
-        + ": use ' marks"
-    :defective(:badly_cut(name, mistake)) =>
-      "leaving out a ? line would put a mistake in {name.show()}: {mistake}"
-    :two_amounts(first, second) =>
-      "the limit '{first.label}' is both {money.show(first.amount)} and {money.show(second.amount)}"
-  }
 }

@@ -4,6 +4,7 @@ import ./differences { Differences }
 import ./homes { Home }
 import ./library { Library }
 import ./policy { Policy }
+import ./withholding { Withheld }
 
 // The homes are in their table's order.
 pub type OldInputs { source: Library, by_key: Map<Text, Home> }
@@ -18,7 +19,7 @@ pub fn OldInputs.compare(self, issued: Policy) -> Outcome {
   proved require policy.has_one_amount_each(issued.contract.limits())
 
   home = @by_key.get(homes.key(issued.home)) else return :new_home
-  earlier = policy.issue(@source, home) catch policy.Withheld(_) { return :no_old_policy }
+  earlier = policy.issue(@source, home) catch Withheld(_) { return :no_old_policy }
   found = differences.find(earlier.contract, issued.contract)
   :compared(earlier.contract, found)
 }
