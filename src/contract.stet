@@ -2,8 +2,9 @@
 import graph
 import unicode
 import ./facts { Details }
+import ./limits { StatedLimit }
 import ./numbering { Number }
-import ./wording { Gap, Limit, Name, Piece, Span }
+import ./wording { Gap, Name, Piece, Span }
 
 pub data Draft {
   name: Name,
@@ -291,8 +292,6 @@ proof fn numbers_are_distinct(whole: Contract) {
     every b, second in whole.clauses { a == b or first.number != second.number }
   }
 }
-
-pub data StatedLimit { limit: Limit, clause: Number }
 
 // Lists the limits in the order of the wording.
 pub fn Contract.limits(self) -> List<StatedLimit> {

@@ -1,4 +1,5 @@
 import ./facts { Facts }
+import ./limits { Limit }
 import ./outline
 
 fn draft(name: Name, depth: Size, text: Str) -> Draft {

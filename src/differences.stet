@@ -1,11 +1,10 @@
 // Works out how a home's new contract differs from its old one.
 import graph
-import unicode
-import ./contract { Clause, Contract, StatedLimit }
+import ./contract { Clause, Contract }
+import ./limits { StatedLimit, gives, is_same_label }
 import ./money { Money }
 import ./numbering { Number }
-import ./policy
-import ./wording { Limit, Name, Span }
+import ./wording { Name, Span }
 
 // What's removed or gone is in the old contract's order, and the rest in the new one's.
 pub data Differences {
@@ -46,8 +45,8 @@ pub fn LimitChange.direction(self) -> Direction {
 }
 
 pub fn find(was: Contract, now: Contract) -> Differences {
-  proved require policy.has_one_amount_each(was.limits())
-    and policy.has_one_amount_each(now.limits())
+  proved require limits.has_one_amount_each(was.limits())
+    and limits.has_one_amount_each(now.limits())
   claim are_limit_changes(result.limits, was.limits(), now.limits())
   claim result.removed == was.clauses.keys().filter(name => is_only_in(name, was, now))
   claim result.added == now.clauses.keys().filter(name => is_only_in(name, now, was))
@@ -165,7 +164,7 @@ fn symbols(spans: [Span]) -> List<Symbol> {
     :term(_, shown) => spelled("\"{shown}\"")
     :paragraph_break => [:paragraph_break]
     :reference(name) => [:reference(name)]
-    :limit(limit) => [:limit(unicode.name_key(limit.label))]
+    :limit(limit) => [:limit(limits.key(limit.label))]
   })
 }
 
@@ -195,16 +194,6 @@ fn clauses_using(term: Name, users: Users, whole: Contract) -> List<Number> {
   })
 }
 
-// Whether the summary gives this amount for the label, or has no such label if the amount is none.
-spec fn gives(summary: [StatedLimit], label: Text, amount: Money?) -> Bool {
-  (amount is none or any stated in summary { is_same_label(stated.limit.label, label) })
-    and every stated in summary {
-      if is_same_label(stated.limit.label, label) { amount == stated.limit.amount }
-    }
-}
-
-spec fn is_same_label(a: Text, b: Text) -> Bool { unicode.name_key(a) == unicode.name_key(b) }
-
 // Each limit in one summary is either among the changes, or has the same amount in the other.
 spec fn are_covered(summary: [StatedLimit], other: [StatedLimit], changes: [LimitChange]) -> Bool {
   every stated in summary {
@@ -214,7 +203,9 @@ spec fn are_covered(summary: [StatedLimit], other: [StatedLimit], changes: [Limi
 }
 
 spec fn are_limit_changes(changes: [LimitChange], was: [StatedLimit], now: [StatedLimit]) -> Bool {
-  changes.all_distinct(each => unicode.name_key(each.label))
+  (every at, each in changes {
+    every earlier in changes[..at] { not is_same_label(earlier.label, each.label) }
+  })
     and (every each in changes {
       gives(was, each.label, each.was) and gives(now, each.label, each.now)
     })
@@ -223,24 +214,24 @@ spec fn are_limit_changes(changes: [LimitChange], was: [StatedLimit], now: [Stat
 }
 
 fn limit_changes(was: [StatedLimit], now: [StatedLimit]) -> List<LimitChange> {
-  proved require policy.has_one_amount_each(was) and policy.has_one_amount_each(now)
+  proved require limits.has_one_amount_each(was) and limits.has_one_amount_each(now)
   claim are_limit_changes(result, was, now)
 
-  (old_limits, new_limits) = (by_label(was), by_label(now))
+  (old_limits, new_limits) = (limits.gather(was).by_key, limits.gather(now).by_key)
   keys = new_limits.keys() + old_limits.keys().filter(key => not new_limits.has(key))
   prove keys.all_distinct(key => key)
   var changes = List<LimitChange>()
   for at, key in keys {
-    invariant changes.all_distinct(each => unicode.name_key(each.label))
+    invariant changes.all_distinct(each => limits.key(each.label))
     invariant every each in changes {
-      keys[..at].has(unicode.name_key(each.label))
-        and each.was == old_limits.get(unicode.name_key(each.label))?.amount
-        and each.now == new_limits.get(unicode.name_key(each.label))?.amount
+      keys[..at].has(limits.key(each.label))
+        and each.was == old_limits.get(limits.key(each.label))?.amount
+        and each.now == new_limits.get(limits.key(each.label))?.amount
     }
 
     invariant every done in keys[..at] {
       old_limits.get(done)?.amount == new_limits.get(done)?.amount
-        or any each in changes { unicode.name_key(each.label) == done }
+        or any each in changes { limits.key(each.label) == done }
     }
 
     (earlier, later) = (old_limits.get(key), new_limits.get(key))
@@ -249,38 +240,17 @@ fn limit_changes(was: [StatedLimit], now: [StatedLimit]) -> List<LimitChange> {
     changes.push(LimitChange { label, was: earlier?.amount, now: later?.amount })
   }
 
-  prove every stated in was { keys.has(unicode.name_key(stated.limit.label)) }
-  prove every stated in now { keys.has(unicode.name_key(stated.limit.label)) }
+  prove every stated in was { keys.has(limits.key(stated.limit.label)) }
+  prove every stated in now { keys.has(limits.key(stated.limit.label)) }
   prove every stated in was {
-    old_limits.get(unicode.name_key(stated.limit.label))?.amount == stated.limit.amount
+    old_limits.get(limits.key(stated.limit.label))?.amount == stated.limit.amount
   }
 
   prove every stated in now {
-    new_limits.get(unicode.name_key(stated.limit.label))?.amount == stated.limit.amount
+    new_limits.get(limits.key(stated.limit.label))?.amount == stated.limit.amount
   }
 
   prove are_covered(was, now, changes)
   prove are_covered(now, was, changes)
   changes
-}
-
-// A policy gives each limit one amount, so its first statement stands for them all.
-fn by_label(limits: [StatedLimit]) -> Map<Text, Limit> {
-  proved require policy.has_one_amount_each(limits)
-  claim every label: Text {
-    gives(limits, label, result.get(unicode.name_key(label))?.amount)
-  }
-
-  claim every stated in limits { result.has(unicode.name_key(stated.limit.label)) }
-  claim every key, limit in result {
-    unicode.name_key(limit.label) == key and any stated in limits { stated.limit == limit }
-  }
-
-  var first_stated = Map<Text, Limit>()
-  for stated in limits {
-    key = unicode.name_key(stated.limit.label)
-    if not first_stated.has(key) { first_stated[key] = stated.limit }
-  }
-
-  first_stated
 }

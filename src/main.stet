@@ -8,6 +8,7 @@ import system
 import ./documents
 import ./homes { Home }
 import ./library { Library }
+import ./limits
 import ./outline
 import ./policy { Policy }
 import ./renewal { OldInputs }
@@ -140,7 +141,7 @@ fn write_home(
 }
 
 fn write_notice(edit tree: TreeWriter, old_inputs: OldInputs, issued: Policy, edit tally: Tally) {
-  proved require policy.has_one_amount_each(issued.contract.limits())
+  proved require limits.has_one_amount_each(issued.contract.limits())
 
   outcome = old_inputs.compare(issued)
   tally.lines.push("{issued.home} {outcome.describe()}")

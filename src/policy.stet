@@ -1,18 +1,18 @@
 // Issues one home's policy, or says why it has to be withheld.
-import unicode
 import ./amending { Decision }
 import ./conditions { Alternative }
-import ./contract { Contract, StatedLimit }
+import ./contract { Contract }
 import ./drafting
 import ./facts { Details }
 import ./forms { Change, Endorsement, Form, Wording }
 import ./headings
 import ./homes { Home }
 import ./library { Library }
+import ./limits
 import ./listing { Listing }
 import ./provisions { Provision }
 import ./withholding { Reason, Withheld }
-import ./wording { Limit, Name, Passage, Piece }
+import ./wording { Name, Passage, Piece }
 
 pub data Policy {
   home: Text,
@@ -65,7 +65,7 @@ pub fn issue(source: Library, home: Home) -> Policy {
   }
 
   claim if succeeds { has_no_bare_heading(result.contract, source) }
-  claim if succeeds { has_one_amount_each(result.contract.limits()) }
+  claim if succeeds { limits.has_one_amount_each(result.contract.limits()) }
 
   // Nobody is told of an endorsement that their contract lacks, or left unaware of one that it has.
   claim if succeeds {
@@ -138,7 +138,8 @@ pub fn issue(source: Library, home: Home) -> Policy {
     folding_is_fair(assembled, decisions, source, attached, home.details, at)
   }
 
-  withhold_for(contradictions(assembled.limits()))
+  contradictions = limits.gather(assembled.limits()).contradictions
+  withhold_for(contradictions.map(each => Reason.two_amounts(each.first, each.later)))
   endorsements = attachments.map(each => each.form)
   listed = listing.list(endorsements, decisions, assembled)
   proof listing.list_is_true(endorsements, decisions, assembled, source, attached)
@@ -473,40 +474,4 @@ fn settle(source: Library, attached: Set<Text>) -> Map<Name, Decision> {
   }
 
   decisions
-}
-
-pub spec fn has_one_amount_each(limits: [StatedLimit]) -> Bool {
-  every a in limits {
-    every b in limits {
-      unicode.name_key(a.limit.label) != unicode.name_key(b.limit.label)
-        or a.limit.amount == b.limit.amount
-    }
-  }
-}
-
-// A limit may be stated in several clauses, and an endorsement may have amended only some of them.
-fn contradictions(limits: [StatedLimit]) -> List<Reason> {
-  claim result.is_empty() == has_one_amount_each(limits)
-  claim every reason in result { reason is :two_amounts(_, _) }
-
-  var first_stated = Map<Text, Limit>(), reasons = List<Reason>()
-  for at, stated in limits {
-    invariant every key, limit in first_stated {
-      any done in limits[..at] { done.limit == limit and unicode.name_key(limit.label) == key }
-    }
-
-    invariant if reasons.is_empty() {
-      every done in limits[..at] {
-        first_stated.get(unicode.name_key(done.limit.label)) is some(limit)
-          and limit.amount == done.limit.amount
-      }
-    } else {
-      not has_one_amount_each(limits)
-    }
-
-    first = first_stated.get_or_insert(unicode.name_key(stated.limit.label), stated.limit)
-    if first.amount != stated.limit.amount { reasons.push(:two_amounts(first, stated.limit)) }
-  }
-
-  reasons
 }

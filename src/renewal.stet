@@ -3,6 +3,7 @@ import ./contract { Contract }
 import ./differences { Differences }
 import ./homes { Home }
 import ./library { Library }
+import ./limits
 import ./policy { Policy }
 import ./withholding { Withheld }
 
@@ -16,7 +17,7 @@ pub fn OldInputs.new(take source: Library, all: [Home]) -> OldInputs {
 pub type Outcome = new_home | no_old_policy | compared(earlier: Contract, Differences)
 
 pub fn OldInputs.compare(self, issued: Policy) -> Outcome {
-  proved require policy.has_one_amount_each(issued.contract.limits())
+  proved require limits.has_one_amount_each(issued.contract.limits())
 
   home = @by_key.get(homes.key(issued.home)) else return :new_home
   earlier = policy.issue(@source, home) catch Withheld(_) { return :no_old_policy }

@@ -2,8 +2,9 @@
 import ./amending { Dispute }
 import ./contract { Defect }
 import ./homes { BadCell }
+import ./limits { Limit }
 import ./money
-import ./wording { Limit, Name }
+import ./wording { Name }
 
 pub data Withheld { reasons: List<Reason> }
 

@@ -1,6 +1,7 @@
 // The words of a clause or a definition, with their marks for references, terms, facts and limits.
 import unicode
 import ./facts { Details, Facts }
+import ./limits { Limit }
 import ./money { Money, Percent }
 import ./outline { Line, Place }
 import ./unmarked { Token }
@@ -38,8 +39,6 @@ pub type Span =
   | reference(Name)
   | term(Name, shown: Text)
   | limit(Limit)
-
-pub data Limit { label: Text, amount: Money }
 
 pub fn Span.target(self) -> Name? {
   // The claims on a contract rely on this to find every reference and marked term.
