@@ -71,27 +71,24 @@ pub type Defect =
 
 pub data Defective { defects: List<Defect> }
 
+// Every clause is kept. Whatever is kept has its draft's wording and depth, and nothing is added.
+pub spec fn Contract.is_assembled_from(self, drafts: [Draft], details: Details) -> Bool {
+  (every draft in drafts {
+    if @clauses.get(draft.name) is some(clause) {
+      clause.says(draft.heading, draft.pieces, details) and clause.number.size == draft.depth + 1
+    } else {
+      draft.name is not :clause(_)
+    }
+  })
+    and every name, _ in @clauses {
+      any draft in drafts { draft.name == name }
+    }
+}
+
 // The drafts are in reading order. Those of terms that nothing uses are left out.
 pub fn assemble(drafts: [Draft], details: Details) -> Contract {
   proved require drafts.all_distinct(draft => draft.name)
-
-  // Every clause is kept. Whatever is kept has its draft's wording and depth, and nothing is added.
-  claim if succeeds {
-    every draft in drafts {
-      if result.clauses.get(draft.name) is some(clause) {
-        clause.says(draft.heading, draft.pieces, details) and clause.number.size == draft.depth + 1
-      } else {
-        draft.name is not :clause(_)
-      }
-    }
-  }
-
-  claim if succeeds {
-    every name, _ in result.clauses {
-      any draft in drafts { draft.name == name }
-    }
-  }
-
+  claim if succeeds { result.is_assembled_from(drafts, details) }
   claim if fails defective { not defective.defects.is_empty() }
 
   if not drafts.any(draft => draft.name is :clause(_)) { fail Defective { defects: [:no_clause] } }
@@ -134,8 +131,16 @@ pub fn assemble(drafts: [Draft], details: Details) -> Contract {
     }
   }
 
+  proof keys_are_complete(used)
   prove shows_all_are_used(used.keys(), clauses)
   Contract { clauses }
+}
+
+// `assemble` only finds this for itself by a long search.
+proof fn keys_are_complete(names: Set<Name>) {
+  claim every name: Name {
+    if names.has(name) { names.keys().has(name) }
+  }
 }
 
 spec fn Draft.uses(self, name: Name) -> Bool {

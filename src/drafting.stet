@@ -14,6 +14,27 @@ spec fn is_drafted(draft: Draft, decisions: Map<Name, Decision>, emptied: Set<Na
     and draft.pieces == wording.run_together(staying(text, decisions, emptied))
 }
 
+// There's a draft for each provision that's left, and no other but that of the definitions'
+// heading.
+pub spec fn are_drafted(
+  drafted: [Draft],
+  all: [Provision],
+  decisions: Map<Name, Decision>,
+  emptied: Set<Name>,
+) -> Bool {
+  (every draft in drafted {
+    draft.name is :definitions
+      or is_drafted(draft, decisions, emptied)
+        and not emptied.has(draft.name)
+        and any provision in all { provision.name == draft.name }
+  })
+    and every provision in all {
+      if headings.is_left(provision.name, decisions, emptied) {
+        any draft in drafted { draft.name == provision.name }
+      }
+    }
+}
+
 pub fn drafts(
   all: [Provision],
   decisions: Map<Name, Decision>,
@@ -22,18 +43,7 @@ pub fn drafts(
 ) -> List<Draft> {
   proved require provisions.are_arranged(all)
   claim result.all_distinct(draft => draft.name)
-  claim every draft in result {
-    draft.name is :definitions
-      or is_drafted(draft, decisions, emptied)
-        and not emptied.has(draft.name)
-        and any provision in all { provision.name == draft.name }
-  }
-
-  claim every provision in all {
-    if headings.is_left(provision.name, decisions, emptied) {
-      any draft in result { draft.name == provision.name }
-    }
-  }
+  claim are_drafted(result, all, decisions, emptied)
 
   var clauses = List<Draft>(), terms = List<Draft>(), depths = List<Size>()
   for at, provision in all {

@@ -33,14 +33,22 @@ spec fn has_subclause_left(
   }
 }
 
-// Returns the clauses and terms that have no wording of their own left, and no subclause.
+// These are just the clauses and terms that have no wording of their own left, and no subclause.
+pub spec fn are_emptied(
+  names: Set<Name>,
+  all: [Provision],
+  decisions: Map<Name, Decision>,
+) -> Bool {
+  every at, provision in all {
+    names.has(provision.name)
+      == (is_heading_only(provision.name, decisions, names)
+        and not has_subclause_left(all, at, decisions, names))
+  }
+}
+
 pub fn find_emptied(all: [Provision], decisions: Map<Name, Decision>) -> Set<Name> {
   proved require provisions.are_arranged(all)
-  claim every at, provision in all {
-    result.has(provision.name)
-      == (is_heading_only(provision.name, decisions, result)
-        and not has_subclause_left(all, at, decisions, result))
-  }
+  claim are_emptied(result, all, decisions)
 
   // An emptied clause takes the ? lines that point to it, which may be all that another one has.
   // Each round finds all that the last one did, so this ends.
