@@ -4,6 +4,7 @@ import unicode
 import ./facts { Details }
 import ./limits { StatedLimit }
 import ./numbering { Number }
+import ./unmarked { Fault }
 import ./wording { Gap, Name, Piece, Span }
 
 pub data Draft {
@@ -11,7 +12,7 @@ pub data Draft {
   depth: Size,
   heading: Text,
   pieces: List<Piece>,
-  mistake: Text? = none,  // What's wrong with the wording, now that a ? line is left out of it.
+  fault: Fault? = none,  // What's wrong with the wording, now that a ? line is left out of it.
 }
 
 // Definitions are numbered clauses too.
@@ -67,7 +68,7 @@ pub type Defect =
   | no_clause
   | dangling(from: Name, to: Name)
   | unfilled(Name, Gap)
-  | badly_cut(Name, mistake: Text)
+  | badly_cut(Name, Fault)
 
 pub data Defective { defects: List<Defect> }
 
@@ -225,9 +226,9 @@ fn Draft.fill(self, details: Details, edit defects: Set<Defect>) -> List<Span> {
   }
 
   // A detail isn't blamed for a sum that the library's own words make.
-  if @mistake is some(mistake) {
-    defects.add(:badly_cut(@name, mistake))
-  } else if wording.find_unmarked_sum(@pieces, details) is some(fact) {
+  if @fault is some(fault) {
+    defects.add(:badly_cut(@name, fault))
+  } else if unmarked.find_fact_to_blame(@pieces, details) is some(fact) {
     defects.add(:unfilled(@name, :unmarked_sum(fact)))
   }
 

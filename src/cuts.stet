@@ -1,18 +1,11 @@
 // Checks wording where ? lines are left out. The library was checked with all of its lines in
 // place, but leaving one out brings other words together, such as "500 U.S." and "dollars".
-import ./facts { Facts }
-import ./outline { Place }
-import ./unmarked
+import ./unmarked { Fault }
 import ./wording { Passage, Piece }
 
-// Returns what `wording.check_numbers` would say of the passages that stay. This runs for every
+// Returns what `unmarked.find_fault` would say of the passages that stay. This runs for every
 // home, so it reads only the words around each cut.
-pub fn find_mistake(
-  passages: [Passage],
-  stays: fn(Passage) -> Bool,
-  declared: Facts,
-  place: Place,
-) -> Text? {
+pub fn find_fault(passages: [Passage], stays: fn(Passage) -> Bool) -> Fault? {
   var excerpts = List<Passage>()
   for paragraph in passages.chunks_by(passage => passage.paragraph) {
     if paragraph.all(passage => stays(passage)) { continue }
@@ -23,8 +16,7 @@ pub fn find_mistake(
     }
   }
 
-  wording.check_numbers(wording.join(excerpts), declared, place) catch e { return e.message }
-  none
+  unmarked.find_fault(wording.join(excerpts))
 }
 
 // What's between two barriers reads the same wherever it is, so it needs no second look.

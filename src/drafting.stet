@@ -2,7 +2,6 @@
 import ./amending { Decision }
 import ./contract { Draft }
 import ./cuts
-import ./facts { Facts }
 import ./forms { Wording }
 import ./headings
 import ./provisions { Provision }
@@ -35,12 +34,7 @@ pub spec fn are_drafted(
     }
 }
 
-pub fn drafts(
-  all: [Provision],
-  decisions: Map<Name, Decision>,
-  emptied: Set<Name>,
-  declared: Facts,
-) -> List<Draft> {
+pub fn drafts(all: [Provision], decisions: Map<Name, Decision>, emptied: Set<Name>) -> List<Draft> {
   proved require provisions.are_arranged(all)
   claim result.all_distinct(draft => draft.name)
   claim are_drafted(result, all, decisions, emptied)
@@ -67,21 +61,16 @@ pub fn drafts(
     kept = text.passages.filter(passage => headings.stays(passage, decisions, emptied))
     is_cut = kept.size < text.passages.size
     pieces = wording.join(kept)
-    mistake = if is_cut {
-      cuts.find_mistake(
-        text.passages,
-        passage => headings.stays(passage, decisions, emptied),
-        declared,
-        decision.winner.place,
-      )
+    fault = if is_cut {
+      cuts.find_fault(text.passages, passage => headings.stays(passage, decisions, emptied))
     } else {
       none
     }
 
     if name is :term(_) {
-      terms.push(Draft { name, depth: 1, heading: text.heading, pieces, mistake })
+      terms.push(Draft { name, depth: 1, heading: text.heading, pieces, fault })
     } else {
-      clauses.push(Draft { name, depth, heading: text.heading, pieces, mistake })
+      clauses.push(Draft { name, depth, heading: text.heading, pieces, fault })
     }
   }
 

@@ -79,7 +79,7 @@ pub fn issue(source: Library, home: Home) -> Policy {
   decisions = settle(source, attached)
 
   emptied = headings.find_emptied(source.provisions, decisions)
-  drafted = drafting.drafts(source.provisions, decisions, emptied, source.facts)
+  drafted = drafting.drafts(source.provisions, decisions, emptied)
   assembled = contract.assemble(drafted, home.details) catch e {
     fail Withheld { reasons: e.defects.map(defect => Reason.defective(defect)) }
   }

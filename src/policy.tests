@@ -1,6 +1,7 @@
 import random
 import ./issuing { home_of, issued, library_of, why_withheld }
 import ./outline
+import ./unmarked
 
 const base_text = """
   fact pool: yes or no
@@ -277,12 +278,12 @@ test "leaving out lines withholds a policy for just what a search of all that's 
 
     home = home_of(source)
     var expected = List<Text>(), reasons = List<Text>()
-    wording.check_numbers(wording.join(left), source.facts, source.base.place) catch e {
-      expected.push("leaving out a ? line would put a mistake in clause 'c': {e.message}")
+    if unmarked.find_fault(wording.join(left)) is some(fault) {
+      expected.push("leaving out a ? line would put a mistake in clause 'c': {fault.message}")
     }
 
     if expected.is_empty()
-        and wording.find_unmarked_sum(wording.join(left), home.details) is some(fact) {
+        and unmarked.find_fact_to_blame(wording.join(left), home.details) is some(fact) {
       expected.push(sum_in(fact))
     }
 

@@ -1,8 +1,89 @@
 // Finds numbers that were typed into the wording where they should have been marked. It looks at a
 // whole paragraph at once, since a number and its meaning may be on either side of a mark.
 import unicode
+import ./facts { Details }
+import ./wording { Piece }
 
-pub type Token =
+pub table Fault      | message: Str {
+  scaled_limit       | "what follows a limit could be read as part of its number"
+  sum                | `write a sum of money as {limit LABEL: $500} or {amount $500}`
+  prefixed_reference | "what comes before a reference could be read as part of its number"
+  clause_number      | `write a clause's number as {ref NAME}, or one in a law as {cite section 12}`
+}
+
+// Searches the library's own wording, whatever a home's details may be.
+pub fn find_fault(pieces: [Piece]) -> Fault? {
+  // A citation may have a clause's number, so the full search can't look inside it. It may not have
+  // a sum, or complete one, so a second search for sums does.
+  any_fault(pieces.flat_map(piece => typed_tokens(piece)))
+    else sum_fault(pieces.flat_map(piece => cited_tokens(piece)))
+}
+
+// Searches text that has no marks, such as a heading.
+pub fn find_fault_in_phrase(text: Str) -> Fault? { any_fault(tokens(text)) }
+
+fn any_fault(text: [Token]) -> Fault? {
+  if sum_fault(text) is some(fault) { return fault }
+  if has_prefixed_reference(text) { return :prefixed_reference }
+  if has_clause_number(text) { :clause_number } else { none }
+}
+
+fn sum_fault(text: [Token]) -> Fault? {
+  if has_scaled_limit(text) { return :scaled_limit }
+  if has_sum(text) { :sum } else { none }
+}
+
+// Returns the first fact whose detail, with the words around it, makes a sum or changes a limit.
+pub fn find_fact_to_blame(pieces: [Piece], details: Details) -> Text? {
+  if not pieces.any(piece => piece is :fact(_, _)) { return none }
+
+  // The facts take turns in the order that they're first printed. Other words are there throughout.
+  var turn_of = Map<Text, Size>(), text = List<Token>(), turns = List<Size>()
+  for piece in pieces {
+    var turn: Size = 0
+    if piece is :fact(fact, _) and details.get(fact) is some(value) {
+      turn = turn_of.get_or_insert(fact, turn_of.size)
+      text.append(tokens(value.show()))
+    } else {
+      text.append(cited_tokens(piece))
+    }
+
+    turns.grow_to(text.size, turn)
+  }
+
+  turn_of.keys()[try first_turn_with_sum(text, turns)]
+}
+
+// A citation or a fact is one token, which stands for whatever it might print.
+fn typed_tokens(piece: Piece) -> List<Token> {
+  match piece {
+    :fixed(:words(text) | :term(_, text)) => tokens(text)
+    :fixed(:paragraph_break) => [:boundary]
+    :fixed(:reference(_)) => [:reference]
+    :fixed(:limit(_)) | :limit(_, _) => [:limit]
+    :citation(_) => [:detail]
+    :amount(_) => [:amount]
+    :fact(_, is_number) => [if is_number { :figure } else { :detail }]
+  }
+}
+
+// A citation is spelled out, and nothing is read across a fact.
+fn cited_tokens(piece: Piece) -> List<Token> {
+  match piece {
+    :citation(text) => tokens(text)
+    :fact(_, _) => [:boundary]
+    else => typed_tokens(piece)
+  }
+}
+
+const double_quotes = "\"“”„\u{201f}\u{ff02}\u{301d}\u{301e}\u{301f}"
+
+// A word in double quotation marks would pass for a defined term.
+pub fn has_double_quote(text: Str) -> Bool {
+  double_quotes.chars.any(mark => text.contains("{mark}"))
+}
+
+type Token =
   | word(Text)  // This is in lower case.
   | figure      // A run of digits, or a fact that is a number.
   | sign(Char)
@@ -13,7 +94,7 @@ pub type Token =
   | amount
   | boundary  // Nothing is read across this.
 
-pub fn tokens(text: Str) -> List<Token> {
+fn tokens(text: Str) -> List<Token> {
   // Neither a full-width digit nor an invisible character should hide a number.
   plain = unicode.nfkc(text)
   var found = List<Token>()
@@ -124,7 +205,7 @@ fn Token.is_currency_sign(self) -> Bool {
 }
 
 // Whether the text states a sum of money, which the summary of limits wouldn't have.
-pub fn has_sum(text: [Token]) -> Bool {
+fn has_sum(text: [Token]) -> Bool {
   text.any(token => token.is_currency_sign())
     or named_sums(text, currencies).any(found => found.unit is none)
 }
@@ -155,7 +236,7 @@ fn named_sums(text: [Token], names: Str) -> List<Finding> {
 }
 
 // Whether a limit would be read as a larger sum than the summary gives, as in "$1 million".
-pub fn has_scaled_limit(text: [Token]) -> Bool {
+fn has_scaled_limit(text: [Token]) -> Bool {
   scaled_limits(text, scales).any(found => found.unit is none)
 }
 
@@ -213,7 +294,7 @@ fn signed_sums(text: [Token]) -> List<Finding> {
 // This lets more through than `has_sum` and `has_scaled_limit`, since a detail can't be reworded,
 // and may be like "Ke$ha", "12 Dollar Street" or "(Grand piano)". It must find nothing that they
 // accept, or a home would be withheld for the library's own words.
-pub fn first_turn_with_sum(text: [Token], turns: [Size]) -> Size? {
+fn first_turn_with_sum(text: [Token], turns: [Size]) -> Size? {
   require turns.size == text.size
 
   all = signed_sums(text) + named_sums(text, plural_currencies) + scaled_limits(text, full_scales)
@@ -232,7 +313,7 @@ const number_prefixes = "( ) # : - § ¶ no nos number numbers numbered"
 const list_joints = "( ) , ; / & - and or nor to through thru"
 
 // Whether the text gives a clause's number, which would go stale when the policy is renumbered.
-pub fn has_clause_number(text: [Token]) -> Bool {
+fn has_clause_number(text: [Token]) -> Bool {
   for at, token in text {
     rest = text[at + 1..]
     if token is :reference and starts_with_clause_number(skip(rest, list_joints)) { return true }
@@ -270,7 +351,7 @@ fn starts_with_clause_number(text: [Token]) -> Bool {
 fn is_roman_numeral(word: Str) -> Bool { word.bytes.all(byte => byte is 'i' | 'v' | 'x') }
 
 // Whether a reference would be read as the end of a longer number, as in "2.{ref a}".
-pub fn has_prefixed_reference(text: [Token]) -> Bool {
+fn has_prefixed_reference(text: [Token]) -> Bool {
   for at, token in text {
     if token is not :figure | :detail | :amount { continue }
     if text[at + 1..] is [:reference, ..] | [:sign('.'), :reference, ..] { return true }

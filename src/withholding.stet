@@ -39,8 +39,8 @@ pub fn Reason.explain(self) -> Text {
     :defective(:unfilled(name, :quoted(fact))) =>
       "{fact} has double quotation marks, which would pass for a defined term in {name.show()}"
         + ": use ' marks"
-    :defective(:badly_cut(name, mistake)) =>
-      "leaving out a ? line would put a mistake in {name.show()}: {mistake}"
+    :defective(:badly_cut(name, fault)) =>
+      "leaving out a ? line would put a mistake in {name.show()}: {fault.message}"
     :two_amounts(first, second) =>
       "the limit '{first.label}' is both {money.show(first.amount)} and {money.show(second.amount)}"
   }

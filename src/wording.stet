@@ -4,7 +4,7 @@ import ./facts { Details, Facts }
 import ./limits { Limit }
 import ./money { Money, Percent }
 import ./outline { Line, Place }
-import ./unmarked { Token }
+import ./unmarked
 
 // What a reference or a marked term points to. It stays the same however clauses are renumbered.
 pub type Name =
@@ -26,7 +26,7 @@ pub fn Name.show(self) -> Text {
 pub type Piece =
   | fixed(Span)
   | citation(Text)  // This may have the number of a clause in some other document, such as a law.
-  | fact(Text)
+  | fact(name: Text, is_number: Bool)
   | amount(Amount)
   | limit(label: Text, Amount)
 
@@ -141,7 +141,7 @@ fn read_paragraph(lines: [Line], paragraph: Int, declared: Facts) -> List<Passag
     pointer: pointer_place(run[0]),
   })
 
-  check_numbers(join(passages), declared, first.place)
+  if unmarked.find_fault(join(passages)) is some(fault) { fail first.place.mistake(fault.message) }
   check_sentences(lines)
   passages
 }
@@ -205,56 +205,6 @@ fn read_pieces(lines: [Line], declared: Facts) -> List<Piece> {
   pieces
 }
 
-// Refuses a sum or a clause's number that isn't marked, or that runs on from a mark.
-pub fn check_numbers(pieces: [Piece], declared: Facts, place: Place) {
-  refuse_unmarked(pieces.flat_map(piece => piece.tokens(declared)), place)
-  refuse_sums(pieces.flat_map(piece => piece.printed_tokens(Map())), place)
-}
-
-fn Piece.tokens(self, declared: Facts) -> List<Token> {
-  match self {
-    :fixed(:words(text) | :term(_, text)) => unmarked.tokens(text)
-    :fixed(:paragraph_break) => [:boundary]
-    :fixed(:reference(_)) => [:reference]
-    :fixed(:limit(_)) | :limit(_, _) => [:limit]
-    :citation(_) => [:detail]
-    :amount(_) => [:amount]
-    :fact(fact) => [if declared.get(fact) is some(:number) { :figure } else { :detail }]
-  }
-}
-
-// This spells out a citation, or one of these details.
-fn Piece.printed_tokens(self, details: Details) -> List<Token> {
-  match self {
-    :citation(text) => unmarked.tokens(text)
-    :fact(fact) => details.get(fact).map(value => unmarked.tokens(value.show())) else [:boundary]
-    else => @tokens(Map())
-  }
-}
-
-fn refuse_unmarked(text: [Token], place: Place) {
-  refuse_sums(text, place)
-  if unmarked.has_prefixed_reference(text) {
-    fail place.mistake("what comes before a reference could be read as part of its number")
-  }
-
-  if unmarked.has_clause_number(text) {
-    fail place.mistake(
-      `write a clause's number as {ref NAME}, or one in a law as {cite section 12}`
-    )
-  }
-}
-
-fn refuse_sums(text: [Token], place: Place) {
-  if unmarked.has_scaled_limit(text) {
-    fail place.mistake("what follows a limit could be read as part of its number")
-  }
-
-  if unmarked.has_sum(text) {
-    fail place.mistake(`write a sum of money as {limit LABEL: $500} or {amount $500}`)
-  }
-}
-
 // Whether this text might change the number before it, as ",000" would a limit or ".2" a reference.
 fn could_extend_number(text: Str) -> Bool {
   end = text.find_in(openers).map(opener => opener + 1) else text.size
@@ -265,7 +215,7 @@ fn could_extend_number(text: Str) -> Bool {
 
 // Accepts text that has no marks, and nothing that should have been marked.
 pub fn read_plain(text: Str, place: Place) -> Text {
-  refuse_unmarked(unmarked.tokens(text), place)
+  if unmarked.find_fault_in_phrase(text) is some(fault) { fail place.mistake(fault.message) }
   read_words(text, place)
 }
 
@@ -274,17 +224,12 @@ fn read_words(text: Str, place: Place) -> Text {
     if char is '[' | ']' | '{' | '}' { fail place.mistake("a {char} is out of place") }
   }
 
-  if has_double_quote(text) {
+  if unmarked.has_double_quote(text) {
     fail place.mistake("write a defined term as [term], and quote anything else with ' marks")
   }
 
   text
 }
-
-const double_quotes = "\"“”„\u{201f}\u{ff02}\u{301d}\u{301e}\u{301f}"
-
-// A word in double quotation marks would pass for a defined term.
-fn has_double_quote(text: Str) -> Bool { double_quotes.chars.any(mark => text.contains("{mark}")) }
 
 // Reads a heading, a title, a term or a label.
 pub fn read_phrase(text: Str, what: Str, place: Place) -> Text {
@@ -313,11 +258,12 @@ fn read_mark(mark: Str, declared: Facts, place: Place) -> Piece {
       :limit(read_phrase(label, "label", place), read_amount(amount.trim(), declared, place))
     }
     ("fact", some(fact)) => {
-      if facts.kind_of(declared, fact, place) is :money {
+      kind = facts.kind_of(declared, fact, place)
+      if kind is :money {
         fail place.mistake("'{fact}' is money, so mark it as a limit or an amount")
       }
 
-      :fact(fact)
+      :fact(fact, kind is :number)
     }
     else => fail place.mistake("\{{mark}} isn't a mark: expected ref, cite, limit, amount or fact")
   }
@@ -363,7 +309,7 @@ pub spec fn Piece.is_filled_as(self, span: Span, details: Details) -> Bool {
   match self {
     :fixed(fixed) => span == fixed
     :citation(text) => span == :words(text)
-    :fact(fact) =>
+    :fact(fact, _) =>
       details.get(fact) is some(value) and value.show() returns _ and span == :words(value.show())
     :amount(amount) => any sum: Money {
       amount.comes_to(sum, details)
@@ -378,8 +324,8 @@ pub spec fn Piece.is_filled_as(self, span: Span, details: Details) -> Bool {
 // Whether the piece needs the fact that the gap names, and the home's detail won't do.
 pub spec fn Piece.has_gap(self, gap: Gap, details: Details) -> Bool {
   match (self, gap) {
-    (:fact(fact), :blank(named)) => fact == named and not details.has(fact)
-    (:fact(fact), :unmarked_sum(named) | :quoted(named)) => fact == named and details.has(fact)
+    (:fact(fact, _), :blank(named)) => fact == named and not details.has(fact)
+    (:fact(fact, _), :unmarked_sum(named) | :quoted(named)) => fact == named and details.has(fact)
     (:amount(amount) | :limit(_, amount), _) => amount.has_gap(gap, details)
     else => false
   }
@@ -404,34 +350,15 @@ pub fn Piece.fill(self, details: Details) -> Span {
   match self {
     :fixed(span) => span
     :citation(text) => :words(text)
-    :fact(fact) => {
+    :fact(fact, _) => {
       text = (details.get(fact) else fail Gap.blank(fact)).show()
       if unmarked.has_sum_in_detail(text) { fail Gap.unmarked_sum(fact) }
-      if has_double_quote(text) { fail Gap.quoted(fact) }
+      if unmarked.has_double_quote(text) { fail Gap.quoted(fact) }
       :words(text)
     }
     :amount(amount) => :words(money.show(amount.work_out(details)))
     :limit(label, amount) => :limit(Limit { label, amount: amount.work_out(details) })
   }
-}
-
-// Returns the first fact whose detail, with the words around it, makes a sum or changes a limit.
-pub fn find_unmarked_sum(pieces: [Piece], details: Details) -> Text? {
-  if not pieces.any(piece => piece is :fact(_)) { return none }
-
-  // The facts take turns in the order that they're first printed. Other words are there throughout.
-  var turn_of = Map<Text, Size>(), text = List<Token>(), turns = List<Size>()
-  for piece in pieces {
-    turn: Size = match piece {
-      :fact(fact) if details.has(fact) => turn_of.get_or_insert(fact, turn_of.size)
-      else => 0
-    }
-
-    text.append(piece.printed_tokens(details))
-    turns.grow_to(text.size, turn)
-  }
-
-  turn_of.keys()[try unmarked.first_turn_with_sum(text, turns)]
 }
 
 fn Amount.work_out(self, details: Details) -> Money {
