@@ -171,7 +171,7 @@ test "a home is never withheld for words that the library was allowed" {
     var text = List<Token>()
     for _ in 0..=rng.below(5) { text += choices[rng.below(choices.size)] }
     if first_turn_with_sum(text, List.filled(text.size, 0)) is none { continue }
-    expect has_sum(text) or has_scaled_limit(text)
+    expect has_sum_in_wording(text) or has_scaled_limit(text)
     found += 1
   }
 

@@ -352,7 +352,7 @@ pub fn Piece.fill(self, details: Details) -> Span {
     :citation(text) => :words(text)
     :fact(fact, _) => {
       text = (details.get(fact) else fail Gap.blank(fact)).show()
-      if unmarked.has_sum_in_detail(text) { fail Gap.unmarked_sum(fact) }
+      if unmarked.has_sum_in_detail_alone(text) { fail Gap.unmarked_sum(fact) }
       if unmarked.has_double_quote(text) { fail Gap.quoted(fact) }
       :words(text)
     }
