@@ -2,10 +2,11 @@
 import graph
 import unicode
 import ./facts { Details }
+import ./filling { Gap }
 import ./limits { StatedLimit }
 import ./numbering { Number }
 import ./unmarked { Fault }
-import ./wording { Gap, Name, Piece, Span }
+import ./wording { Name, Piece, Span }
 
 pub data Draft {
   name: Name,
@@ -61,7 +62,7 @@ pub spec fn Clause.says(self, heading: Text, pieces: [Piece], details: Details) 
 spec fn are_filled_as(pieces: [Piece], spans: [Span], details: Details) -> Bool {
   opaque
   spans.size == pieces.size
-    and every at in 0..pieces.size { pieces[at].is_filled_as(spans[at], details) }
+    and every at in 0..pieces.size { filling.is_filled_as(pieces[at], spans[at], details) }
 }
 
 pub type Defect =
@@ -217,7 +218,7 @@ fn Draft.fill(self, details: Details, edit defects: Set<Defect>) -> List<Span> {
 
   var spans = List<Span>()
   for piece in @pieces {
-    span = piece.fill(details) catch gap {
+    span = filling.fill(piece, details) catch gap {
       defects.add(:unfilled(@name, gap))
       continue
     }

@@ -1,11 +1,12 @@
 import ./facts { Facts }
 import ./limits { Limit }
+import ./markup
 import ./outline
 
 fn draft(name: Name, depth: Size, text: Str) -> Draft {
   var declared: Facts = Map()
   declared["worth"] = :money
-  passages = wording.read(outline.read("f", "| {text}"), declared)
+  passages = markup.read(outline.read("f", "| {text}"), declared)
   Draft { name, depth, heading: "H", pieces: wording.join(passages) }
 }
 

@@ -1,6 +1,7 @@
 // Reads one form, which is the base wording or an endorsement, as a list of changes.
 import ./conditions { Alternative }
 import ./facts { Facts }
+import ./markup
 import ./outline { Line, Place }
 import ./wording { Name, Passage }
 
@@ -107,7 +108,7 @@ fn read_header(header: Str, place: Place) -> Form {
 
 fn cut_heading(text: Str, place: Place) -> (Text, Text) {
   (front, some(heading)) = text.cut(':') else fail place.mistake("expected a colon and a heading")
-  (front.trim(), wording.read_phrase(heading, "heading", place))
+  (front.trim(), markup.read_phrase(heading, "heading", place))
 }
 
 // A second plain 'when' is refused, since it could be meant as either "and" or "or".
@@ -172,12 +173,12 @@ fn ChangeReader.read_wording(self, heading: Str, line: Line) -> Wording {
 
   passages = @read_passages(line.children)
   if passages.is_empty() { fail line.place.mistake("the wording is missing") }
-  Wording { heading: wording.read_plain(heading, line.place), passages }
+  Wording { heading: markup.read_plain(heading, line.place), passages }
 }
 
 fn ChangeReader.read_passages(self, lines: [Line]) -> List<Passage> {
   for line in lines { line.refuse_children() }
-  wording.read(lines, @declared)
+  markup.read(lines, @declared)
 }
 
 // Reads "NAME after OTHER: HEADING".

@@ -6,6 +6,7 @@ import ./conditions { Alternative }
 import ./contract { Contract, Draft }
 import ./drafting
 import ./facts { Details }
+import ./filling
 import ./forms { Change, Endorsement, Form, Wording }
 import ./headings
 import ./homes { Home }

@@ -172,7 +172,7 @@ spec fn has_bar_lines(whole: Contract, name: Name, text: Wording, details: Detai
   every passage in text.passages {
     passage.pointer is not none or match whole.clauses.get(name) {
       some(clause) => every piece in passage.pieces {
-        any span in clause.spans { piece.is_filled_as(span, details) }
+        any span in clause.spans { filling.is_filled_as(piece, span, details) }
       }
       none => name is :term(_)
     }

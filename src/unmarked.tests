@@ -1,7 +1,8 @@
 import random
 import ./facts { Facts }
+import ./filling { Gap }
+import ./markup { filled, mistake }
 import ./outline { Place }
-import ./wording { Gap, filled, mistake }
 
 test "what should have been marked is refused" {
   expect mistake("up to $500").starts_with("write a sum of money")
@@ -57,7 +58,7 @@ test "a typed sum is refused, however it's spelled" {
 }
 
 test "a heading, a term or a label can't hold a sum either" {
-  expect wording.read_phrase("Cash up to 500 dollars", "heading", Place {
+  expect markup.read_phrase("Cash up to 500 dollars", "heading", Place {
     file: "f",
     line: 1,
   }) fails outline.Mistake { .. }
@@ -128,7 +129,7 @@ test "a figure can't run into the front of a reference" {
 }
 
 test "a heading can't hold a clause number either" {
-  expect wording.read_phrase("Section 1: Property", "heading", Place {
+  expect markup.read_phrase("Section 1: Property", "heading", Place {
     file: "f",
     line: 1,
   }) fails outline.Mistake { .. }
@@ -222,7 +223,7 @@ test "the detail that's blamed is the first to make a sum, even if a later one w
       }
     }
 
-    pieces = wording.join(wording.read(outline.read("f", text), declared)) catch _ { continue }
+    pieces = wording.join(markup.read(outline.read("f", text), declared)) catch _ { continue }
     expected = slow_fact_to_blame(pieces, details)
     expect (text, details, find_fact_to_blame(pieces, details)) == (text, details, expected)
     if expected is none { cleared += 1 } else { blamed += 1 }

@@ -1,4 +1,6 @@
+import ./filling
 import ./homes
+import ./wording { Span }
 
 // `cells` has the home's owner and worth.
 pub fn filled(text: Str, cells: Str = "Ann,250000") -> List<Span> {
@@ -7,11 +9,18 @@ pub fn filled(text: Str, cells: Str = "Ann,250000") -> List<Span> {
   declared["worth"] = :money
   declared["rooms"] = :number
   rows = homes.read("f", "home,rooms,owner,worth\nH1,4,{cells}", declared)
-  join(read(outline.read("f", text), declared)).map(piece => piece.fill(rows[0].details))
+  wording.join(read(outline.read("f", text), declared))
+    .map(piece => filling.fill(piece, rows[0].details))
 }
 
 pub fn mistake(text: Str) -> Text {
   _ = filled("| {text}") catch outline.Mistake(e) { return e.message }
+  "none"
+}
+
+// This begins with the number of the line.
+pub fn placed_mistake(lines: [Str]) -> Text {
+  _ = filled(lines.join("\n")) catch outline.Mistake(e) { return "{e.place.line}: {e.message}" }
   "none"
 }
 
@@ -26,26 +35,6 @@ test "references and terms keep their targets, even across lines" {
     :term(:term("insured person"), "Insured Person"),
     :term(:term("thief"), "thieves"),
   ]
-}
-
-test "facts, amounts and limits are filled in for the home" {
-  expect filled(`| {fact owner}{amount worth}{limit Sheds: 2.5% of worth} {limit Cash: $200}`) == [
-    :words("Ann"),
-    :words("$250,000"),
-    :limit(Limit { label: "Sheds", amount: 6250 }),
-    :words(" "),
-    :limit(Limit { label: "Cash", amount: 200 }),
-  ]
-}
-
-test "a home's details are never read as marks" {
-  expect filled(`| {fact owner}`, `{ref a} [b],1`) == [:words(`{ref a} [b]`)]
-}
-
-test "wording can't be filled from a blank, or from a sum that is too large" {
-  expect filled(`| {fact owner}`, ",1") fails Gap.blank("owner")
-  expect filled(`| {limit A: worth}`, "Ann,") fails Gap.blank("worth")
-  expect filled(`| {limit A: 200% of worth}`, ",90000000000000000") fails Gap.too_large("worth")
 }
 
 test "a malformed mark is refused" {
@@ -72,11 +61,6 @@ test "each ? line is a passage of its own, and runs on like any other line" {
   ]
 }
 
-fn placed_mistake(lines: [Str]) -> Text {
-  _ = filled(lines.join("\n")) catch outline.Mistake(e) { return "{e.place.line}: {e.message}" }
-  "none"
-}
-
 test "a ? line needs a reference to a clause" {
   line = each("?", "? words", "? [flood]", `? {cite section 2}`, `? {limit A: $1}`, "? \u{200b}")
   expect placed_mistake([`| See {ref a}`, line, `| and {ref b}`])
@@ -100,42 +84,4 @@ test "a ? line's numbers are read with the lines around it" {
   // This has no clause 30, so its only fault is the half sentence.
   expect placed_mistake([`? Under clause {ref a}, 30`, "| days must pass."])
     == "1: a ? line may be left out, so it has to end a sentence or its paragraph"
-}
-
-table Sample   | text: Text            | has_words: Bool | ends_sentence: Bool {
-  whole        | "| We pay."           | true            | true
-  half         | "| We pay. But"       | true            | false
-  pointer      | `? See {ref a}.`      | true            | true
-  half_pointer | `? See {ref a}. But`  | true            | false
-  bar          | "|"                   | false           | true
-  unseen       | "| \u{200b} \u{2060}" | false           | false
-}
-
-test "wording is refused at the first ? line that shares a sentence with another line" {
-  var lines = List<Text>(), sentences: List<List<Int>> = [[]]
-  for number in 1..=each(1..=4) {
-    sample = each(Sample.all)
-    lines.push(sample.text)
-    if sample.has_words { sentences[sentences.size - 1].push(number) }
-    if sample.ends_sentence { sentences.push([]) }
-  }
-
-  sharing = sentences.filter(numbers => numbers.size > 1).flat_map(numbers => numbers)
-  found = placed_mistake(lines.map(line => line[..]))
-  match sharing.first_where(number => lines[number - 1].starts_with("?")) {
-    some(number) => expect found.starts_with("{number}: a ? line may be left out")
-    none => expect found == "none"
-  }
-}
-
-test "only closing parentheses and single quotation marks may follow the end of a sentence" {
-  stop = each(".", "!", "?")
-  (ending, is_end) = each(
-    (stop + each("", ")", "'", "’", "')’)", "\u{200b}", "\u{ad}) \u{200b}"), true),
-    (" etc.", true),
-    (stop + each("(", " )", "‘", ",", " x", `{fact owner}`), false),
-    (each("", ";", ":", "…", ")", "'", " [etc.]", ` {cite the Act.}`), false),
-  )
-  expect (placed_mistake(["| We pay{ending}", `? See {ref a}`]) == "none") == is_end
-  expect (placed_mistake(["? \{ref a} applies{ending}", "| We pay"]) == "none") == is_end
 }
