@@ -12,7 +12,7 @@ pub fn find_fault(passages: [Passage], stays: fn(Passage) -> Bool) -> Fault? {
     for run in paragraph.split_where(passage => not stays(passage)) {
       first = run.first() else continue
       pieces = without_middle(wording.join(run))
-      excerpts.push(Passage { paragraph: first.paragraph, pieces, pointer: none })
+      excerpts.push(Passage { paragraph: first.paragraph, kind: :bar_lines, pieces })
     }
   }
 

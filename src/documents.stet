@@ -164,7 +164,7 @@ fn lines_left_out(name: Name, decision: Decision, issued: Policy) -> List<List<T
   text = decision.winner.wording() else return []
   var rows = List<List<Text>>()
   for passage in text.passages {
-    place = passage.pointer else continue
+    :pointer(place) = passage.kind else continue
     if headings.stays(passage, issued.decisions, issued.emptied) { continue }
     rows.push([
       "a line of {name.show()}",

@@ -18,7 +18,7 @@ pub type Action = add(Wording, Position) | replace(Wording) | strike
 pub data Change { form: Text, target: Name, action: Action, place: Place }
   where target is :term(_) or action is not :replace(text) or text.has_bar_line()
 
-fn Wording.has_bar_line(self) -> Bool { @passages.any(passage => passage.pointer is none) }
+fn Wording.has_bar_line(self) -> Bool { @passages.any(passage => passage.kind is :bar_lines) }
 
 pub type Position =
   | top

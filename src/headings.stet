@@ -11,7 +11,7 @@ pub fn is_left(name: Name, decisions: Map<Name, Decision>, emptied: Set<Name>) -
 
 // A ? line stays while any clause that it refers to is left.
 pub fn stays(passage: Passage, decisions: Map<Name, Decision>, emptied: Set<Name>) -> Bool {
-  passage.pointer is none or passage.pieces.any(piece => {
+  passage.kind is :bar_lines or passage.pieces.any(piece => {
     piece.target() is some(name) and name is :clause(_) and is_left(name, decisions, emptied)
   })
 }

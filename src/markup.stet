@@ -4,7 +4,7 @@ import ./money
 import ./outline { Line, Place }
 import ./sentences
 import ./unmarked
-import ./wording { Amount, Passage, Piece }
+import ./wording { Amount, Passage, PassageKind, Piece }
 
 // Reads lines of wording. A bar by itself ends a paragraph, and wording that can't be seen is the
 // same as none.
@@ -19,8 +19,8 @@ pub fn read(lines: [Line], declared: Facts) -> List<Passage> {
     passages.append(read_paragraph(paragraph, number, declared))
   }
 
-  if passages.all(passage => passage.pointer is not none or passage.pieces.all(is_blank)) {
-    passages.retain(passage => passage.pointer is not none)
+  if passages.all(passage => passage.kind is :pointer(_) or passage.pieces.all(is_blank)) {
+    passages.retain(passage => passage.kind is :pointer(_))
   }
 
   passages
@@ -43,11 +43,11 @@ const openers = ascii_set("[\{")
 
 fn read_paragraph(lines: [Line], paragraph: Int, declared: Facts) -> List<Passage> {
   first = lines.first() else return []
-  runs = lines.chunks_by(line => pointer_place(line))
+  runs = lines.chunks_by(line => passage_kind(line))
   passages = runs.map(run => Passage {
     paragraph,
+    kind: passage_kind(run[0]),
     pieces: read_pieces(run, declared),
-    pointer: pointer_place(run[0]),
   })
 
   if unmarked.find_fault(wording.join(passages)) is some(fault) {
@@ -58,8 +58,8 @@ fn read_paragraph(lines: [Line], paragraph: Int, declared: Facts) -> List<Passag
   passages
 }
 
-fn pointer_place(line: Line) -> Place? {
-  if line.is_pointer() { line.place } else { none }
+fn passage_kind(line: Line) -> PassageKind {
+  if line.is_pointer() { :pointer(line.place) } else { :bar_lines }
 }
 
 fn read_pieces(lines: [Line], declared: Facts) -> List<Piece> {

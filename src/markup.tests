@@ -47,8 +47,12 @@ test "a malformed mark is refused" {
 
 test "each ? line is a passage of its own, and runs on like any other line" {
   text = "| a\n| b.\n? \{ref x}.\n?\{ref y}\n|\n| c"
-  expect read(outline.read("f", text), Map()).map(passage => passage.pointer?.line)
-    == [none, 3, 4, none]
+  expect read(outline.read("f", text), Map()).map(passage => passage.kind) == [
+    :bar_lines,
+    :pointer(Place { file: "f", line: 3 }),
+    :pointer(Place { file: "f", line: 4 }),
+    :bar_lines,
+  ]
   expect filled(text) == [
     :words("a b."),
     :words(" "),

@@ -71,7 +71,7 @@ spec fn is_real_dispute(reason: Reason, source: Library, attached: Set<Text>) ->
 // to one of its clauses.
 spec fn due(text: Wording, whole: Contract) -> [Passage] {
   text.passages.filter(
-    passage => passage.pointer is none or any piece in passage.pieces {
+    passage => passage.kind is :bar_lines or any piece in passage.pieces {
       piece.target() is some(name) and name is :clause(_) and whole.clauses.has(name)
     }
   )
@@ -170,7 +170,7 @@ spec fn has_every_bar_line(
 
 spec fn has_bar_lines(whole: Contract, name: Name, text: Wording, details: Details) -> Bool {
   every passage in text.passages {
-    passage.pointer is not none or match whole.clauses.get(name) {
+    passage.kind is :pointer(_) or match whole.clauses.get(name) {
       some(clause) => every piece in passage.pieces {
         any span in clause.spans { filling.is_filled_as(piece, span, details) }
       }

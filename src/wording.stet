@@ -51,12 +51,13 @@ pub fn Piece.target(self) -> Name? {
   if self is :fixed(span) { span.target() } else { none }
 }
 
-// Wording that stays or goes as a whole: one ? line, or the | lines that adjoin in a paragraph.
-pub data Passage {
-  paragraph: Int,
-  pieces: List<Piece>,
-  pointer: Place?,  // Where it is, if it's a ? line.
-} where not pieces.is_empty()
+// Wording that stays or goes as a whole.
+pub data Passage { paragraph: Int, kind: PassageKind, pieces: List<Piece> }
+  where not pieces.is_empty()
+
+pub type PassageKind =
+  | bar_lines       // The | lines that adjoin in a paragraph.
+  | pointer(Place)  // One ? line.
 
 // The passages in order, with one space or one paragraph break between each and the next.
 pub spec fn run_together(passages: [Passage]) -> [Piece] {
