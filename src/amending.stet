@@ -21,6 +21,11 @@ pub fn Decision.is_struck(self) -> Bool { @winner.action is :strike }
 // Whether the policy has this clause or term.
 pub fn Outcome.stands(self) -> Bool { self is :decided(decision) and not decision.is_struck() }
 
+// Whether the provision is neither struck nor emptied, and the policy had it in the first place.
+pub fn is_left(name: Name, decisions: Map<Name, Decision>, emptied: Set<Name>) -> Bool {
+  decisions.get(name) is some(decision) and not decision.is_struck() and not emptied.has(name)
+}
+
 spec fn prevails(a: Change, b: Change, priorities: Priorities) -> Bool {
   a.form == b.form or priorities.has((a.form, b.form))
 }

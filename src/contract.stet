@@ -13,7 +13,7 @@ pub data Draft {
   depth: Size,
   heading: Text,
   pieces: List<Piece>,
-  fault: Fault? = none,  // What's wrong with the wording, now that a ? line is left out of it.
+  around_cuts: List<Piece> = [],  // The words that meet where ? lines are left out.
 }
 
 // Definitions are numbered clauses too.
@@ -227,7 +227,7 @@ fn Draft.fill(self, details: Details, edit defects: Set<Defect>) -> List<Span> {
   }
 
   // A detail isn't blamed for a sum that the library's own words make.
-  if @fault is some(fault) {
+  if unmarked.find_fault(@around_cuts) is some(fault) {
     defects.add(:badly_cut(@name, fault))
   } else if unmarked.find_fact_to_blame(@pieces, details) is some(fact) {
     defects.add(:unfilled(@name, :unmarked_sum(fact)))

@@ -7,7 +7,6 @@ import ./amending { Decision }
 import ./contract { Clause, Contract }
 import ./differences { Differences, LimitChange, Revision }
 import ./forms { Change }
-import ./headings
 import ./listing { Listing }
 import ./money
 import ./numbering
@@ -161,18 +160,11 @@ fn emptied_history(name: Name, decision: Decision, issued: Policy) -> List<List<
 }
 
 fn lines_left_out(name: Name, decision: Decision, issued: Policy) -> List<List<Text>> {
-  text = decision.winner.wording() else return []
-  var rows = List<List<Text>>()
-  for passage in text.passages {
-    :pointer(place) = passage.kind else continue
-    if headings.stays(passage, issued.decisions, issued.emptied) { continue }
-    rows.push([
-      "a line of {name.show()}",
-      "{decision.winner.form} ({place}), which refers to no clause in this policy",
-    ])
-  }
-
-  rows
+  places = issued.left_out.get(name) else return []
+  places.map(place => [
+    "a line of {name.show()}",
+    "{decision.winner.form} ({place}), which refers to no clause in this policy",
+  ])
 }
 
 fn source(change: Change) -> Text { "{change.form} ({change.place})" }

@@ -1,16 +1,20 @@
 // Turns the decisions into a draft of each clause and term that's left, in reading order.
 import ./amending { Decision }
 import ./contract { Draft }
-import ./cuts
-import ./forms { Wording }
-import ./headings
+import ./outline { Place }
+import ./pointers
 import ./provisions { Provision }
-import ./wording { Name, Passage }
+import ./wording { Name }
+
+pub data Drafted {
+  drafts: List<Draft>,
+  left_out: Map<Name, Set<Place>>,  // The ? lines of each clause and term that loses any.
+}
 
 spec fn is_drafted(draft: Draft, decisions: Map<Name, Decision>, emptied: Set<Name>) -> Bool {
   decisions.get(draft.name)?.winner.action is some(:add(text, _) | :replace(text))
     and draft.heading == text.heading
-    and draft.pieces == wording.run_together(staying(text, decisions, emptied))
+    and draft.pieces == wording.run_together(pointers.staying(text.passages, decisions, emptied))
 }
 
 // There's a draft for each provision that's left, and no other but that of the definitions'
@@ -28,18 +32,19 @@ pub spec fn are_drafted(
         and any provision in all { provision.name == draft.name }
   })
     and every provision in all {
-      if headings.is_left(provision.name, decisions, emptied) {
+      if amending.is_left(provision.name, decisions, emptied) {
         any draft in drafted { draft.name == provision.name }
       }
     }
 }
 
-pub fn drafts(all: [Provision], decisions: Map<Name, Decision>, emptied: Set<Name>) -> List<Draft> {
+pub fn draft_all(all: [Provision], decisions: Map<Name, Decision>, emptied: Set<Name>) -> Drafted {
   proved require provisions.are_arranged(all)
-  claim result.all_distinct(draft => draft.name)
-  claim are_drafted(result, all, decisions, emptied)
+  claim result.drafts.all_distinct(draft => draft.name)
+  claim are_drafted(result.drafts, all, decisions, emptied)
 
   var clauses = List<Draft>(), terms = List<Draft>(), depths = List<Size>()
+  var left_out = Map<Name, Set<Place>>()
   for at, provision in all {
     // These make the proof that the names are distinct quick and steady.
     invariant clauses.all_distinct(draft => draft.name) and terms.all_distinct(draft => draft.name)
@@ -57,30 +62,21 @@ pub fn drafts(all: [Provision], decisions: Map<Name, Decision>, emptied: Set<Nam
     name = provision.name
     decision = decisions.get(name) else continue
     text = decision.winner.wording() else continue
+    cut = pointers.cut(text.passages, decisions, emptied)
+    if not cut.left_out.is_empty() { left_out[name] = cut.left_out }
     if emptied.has(name) { continue }
-    kept = text.passages.filter(passage => headings.stays(passage, decisions, emptied))
-    is_cut = kept.size < text.passages.size
-    pieces = wording.join(kept)
-    fault = if is_cut {
-      cuts.find_fault(text.passages, passage => headings.stays(passage, decisions, emptied))
-    } else {
-      none
+
+    made = Draft {
+      name,
+      depth: if name is :term(_) { 1 } else { depth },
+      heading: text.heading,
+      pieces: take cut.pieces,
+      around_cuts: take cut.around,
     }
 
-    if name is :term(_) {
-      terms.push(Draft { name, depth: 1, heading: text.heading, pieces, fault })
-    } else {
-      clauses.push(Draft { name, depth, heading: text.heading, pieces, fault })
-    }
+    if name is :term(_) { terms.push(made) } else { clauses.push(made) }
   }
 
-  clauses + [Draft { name: :definitions, depth: 0, heading: "Definitions", pieces: [] }] + terms
-}
-
-pub spec fn staying(
-  text: Wording,
-  decisions: Map<Name, Decision>,
-  emptied: Set<Name>,
-) -> [Passage] {
-  text.passages.filter(passage => headings.stays(passage, decisions, emptied))
+  section = Draft { name: :definitions, depth: 0, heading: "Definitions", pieces: [] }
+  Drafted { drafts: clauses + [section] + terms, left_out }
 }

@@ -5,14 +5,16 @@ import ./amending { Decision }
 import ./conditions { Alternative }
 import ./contract { Contract, Draft }
 import ./drafting
+import ./emptying
 import ./facts { Details }
 import ./filling
 import ./forms { Change, Endorsement, Form, Wording }
-import ./headings
 import ./homes { Home }
 import ./library { Library }
 import ./limits
 import ./listing { Listing }
+import ./outline { Place }
+import ./pointers
 import ./provisions { Provision }
 import ./withholding { Reason, Withheld }
 import ./wording { Name, Passage, Piece }
@@ -21,10 +23,11 @@ pub data Policy {
   home: Text,
   base: Form,
   attachments: List<Attachment>,
-  codes: Set<Text>,                // The base's and the attached endorsements', for the claims.
-  listed: List<Listing>,           // The attached endorsements that have a part in the contract.
-  decisions: Map<Name, Decision>,  // This has the struck clauses and the unused terms too.
-  emptied: Set<Name>,              // The clauses and terms that have nothing left in them.
+  codes: Set<Text>,                 // The base's and the attached endorsements', for the claims.
+  listed: List<Listing>,            // The attached endorsements that have a part in the contract.
+  decisions: Map<Name, Decision>,   // This has the struck clauses and the unused terms too.
+  emptied: Set<Name>,               // The clauses and terms that have nothing left in them.
+  left_out: Map<Name, Set<Place>>,  // The ? lines of each clause and term that loses any.
   contract: Contract,
 }
 
@@ -79,13 +82,15 @@ pub fn issue(source: Library, home: Home) -> Policy {
   attached = codes(source.base, attachments)
   decisions = settle(source, attached)
 
-  emptied = headings.find_emptied(source.provisions, decisions)
-  drafted = drafting.drafts(source.provisions, decisions, emptied)
-  assembled = contract.assemble(drafted, home.details) catch e {
+  emptied = emptying.find_emptied(source.provisions, decisions)
+  drafted = drafting.draft_all(source.provisions, decisions, emptied)
+  assembled = contract.assemble(drafted.drafts, home.details) catch e {
     fail Withheld { reasons: e.defects.map(defect => Reason.defective(defect)) }
   }
 
-  proof contract_is_sound(assembled, drafted, emptied, decisions, source, attached, home.details)
+  proof contract_is_sound(
+    assembled, drafted.drafts, emptied, decisions, source, attached, home.details,
+  )
 
   contradictions = limits.gather(assembled.limits()).contradictions
   withhold_for(contradictions.map(each => Reason.two_amounts(each.first, each.later)))
@@ -101,6 +106,7 @@ pub fn issue(source: Library, home: Home) -> Policy {
     listed,
     decisions,
     emptied,
+    left_out: take drafted.left_out,
     contract: assembled,
   }
 }

@@ -12,7 +12,7 @@ proof fn contract_is_sound(
 ) {
   require is_settled(decisions, source, attached)
   require amending.are_on_record(decisions, source, attached)
-  require headings.are_emptied(emptied, source.provisions, decisions)
+  require emptying.are_emptied(emptied, source.provisions, decisions)
   require drafting.are_drafted(drafted, source.provisions, decisions, emptied)
   require whole.is_assembled_from(drafted, details)
   claim is_folded(whole, source, attached, details)
@@ -23,7 +23,7 @@ proof fn contract_is_sound(
 
   prove has_what_is_left(whole, decisions, emptied)
   prove every text: Wording {
-    due(text, whole) == drafting.staying(text, decisions, emptied)
+    due(text, whole) == pointers.staying(text.passages, decisions, emptied)
   } by {
     what_stays_is_due(text, whole, decisions, emptied)
   }
@@ -55,7 +55,7 @@ spec fn has_what_is_left(
 ) -> Bool {
   every name: Name {
     if name is :clause(_) {
-      whole.clauses.has(name) == headings.is_left(name, decisions, emptied)
+      whole.clauses.has(name) == amending.is_left(name, decisions, emptied)
     }
   }
 }
@@ -68,7 +68,7 @@ proof fn what_stays_is_due(
   emptied: Set<Name>,
 ) {
   require has_what_is_left(whole, decisions, emptied)
-  claim due(text, whole) == drafting.staying(text, decisions, emptied)
+  claim due(text, whole) == pointers.staying(text.passages, decisions, emptied)
 }
 
 proof fn bar_lines_are_due(whole: Contract, name: Name, winner: Change?, details: Details) {

@@ -1,25 +1,13 @@
-// Finds the headings that the amendments leave with nothing under them, and the ? lines that they
-// leave with nothing to point to.
-import ./amending { Decision }
+// Finds the clauses and terms that the amendments leave with nothing in them.
+import ./amending { Decision, is_left }
+import ./pointers
 import ./provisions { Provision }
-import ./wording { Name, Passage }
-
-// Whether the provision is neither struck nor emptied, and the policy had it in the first place.
-pub fn is_left(name: Name, decisions: Map<Name, Decision>, emptied: Set<Name>) -> Bool {
-  decisions.get(name) is some(decision) and not decision.is_struck() and not emptied.has(name)
-}
-
-// A ? line stays while any clause that it refers to is left.
-pub fn stays(passage: Passage, decisions: Map<Name, Decision>, emptied: Set<Name>) -> Bool {
-  passage.kind is :bar_lines or passage.pieces.any(piece => {
-    piece.target() is some(name) and name is :clause(_) and is_left(name, decisions, emptied)
-  })
-}
+import ./wording { Name }
 
 // The provision has no wording of its own, once the clauses in `gone` are left out.
 spec fn is_heading_only(name: Name, decisions: Map<Name, Decision>, gone: Set<Name>) -> Bool {
   decisions.get(name)?.winner.action is some(:add(text, _) | :replace(text))
-    and not any passage in text.passages { stays(passage, decisions, gone) }
+    and not any passage in text.passages { pointers.stays(passage, decisions, gone) }
 }
 
 spec fn has_subclause_left(
@@ -86,7 +74,7 @@ fn emptied_without(gone: Set<Name>, all: [Provision], decisions: Map<Name, Decis
 
     decision = decisions.get(provision.name) else continue
     text = decision.winner.wording() else continue
-    has_wording = text.passages.any(passage => stays(passage, decisions, gone))
+    has_wording = text.passages.any(passage => pointers.stays(passage, decisions, gone))
     if not has_wording and not has_subclause[at] {
       emptied.add(provision.name)
     } else if provision.parent is some(up) {
