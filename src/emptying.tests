@@ -1,11 +1,9 @@
 // Reads back the documents of policies in which a heading has lost its subclauses.
 import ./documents
 import ./issuing { issued, why_withheld }
-import ./outline
 import ./policy { Policy }
-import ./withholding { Withheld }
 
-const base_text = """
+pub const base_text = """
   fact sump_pump: yes or no
   fact flood_cover: yes or no
   base B-1: Home Policy
@@ -22,7 +20,7 @@ const base_text = """
 
   """
 
-const strikes = """
+pub const strikes = """
   endorsement E-1: Water Backup
     when sump_pump = yes
     strike clause backup
@@ -53,12 +51,12 @@ fn referring_to_exclusions() -> Text {
 }
 
 // The policy's numbered lines.
-fn outline_of(result: Policy) -> Text {
+pub fn outline_of(result: Policy) -> Text {
   lines = documents.policy_text(result).lines().filter(line => line.get(0)?.is_digit() == true)
   lines.map(line => line.words().list().join(" ")).join(", ")
 }
 
-fn listed_in(result: Policy) -> List<Text> {
+pub fn listed_in(result: Policy) -> List<Text> {
   documents.policy_text(result)
     .lines()
     .filter_map(line => line.strip_prefix("  E-").map(rest => "E-{rest}"))
@@ -142,156 +140,4 @@ test "a policy with no clause left is withheld" {
 test "a zero-width space doesn't keep a heading that has nothing else under it" {
   contents = base_text.replace(": Water\n", ": Water\n      | \u{200b}\n") + strikes
   expect outline_of(issued(contents)) == "1 WHAT WE COVER, 2 ROOFS"
-}
-
-// A library with a clause or a term called note, which has these lines from line 28 on.
-fn with_note(lines: [Str], opening: Str = "clause note after roof: Note") -> Text {
-  "{base_text}{strikes}endorsement E-3: Notes\n  always\n  add term sump\n    | A pit.\n"
-    + "  add clause last after roof: Last\n    | The end.\n\n  add {opening}\n"
-    + lines.map(line => "    {line}\n").join("")
-}
-
-// The wording of the policy's last clause.
-fn last_wording(result: Policy) -> Text {
-  lines = documents.policy_text(result).lines().map(line => copy line)
-  heading = lines.find_last_where(line => line.get(0)?.is_digit() == true) else panic("no clause")
-  lines[heading + 1..].map(line => line.trim_start()).join("\n")
-}
-
-fn struck_out(result: Policy) -> List<Text> {
-  trail = documents.trail_text(result)
-  rows = trail.cut_text("Struck out\n").1 else panic("the trail has this section")
-  rows.lines().map(line => line.words().list().join(" "))
-}
-
-const see_flood = `? See {ref flood}.`
-
-test "a line that's left out leaves no space and no blank paragraph" {
-  (lines, printed) = each(
-    ("?,| a,| b", "a b"),
-    ("| a.,?,?,| b", "a. b"),
-    ("| a,| b.,?", "a b."),
-    ("?,|,| a,|,?", "a"),
-    ("| a,|,?,|,?,|,| b", "a\n\nb"),
-    ("| a.,?,|,| b", "a.\n\nb"),
-    ("| a,|,?,| b", "a\n\nb"),
-  )
-  contents = with_note(lines.replace("?", see_flood).split(',').list())
-  expect last_wording(issued(contents)) == printed
-}
-
-test "a line that's left out takes its limits and terms with it" {
-  contents = with_note(["| a.", `? {ref flood}: {limit Pump: $5} for a [sump].`])
-  (kept, cut) = (issued(contents, ["sump_pump=no", "flood_cover=no"]), issued(contents))
-  expect kept.contract.limits().size == 2 and kept.contract.clauses.has(:term("sump"))
-  expect cut.contract.limits().size == 1 and not cut.contract.clauses.has(:definitions)
-}
-
-test "a line that's left out needs no detail" {
-  contents = with_note(["| a.", `? {ref flood}: {fact flood_cover}`])
-    .replace("when flood_cover = yes", "when sump_pump = yes")
-  expect last_wording(issued(contents, ["flood_cover="])) == "a."
-  expect issued(contents, ["sump_pump=no", "flood_cover="]) fails Withheld { .. }
-}
-
-test "the trail gives a definition's line only if the policy has that wording" {
-  unused = with_note(["| a.", see_flood], "term note")
-  used = unused.replace("The end.", "A [note].")
-  replaced = "{used}endorsement E-4: Other\n  always\n  overrides E-3\n  replace term note\n    | b"
-  row = "a line of term 'note' E-3 (f:29), which refers to no clause in this policy"
-  expect struck_out(issued(used)).has(row)
-  expect not struck_out(issued(each(unused, replaced))).any(line => line.contains("note"))
-}
-
-test "a clause whose lines all drop out isn't left as a bare heading" {
-  result = issued(with_note(each([see_flood], ["| \u{200b}", "|", see_flood])))
-  expect outline_of(result) == "1 WHAT WE COVER, 2 ROOFS, 3 LAST"
-  expect listed_in(result) == ["E-1  Water Backup", "E-2  Flood", "E-3  Notes"]
-  rows = struck_out(result)
-  expect rows[rows.size - 2] == "clause 'note' nothing is left in it"
-  expect rows[rows.size - 1].starts_with("a line of clause 'note' E-3 (f:")
-}
-
-test "a subclause keeps a clause whose lines all drop out" {
-  result = issued(with_note([see_flood, "clause inner: Inner", "  | a"]))
-  expect outline_of(result) == "1 WHAT WE COVER, 2 ROOFS, 3 LAST, 4 NOTE, 4.1 Inner"
-}
-
-test "an emptied clause takes the ? lines that point to it, in whatever order they come" {
-  order = each("abc", "acb", "bac", "bca", "cab", "cba")
-  lines = order.char_list().map(id => match id {
-    'a' => "clause a: A\n      {see_flood}"
-    'b' => "clause b: B\n      ? See \{ref a}."
-    else => "clause c: C\n      ? See \{ref b}."
-  })
-
-  contents =
-    with_note(lines.map(line => line[..])).replace("The end.", "The end.\n    ? See \{ref note}.")
-  expect outline_of(issued(contents)) == "1 WHAT WE COVER, 2 ROOFS, 3 LAST"
-  expect last_wording(issued(contents)) == "The end."
-  expect why_withheld(contents.replace(`? See {ref note}`, `| See {ref note}`))
-    == ["clause 'last' refers to clause 'note', which isn't in this policy"]
-}
-
-test "clauses that only point to each other stay" {
-  contents = with_note([see_flood, `? See {ref last}.`]).replace("| The end.", `? See {ref note}.`)
-  expect outline_of(issued(contents)) == "1 WHAT WE COVER, 2 ROOFS, 3 LAST, 4 NOTE"
-  expect last_wording(issued(contents)) == "See 3."
-}
-
-test "a definition whose lines all drop out only withholds a policy that uses the term" {
-  unused = with_note([see_flood], "term note")
-  used = unused.replace("The end.", "A [note].")
-  expect not struck_out(issued(unused)).any(line => line.contains("note"))
-  expect last_wording(issued(used, ["sump_pump=no", "flood_cover=no"])) == "See 2.1.2."
-  expect why_withheld(used)
-    == ["clause 'last' uses the term 'note', which has no definition in this policy"]
-}
-
-test "the trail says what an emptied clause's ? lines overrode" {
-  contents = with_note([see_flood])
-    + "  overrides E-4\nendorsement E-4: Other\n  always\n  replace clause note: N\n    | a"
-  result = issued(contents)
-  expect outline_of(result) == "1 WHAT WE COVER, 2 ROOFS, 3 LAST"
-  expect listed_in(result)[2..] == ["E-3  Notes"]
-  expect struck_out(result).last_items(4) == [
-    "clause 'note' nothing is left in it",
-    "E-3 (f:27)",
-    "overrides the wording in E-4 (f:32)",
-    "a line of clause 'note' E-3 (f:28), which refers to no clause in this policy",
-  ]
-}
-
-test "a ? line can't stand inside a sentence, between a number and what would change it" {
-  (before, pointer, after) = each(
-    (`{limit A: $1}`, `under {ref flood}, in a`, "million"),
-    (`{limit A: $1}`, `under {ref flood}, in a`, `{cite million}`),
-    (`{limit A: $1} 30`, `days after {ref flood}`, ""),
-    ("500", `under {ref flood}, in`, `dollars {fact sump_pump}`),
-    ("See clause", `{ref flood} for the`, "2 locks"),
-    (`See {ref roof} and`, `{ref flood} for the`, "2 locks"),
-  )
-  lines = ["| {before}", "? {pointer}", "| {after}"]
-  contents = with_note(lines.map(line => line[..]))
-  expect issued(contents) fails outline.Mistake { place: outline.Place { line: 29, .. }, .. }
-}
-
-test "leaving out a line after an abbreviation can't leave a sum or a clause's number unmarked" {
-  (before, pointer, after, advice) = each(
-    ("500 U.S.", `(See {ref flood}.)`, `dollars {fact sump_pump}`, "write a sum of money"),
-    ("500 U.S.", `(See {ref flood}.)`, `{cite dollars}`, "write a sum of money"),
-    ("See para.", `{ref flood}.`, "2 locks", "write a clause's number"),
-    ("See clause no.", `{ref flood}.`, "2 locks", "write a clause's number"),
-  )
-  lines = ["| {before}", "? {pointer}", "| {after}"]
-  contents = with_note(lines.map(line => line[..]))
-  reasons = why_withheld(contents)
-  expect reasons.size == 1
-  expect reasons[0].starts_with(
-    "leaving out a ? line would put a mistake in clause 'note': {advice}"
-  )
-
-  // No harm is done if the line stays, or if the wording isn't printed.
-  expect issued(contents, ["sump_pump=no", "flood_cover=no"]) succeeds
-  expect issued(with_note(lines.map(line => line[..]), "term note")) succeeds
 }

@@ -1,9 +1,4 @@
-import random
-import ./details { sum_in }
-import ./issuing { home_of, issued, library_of, why_withheld }
-import ./markup
-import ./outline
-import ./unmarked
+import ./issuing { issued, why_withheld }
 
 const base_text = """
   fact pool: yes or no
@@ -84,57 +79,4 @@ test "a limit that is too large to hold withholds the policy" {
   contents = endorsed(["  replace clause c: C", `    | {limit All: 200% of worth}`])
   expect why_withheld(contents, ["worth=90000000000000000"])
     == ["worth is too large for clause 'c'"]
-}
-
-// Returns up to three of the choices, which have a | between each and the next.
-fn some_of(edit rng: random.Rng, choices: Str) -> Text {
-  all = choices.split('|').list()
-  List.filled_by(rng.below(4), _ => all[rng.below(all.size)]).join(" ")
-}
-
-// A ? line refers to clause c, which stays, or else to the one that's struck.
-fn random_line(edit rng: random.Rng) -> Text {
-  if rng.below(10) == 0 { return "|" }
-
-  openings = `dollars|2|IV|Canadian|New Zealand|(U.S.)|no.|days|the|{cite dollars}|{fact n}|[cent]`
-  middles = `the loss|We pay,|USD 30 business days|USD30 days|USD ten (10) days|{limit A: $1} each`
-    + `|this part number 2.5 square feet`
-  endings = `500|five|U.S|Canadian|para|clause no|§|here|{fact n}|{cite 5}|[cent]`
-  (front, mark) =
-    [("|", ""), ("|", ""), ("?", ` {ref c} and 5% `), ("?", ` {ref struck}; `)][rng.below(4)]
-  if front == "?" and rng.below(2) == 0 { return "? See{mark}too." }
-
-  words = "{some_of(edit rng, openings)} {some_of(edit rng, middles)}{mark}"
-  "{front} {words} {some_of(edit rng, endings)}."
-}
-
-test "leaving out lines withholds a policy for just what a search of all that's left would find" {
-  set_time_limit(120s)
-  top = "fact n: whole number\nendorsement E: E\n  always\n  strike clause struck\nbase B: Base\n"
-    + "  term cent\n    | x\n  clause struck: S\n    | x\n  clause c: C\n    | Some.\n"
-  var rng = random.new(1), outcomes = Map<List<Text>, Int>()
-  for _ in 0..20_000 {
-    lines = List.filled_by(6, _ => "    {random_line(edit rng)}\n").join("")
-    source = library_of(top + lines) catch _ { continue }
-    left = markup.read(outline.read("f", lines), source.facts)
-      .filter(passage => not passage.pieces.has(:fixed(:reference(:clause("struck")))))
-
-    home = home_of(source)
-    var expected = List<Text>(), reasons = List<Text>()
-    if unmarked.find_fault(wording.join(left)) is some(fault) {
-      expected.push("leaving out a ? line would put a mistake in clause 'c': {fault.message}")
-    }
-
-    if expected.is_empty()
-        and unmarked.find_fact_to_blame(wording.join(left), home.details) is some(fact) {
-      expected.push(sum_in(fact))
-    }
-
-    _ = issue(source, home) catch e { reasons = e.reasons.map(reason => reason.explain()) }
-    expect (lines, reasons) == (lines, expected)
-    outcomes.increment(reasons)
-  }
-
-  // Some are issued, and the rest have a sum, a clause's number or a detail at fault.
-  expect outcomes.size == 4 and outcomes.all((_, count) => count > 50)
 }
