@@ -15,6 +15,9 @@ pub data Wording { heading: Text, passages: List<Passage> }
 pub type Action = add(Wording, Position) | replace(Wording) | strike
 
 // What one form does to one clause or term. The base only adds.
+//
+// The proof that a replaced clause is never emptied rests on this `where`. `ChangeReader.record`
+// refuses a library that would break it.
 pub data Change { form: Text, target: Name, action: Action, place: Place }
   where target is :term(_) or action is not :replace(text) or text.has_bar_line()
 
@@ -125,6 +128,12 @@ fn read_condition_line(line: Line, is_first: Bool, declared: Facts) -> Alternati
 type ChangeReader { form: Text, declared: read Facts, changes: List<Change> = [] }
 
 fn ChangeReader.record(edit self, target: Name, take action: Action, line: Line) {
+  if target is not :term(_) and action is :replace(text) and not text.has_bar_line() {
+    fail line.place.mistake(
+      "a clause's replacement needs a | line, since its ? lines may all be left out"
+    )
+  }
+
   @changes.push(Change { form: @form, target, action, place: line.place })
 }
 
@@ -146,14 +155,7 @@ fn ChangeReader.read_change(edit self, verb: Str, rest: Str, line: Line) {
 
 fn ChangeReader.replace_clause(edit self, header: Str, line: Line) {
   (id, heading) = cut_heading(header, line.place)
-  text = @read_wording(heading, line)
-  if not text.has_bar_line() {
-    fail line.place.mistake(
-      "a clause's replacement needs a | line, since its ? lines may all be left out"
-    )
-  }
-
-  @record(:clause(id), :replace(text), line)
+  @record(:clause(id), :replace(@read_wording(heading, line)), line)
 }
 
 fn ChangeReader.strike(edit self, target: Name, line: Line) {
