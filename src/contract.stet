@@ -227,7 +227,7 @@ fn Draft.fill(self, details: Details, edit defects: Set<Defect>) -> List<Span> {
   }
 
   // A detail isn't blamed for a sum that the library's own words make.
-  if unmarked.find_fault(@around_cuts) is some(fault) {
+  if not @around_cuts.is_empty() and unmarked.find_fault(@around_cuts) is some(fault) {
     defects.add(:badly_cut(@name, fault))
   } else if unmarked.find_fact_to_blame(@pieces, details) is some(fact) {
     defects.add(:unfilled(@name, :unmarked_sum(fact)))
