@@ -29,7 +29,7 @@
 - Each clause name and each term is added by just one form, so a term that several need goes in the
   base. Naming one that no form adds is a mistake in the library, even on a `?` line.
 - A condition can't test a `text` fact, and can test a choice only with `=` or `!=`. A choice can't
-  hold a comma, and can't be tested if it holds " and ".
+  be tested if it holds " and ".
 - Sums are in dollars and cents, and half a cent rounds up.
 - A whole number may have a plus sign. -0 is refused like any other with a minus sign.
 - In the table of homes, extra columns and blank rows are ignored, and a choice may be in any case.
@@ -47,14 +47,12 @@
   the strike, the subclauses stay too.
 - Striking a clause that the policy never had does nothing. A strike from further up still reaches
   whatever was added inside that clause.
-- An endorsement that loses one clause to another is still attached, and its other changes apply.
 - A conflict over a term withholds the policy even if the term goes unused.
 
 ### `?` lines
 - Whether a line ends a sentence goes by what's typed, so one that ends in a mark, even
   `{cite the Act.}`, doesn't. Characters that can't be seen are passed over, and so is a line of them.
 - A sentence may run over several paragraphs, as a list does, and a `?` line may be one of them.
-- A line that's left out states no limit, uses no term and needs no detail.
 - Clauses that have only `?` lines, and point to each other in a circle, all stay.
 - Wording whose lines are all left out doesn't bring back the wording that it overrode. That may be a
   definition's replacement, or an added clause whose form overrides a replacement of it.

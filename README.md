@@ -1,7 +1,15 @@
 # Policy wording with amendments
 
-Folds the endorsements that apply to each home into the base wording. The result is one contract,
-with fresh numbering, repaired references and only the definitions that it uses.
+A home insurance policy often arrives as a base contract and a stack of endorsements, which are
+separate pages that add, replace or strike its clauses. This command folds them into one contract
+that a homeowner can read straight through. Underwriters give it a library of wording and a table of
+homes. For each home it applies the right endorsements, renumbers the clauses, repairs the references
+and keeps only the definitions that are used. If it can't make a sound policy, it withholds that one
+and says why.
+
+## Issuing policies
+
+Build the program, and run it on the example from the top of the project:
 
     stet build
     tmp/main example/library example/homes.csv tmp/policies
@@ -13,13 +21,38 @@ has a conflict, so this prints:
     H-1004 is withheld: HE-220 and HE-410 both change clause 'jewelry', and neither overrides the other
     3 issued, 1 withheld
 
-Each home gets a folder with `policy.txt`, `limits.txt` (the summary) and `trail.txt` (each clause's
-form, file and line, and what it overrode). A withheld home gets only `withheld.txt`, which says why.
+Each home gets a folder. H-1002 has a sump pump, so an endorsement adds cover for water backup and
+strikes the exclusion of it. That moves the flood exclusion from 3.2 to 3.1, and the reference
+follows it. Here is a piece of `tmp/policies/H-1002/policy.txt`:
+
+    2.2    Other structures
+           We cover other structures on the "premises" up to $48,500.
+
+    2.3    Water backup
+           We pay up to $10,000 for water that backs up through a sewer, a drain
+           or a "sump". Clause 3.1 still applies.
+
+The summary of its limits is in `tmp/policies/H-1002/limits.txt`:
+
+    Home Policy (HP-100)
+    Summary of limits for home H-1002
+
+      Limit               Amount  Clause
+      Dwelling          $485,000  2.1
+      Other structures   $48,500  2.2
+      Water backup       $10,000  2.3
+      Belongings        $242,500  2.4
+      Cash                  $200  2.4.1
+      Jewelry            $18,250  2.4.2
+      Living elsewhere   $97,000  2.5
+
+Beside them, `trail.txt` gives each clause's form, file and line, and what it overrode. A withheld
+home gets only `withheld.txt`, which says why.
 
 The exit code is 0 if every policy was issued, 1 if any was withheld, 2 for a mistake in the
 arguments or the inputs, and 3 if the output couldn't be written.
 
-`policy.txt` begins by listing the endorsements that have a part in it: it prints a clause or a
+A policy begins by listing the endorsements that have a part in it: it prints a clause or a
 definition of theirs, or a clause that they strike is struck out, whichever strike had priority.
 One is marked `(in part)` if another overrode any of its wording, or kept something that it strikes.
 Striking a clause that the policy never had, or changing a term that it doesn't use, counts neither
@@ -92,8 +125,9 @@ sentence: with `.`, `!` or `?`, followed by nothing but `)`, `'` or `’`. Other
 refused at the `?` line, or at the earlier if both are `?` lines. An abbreviation's full stop passes,
 so take care that a line which ends in "U.S." does end its sentence.
 
-Leaving out a line needs no priority, and doesn't make an endorsement `(in part)`. The trail gives it
-under "Struck out", with its clause or term, form, file and line. Notices compare what's left.
+A line that's left out states no limit, uses no term and needs no detail. Leaving it out needs no
+priority, and doesn't make an endorsement `(in part)`. The trail gives it under "Struck out", with
+its clause or term, form, file and line. Notices compare what's left.
 
 An **endorsement** has a title that doesn't end in "(in part)", in any case. It has a condition and
 at least one change:
@@ -116,9 +150,9 @@ no longer defines its term.
 
 ## The homes
 
-A CSV file with a `home` column and a column for each fact. A home's id names its folder, and is
-letters and digits joined by `-` or `_`, up to 255 characters in all. A cell may be blank if that
-home's policy doesn't need it.
+The table of homes is a CSV file with a `home` column and a column for each fact. A home's id names
+its folder, and is letters and digits joined by `-` or `_`, up to 255 characters in all. A cell may
+be blank if that home's policy doesn't need it.
 
 A policy is withheld if:
 - two of its endorsements change the same clause or term with no priority, or the priorities go
@@ -137,12 +171,48 @@ A policy is withheld if:
 
 ## Renewals
 
-    tmp/main LIBRARY HOMES OUT --old-library FOLDER --old-homes FILE
+To tell each homeowner what has changed, give last year's table with `--old-homes FILE`, last year's
+library with `--old-library FOLDER`, or both. In the example, H-1002 has scheduled its jewelry since
+last year:
 
-With either option, each home that has both an old policy and a new one also gets `changes.txt`, its
-notice of changes. The old policy is what the old inputs give. If only one of them is given, the
-current table or library stands in for the other. Ids match in any case. The old inputs are read
-after the current ones, and a mistake in them stops the run, with `old inputs: ` before its message.
+    tmp/main example/library example/homes.csv tmp/renewed --old-homes example/old-homes.csv
+
+This prints:
+
+    H-1001 is unchanged
+    H-1002 differs: limits 1, removed 0, changed 1, added 0, renumbered 0
+    H-1003 is new
+    H-1004 is withheld: HE-220 and HE-410 both change clause 'jewelry', and neither overrides the other
+    H-1000 is not renewed
+    3 issued, 1 withheld
+
+Each home that has both an old policy and a new one also gets a notice of changes. Here is
+`tmp/renewed/H-1002/changes.txt`:
+
+    Home Policy (HP-100)
+    Notice of changes for home H-1002
+
+
+    Limits
+      Limit    Old amount  New amount
+      Jewelry      $1,500     $18,250  raised
+
+
+    Changed
+
+      old 2.4.2, new 2.4.2
+        Was (old numbers): Jewelry
+          We pay up to $1,500 for jewelry and watches.
+        Now (new numbers): Scheduled jewelry
+          We pay up to $18,250 for jewelry and watches, anywhere in the world.
+
+The old policy is what the old inputs give. If only one of them is given, the current table or
+library stands in for the other. Ids match in any case. The old inputs are read after the current
+ones, and a mistake in them stops the run, with `old inputs: ` before its message.
+
+The homes are reported in the table's order, and then come those that are only in the old table,
+which are "not renewed" and get no folder. A home that the old inputs withhold "has no old policy",
+which doesn't affect the exit code.
 
 Clauses are matched by their names in the library, definitions by their terms, and limits by their
 labels in any case. Only what's in the two policies counts, and the heading "Definitions" doesn't.
@@ -162,17 +232,66 @@ limit by its label, whatever they print. Where lines break, and which form suppl
 matter. Numbers are marked, as in `old 2.3` and `new 2.2`. Wording is quoted with its own policy's
 numbers, and each reference has its heading, as in `clause 2.2 (Flood)`.
 
-Each issued home gets one of the first four lines below, in the table's order. The fourth is for a
-home that the old inputs withhold, which doesn't affect the exit code. Then each home that's only in
-the old table gets the last line, and no folder.
+## What to watch for
 
-    H-1 differs: limits 1, removed 1, changed 0, added 2, renumbered 3
-    H-2 is unchanged
-    H-3 is new
-    H-4 has no old policy
-    H-5 is not renewed
+The program can't catch these, or treats them in a way that you might not expect.
+
+- **An endorsement that applies in part can contradict the one that overrode it.** It loses only the
+  clauses that both change, and its other changes still apply. So one clause may pay for water backup
+  while another says that it's never covered, and the only sign is "(in part)" in the list.
+- **A cap on a `?` line goes with the line.** If the line is left out, the policy keeps the cover and
+  loses the cap, so put a limit that has to stay on a `|` line.
+- **Replacing a term that the policy lacks withholds it,** as for a clause. That happens when the
+  endorsement which adds the term isn't attached, even if nothing in the policy uses the term.
+- **A damaged table may still be valid.** One that's cut short inside its last cell can turn $18,250
+  into $182. A stray `"` that a later one closes joins the rows between them, so those homes are lost.
+- **`#N/A` counts as text.** A spreadsheet's mark for a missing value isn't a blank, so a `text` fact
+  prints it in the policy.
+- **A choice can't hold a comma.** `one of $500, $1,000` is split into `$500`, `$1` and `000`, and
+  isn't refused.
+- **The last of a repeated option counts.** A second `--old-homes` replaces the first, with no warning.
+- **A library file that links outside its folder stops the run,** with "access is denied". A link to
+  the whole folder works.
+
+### The limits of the search for unmarked numbers
+
+The search for unmarked sums, scales and clause numbers is a guess. It goes by the words around a
+number, so these get through, among others:
+- a clause number that's set apart from a word like "clause" or from a reference, as in
+  `Clauses {ref wear} (Wear) and 3.1` or "Clause '3.1'";
+- a sum that's taken for a measure ("a USD 5,000 calendar year maximum"), or that has an unusual
+  scale ("2MM USD", "1.5 mil dollars");
+- a scale after a limit that's worded another way, as in `{limit A: $250} (in thousands)`,
+  `{limit A: $1} mln` or `{limit A: $1} and a half million`;
+- a limit that names no currency ("up to 500", "10% of the dwelling limit"), or names it in a way
+  that isn't known ("500 yen", "CHF 500", "500 pounds", "500 Singapore dollars", "500 in dollars");
+- a detail with a currency in the singular ("1 dollar"), since that may be a street;
+- a reference with no word like "clause" ("see 2.1", "item 3"), or with no figure ("Section B",
+  "section two", "the section above");
+- a clause number in a home's details.
+
+It can also stop harmless words. "In good condition 365 days a year" is refused as a clause's number,
+and a printed detail such as "100 Dollars Corner Rd" withholds its home as a sum.
+
+The marks themselves are trusted. Nothing checks that an `{amount …}` isn't a limit, that a
+`{cite …}` is about another document, or that the words shown by `[floods|flood]` mean that term.
 
 ## What's proved, and what's tested
+
+SPEC.md makes three promises.
+
+1. **No policy refers to a deleted clause, or uses a marked term without its definition.** Every
+   policy is checked for this, and it's proved that none is issued without passing. That covers each
+   `{ref …}` and `[term]`. The number that a reference prints is only tested.
+2. **Two endorsements that change the same clause need a declared priority, or the policy is
+   withheld.** This is proved, and so is that the clause gets the words of the one with priority.
+   Reading the endorsements from their files is only tested.
+3. **Limits in the summary match the wording exactly.** It's proved that the list behind the summary
+   has every `{limit …}` in the policy, with the same amount, and no other. Printing the two is only
+   tested.
+
+The first and the third rely on references and limits being marked. The search for those that aren't
+is only tested, and has the gaps above. The rest of this section gives the details.
 
 The proofs start from a library and a home that have been read, and stop at the contract and the
 lists of endorsements, limits and differences that the documents are printed from. They don't rule
@@ -249,20 +368,21 @@ agree on all but the layout. The model also gives the notice for thousands of pa
 The searches of a home's details, and of the words around a line that's left out, are compared with
 slow searches of the whole clause, on thousands of random wordings. test/speed.sh times both.
 
-The search for unmarked sums, scales and clause numbers is a guess. It goes by the words around a
-number, so these get through, among others:
-- a clause number that's set apart from a word like "clause" or from a reference, as in
-  `Clauses {ref wear} (Wear) and 3.1` or "Clause '3.1'";
-- a sum that's taken for a measure ("a USD 5,000 calendar year maximum"), or that has an unusual
-  scale ("2MM USD", "1.5 mil dollars");
-- a scale after a limit that's worded another way, as in `{limit A: $250} (in thousands)`,
-  `{limit A: $1} mln` or `{limit A: $1} and a half million`;
-- a limit that names no currency ("up to 500", "10% of the dwelling limit"), or names it in a way
-  that isn't known ("500 yen", "CHF 500", "500 pounds", "500 Singapore dollars", "500 in dollars");
-- a detail with a currency in the singular ("1 dollar"), since that may be a street;
-- a reference with no word like "clause" ("see 2.1", "item 3"), or with no figure ("Section B",
-  "section two", "the section above");
-- a clause number in a home's details.
+## Finding your way in the code
 
-The marks themselves are trusted. Nothing checks that an `{amount …}` isn't a limit, that a
-`{cite …}` is about another document, or that the words shown by `[floods|flood]` mean that term.
+Start with `issue` in src/policy.stet, which takes one home through each step.
+
+| To see how | Read, in src/ |
+|-|-|
+| the inputs are read | library, outline, forms, markup, sentences, provisions, facts and homes |
+| endorsements are chosen and ranked | conditions, amending and listing |
+| `?` lines and empty clauses are left out | pointers and emptying |
+| a contract is put together | wording, drafting, filling, numbering, contract and limits |
+| unmarked numbers are found | unmarked |
+| it's printed, or withheld | documents and withholding |
+| a notice is made | renewal, differences and notice |
+| the claims of `issue` are defined and proved | promises and proofs/ |
+
+A module's tests are beside it. src/main.tests and src/command/ run the whole command on a simulated
+machine, src/model.tests has the slow model, and the scripts in test/ run the built program. A change
+has to pass `stet prove --thorough`, and then `stet test --thorough --scripts`.
